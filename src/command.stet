@@ -1,0 +1,37 @@
+// Turns what a player types into a name or a command.
+
+pub type Command = say(Text) | quit
+
+// A line that makes no sense, with what to tell the player.
+pub data Mistake { advice: Text }
+
+// Everyone sees a name, so it's only letters, and can't pass for a message or for another name.
+pub fn parse_name(line: [u8]) -> Text {
+  name = printable(line).trim().lower_ascii()
+  if not (1 <= name.size <= 16 and name.bytes.all(byte => byte is 'a'..='z')) {
+    fail Mistake { advice: "A name is 1 to 16 letters, from a to z." }
+  }
+
+  name
+}
+
+pub fn parse(line: [u8]) -> Command {
+  text = printable(line)
+  (verb, rest) = text.trim().cut(' ')
+  argument = (rest else "").trim()
+  match (verb.lower_ascii()[..], argument) {
+    ("say", "") => fail Mistake { advice: "Say what? Try: say meet me by the bucket" }
+    ("say", _) => :say(argument)
+    ("quit", "") => :quit
+    else => fail Mistake { advice: "Hedgehogs don't know how to \"{text.trim()}\"." }
+  }
+}
+
+// A control character could rewrite another player's screen, and so forge a line.
+fn printable(line: [u8]) -> Text {
+  if line.utf8() is some(text) and not text.char_list().any(char => char.is_unsafe_to_print()) {
+    return text
+  }
+
+  fail Mistake { advice: "Plain text only, please." }
+}

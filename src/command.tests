@@ -1,0 +1,21 @@
+test "a name is folded to lower case, and is only letters" {
+  expect parse_name(" Ann ") == "ann"
+  expect parse_name("a".repeat(16)).size == 16
+  expect parse_name(each("", "ann b", "ann:", "änn", "abcdefghijklmnopq")) fails Mistake { .. }
+}
+
+test "a message keeps its case and its commas" {
+  expect parse("SAY  Ready, Bo? ") == :say("Ready, Bo?")
+}
+
+test "text that could forge a line is refused" {
+  expect parse(each("say a\rb", "say \u{1b}[2J", "say \u{202e}olleh")) fails Mistake { .. }
+  expect parse(concat(["say ", [u8(0xff)]])) fails Mistake { .. }
+}
+
+test "any line is a command or gets advice" (line: List<u8>) {
+  _ = parse(line) catch mistake {
+    expect not mistake.advice.is_empty()
+    return
+  }
+}

@@ -1,0 +1,92 @@
+// These tests run the real main on a simulated network and clock.
+import tasks
+import server/scenarios { checkpoint, close, send_sigterm, wait, write_bytes }
+
+fn with_server(scenario: fn()) {
+  scenarios.run(main, settings: ["--listen", "127.0.0.1:8090"], scenario)
+}
+
+// Sends text on the named connection, and returns what arrives at once.
+fn send(connection: Str, text: Str) -> Text {
+  write_bytes(connection, text, 200ms).bytes().utf8_lossy()
+}
+
+fn receive(connection: Str) -> Text { send(connection, "") }
+
+fn join(name: Str) { expect send(name, "{name}\n").contains("Welcome, {name}.") }
+
+test "hedgehogs see each other come, talk and go" with scenarios {
+  with_server(() => {
+    join("ann")
+    join("bo")
+    expect send("bo", "say hello\r\n") == "<bo> hello\n"
+    expect send("bo", "quit\n") == "Good night.\n"
+    expect receive("ann")
+      == "bo trundles out of the burrow.\n<bo> hello\nbo wanders off into the night.\n"
+  })
+}
+
+test "a name is taken until its connection drops" with scenarios {
+  with_server(() => {
+    join("ann")
+    expect send("other", "ANN\n").ends_with("already has that name.\nWhat's your name?\n")
+    close("ann")
+    wait(1s)
+    expect send("other", "ann\n").starts_with("Welcome, ann.")
+  })
+}
+
+test "of several who ask for a name at once, one gets it" with scenarios {
+  with_server(() => {
+    replies = simulate(only: [], () => tasks.map_index(3, i => send("client-{i}", "ann\n")))
+    expect replies.count(reply => reply.contains("Welcome, ann.")) == 1
+  })
+}
+
+test "a bad line gets advice, and the game goes on" with scenarios {
+  with_server(() => {
+    join("ann")
+    expect send("ann", "say a\r<bo> b\n") == "Plain text only, please.\n"
+    expect send("ann", "say {"a".repeat(5000)}\n").starts_with("That's too long")
+    expect send("ann", "\nsay still here\n") == "<ann> still here\n"
+  })
+}
+
+test "a flood of lines is slowed down, and none is lost" with scenarios {
+  with_server(() => {
+    join("ann")
+    at_once = send("ann", "say hi\n".repeat(40)).count("<ann> hi\n")
+    expect at_once <= 21
+    wait(5s)
+    expect at_once + receive("ann").count("<ann> hi\n") == 40
+  })
+}
+
+test "a client that stops reading is dropped, and delays nobody" with scenarios {
+  with_server(() => {
+    join("ann")
+    join("deaf")
+    _ = receive("ann")
+    message = "a".repeat(390)
+    var heard = ""
+    for _ in 0..500 {
+      heard.add(send("ann", "say {message}\n"))
+      wait(200ms)
+    }
+
+    wait(60s)
+    heard.add(receive("ann"))
+    expect heard.count("<ann> {message}\n") == 500
+    expect heard.contains("deaf wanders off")
+  })
+}
+
+test "a shutdown says goodbye, and doesn't wait for an idle player" with scenarios {
+  with_server(() => {
+    join("ann")
+    since = checkpoint()
+    send_sigterm()
+    expect since.exit_codes() == [0]
+    expect receive("ann").ends_with("The campground is closing. Good night.\n")
+  })
+}

@@ -1,0 +1,109 @@
+// Handles one connection: it asks for a name, and then reads commands and sends news.
+import net
+import rate_limit { Bucket, BucketLimit }
+import shared_state
+import tasks
+import server/listener { Connection }
+import ./command { Command }
+import ./state { Shared }
+
+const max_line_size = 400
+const typing_pace = BucketLimit { n: 5, per: 1s, burst: 20 }  // Faster lines wait their turn.
+
+pub const options: listener.Options = listener.Options {
+  max_connections: 200,
+  idle_timeout: 30m,
+  shutdown_timeout: 4s,
+  memory_per_connection: 256 << 10,
+}
+
+const greeting = """
+  SURELY THAT WAS A BEAR
+  It is dark, the campers have snacks, and you are a hedgehog.
+
+  """
+
+// However a connection ends, even in a panic, its Player is dropped, and that frees the name.
+unique type Player { name: Text } cleanup leave(name)
+
+fn leave(name: Str) {
+  shared_state.change(Shared, (world, tx) => world.leave(edit tx, name))
+}
+
+pub fn handle_connection(edit connection: Connection) {
+  var pace = Bucket.full(typing_pace, Clock.monotonic())
+  connection.send(greeting)
+  player = sign_in(edit connection, edit pace)
+  connection.send("Welcome, {player.name}.\n")
+  loop {
+    outbox = shared_state.change(Shared, (world, _) => world.take_outbox(player.name))
+    connection.send(outbox.text)
+    if outbox.is_last { return }
+
+    connection.mark_idle()
+    line = connection.read_line_or(
+      max_line_size,
+      state.doorbell(player.name),
+      () => shared_state.read(Shared, world => world.has_output(player.name)),
+    ) catch :too_long {
+      connection.skip_line()
+      connection.send("That's too long for a hedgehog to remember.\n")
+      continue
+    }
+
+    typed = line else continue
+    wait_for_turn(edit connection, edit pace)
+    if typed.trim().is_empty() { continue }
+    order = command.parse(typed) catch mistake {
+      connection.send("{mistake.advice}\n")
+      continue
+    }
+
+    obey(edit connection, player.name, order)
+    if order is :quit { return }
+  }
+}
+
+fn sign_in(edit connection: Connection, edit pace: Bucket) -> Player {
+  loop {
+    connection.send("What's your name?\n")
+    connection.mark_idle()
+    line = connection.read_line(max_line_size)
+    wait_for_turn(edit connection, edit pace)
+    name = command.parse_name(line) catch mistake {
+      connection.send("{mistake.advice}\n")
+      continue
+    }
+
+    if shared_state.change(Shared, (world, tx) => world.join(edit tx, name)) {
+      return Player { name }
+    }
+
+    connection.send("Someone here already has that name.\n")
+  }
+}
+
+fn wait_for_turn(edit connection: Connection, edit pace: Bucket) {
+  while pace.try_take(typing_pace, Clock.monotonic()) is :wait(delay) {
+    connection.flush()
+    if tasks.sleep(delay) is not :woke { fail listener.EndReason.draining }
+  }
+}
+
+fn obey(edit connection: Connection, name: Str, order: Command) {
+  match order {
+    :say(message) => shared_state.change(Shared, (world, tx) => world.say(edit tx, name, message))
+    :quit => connection.send("Good night.\n")
+  }
+}
+
+// The listener calls this whenever a connection ends, unless handle_connection returned normally.
+pub fn send_goodbye(socket: net.Conn, reason: listener.EndReason) {
+  match reason {
+    :full => _ = Net.write(socket, "The burrow is full. Try again later.\n")
+    :draining => _ = Net.write(socket, "The campground is closing. Good night.\n")
+    :idle => _ = Net.write(socket, "You've been still for so long that you're hibernating.\n")
+    :too_long => _ = Net.write(socket, "That's too long for a name. Goodbye.\n")
+    :stopped(_) | :closed | :aborted => {}
+  }
+}
