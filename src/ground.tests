@@ -1,0 +1,46 @@
+fn at(label: Str) -> Spot { parse_spot(label) else panic("not a spot") }
+
+fn walk(from: Spot, goals: [Spot]) -> List<Spot> {
+  var path = List<Spot>(), here = from
+  while next_step(here, goals) is some(next) {
+    path.push(next)
+    here = next
+  }
+
+  path
+}
+
+expect drawing.lines().size == height and drawing.lines().all(row => row.size == width)
+expect distance(at("a1"), at("d5")) == 5
+expect distance(at("a1"), at("c3")) == 2
+expect parse_spot(each("", "a", "a0", "a16", "1a", "é1", "a-1", "a99999999999999999999")) is none
+
+test "a spot's label reads back" (spot: Spot) { expect parse_spot(spot.label()) == spot }
+
+test "every open spot can be reached from the burrow" {
+  steps = steps_to([burrow])
+  expect spots().all(spot => (steps[spot.index()] is not none) == spot.terrain().is_walkable)
+}
+
+test "a walk moves one square at a time, over open ground, to its goal" (from: Spot, to: Spot) {
+  if not (from.terrain().is_walkable and to.terrain().is_walkable) { return }
+  var here = from
+  for next in walk(from, [to]) {
+    expect distance(here, next) == 1 and next.terrain().is_walkable
+    here = next
+  }
+
+  expect here == to
+}
+
+test "a walk goes to the nearest goal, and keeps off leaves if that's no longer" {
+  expect walk(burrow, [at("a3"), at("p8")]).map(spot => spot.label()) == ["n8", "o8", "p8"]
+  expect walk(at("g6"), [at("i6")]).map(spot => spot.label()) == ["h7", "i6"]
+}
+
+test "nobody walks into a tree, into the pond or off the map" {
+  expect at("b2").step(:west) is none
+  expect at("d12").step(:east) is none
+  expect at("a3").step(:west) is none
+  expect next_step(burrow, [at("a1")]) is none
+}
