@@ -1,9 +1,7 @@
 // Turns what a player types into a name or a command.
+import ./plan { Mistake }
 
 pub type Command = say(Text) | quit
-
-// A line that makes no sense, with what to tell the player.
-pub data Mistake { advice: Text }
 
 // Everyone sees a name, so it's only letters, and can't pass for a message or for another name.
 pub fn parse_name(line: [u8]) -> Text {

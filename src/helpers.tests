@@ -1,0 +1,31 @@
+// Ways for tests to set up a camp and play it.
+import ./camp { Camp }
+import ./event { Event }
+import ./ground { Spot }
+import ./plan
+
+pub fn at(label: Str) -> Spot { ground.parse_spot(label) else panic("not a spot") }
+
+pub fn camp_with(names: [Str]) -> Camp {
+  var game = Camp.new()
+  for name in names { game.join(name) }
+  game
+}
+
+pub fn give(edit game: Camp, name: Str, actions: Str) {
+  expect game.obey(name, :add_to_plan(plan.parse(actions))).is_empty()
+}
+
+pub fn run(edit game: Camp, beats: Int) -> List<Event> {
+  var events = List<Event>()
+  for _ in 0..beats { events.append(game.tick()) }
+  events
+}
+
+// Gives one hedgehog a plan, and plays until it has no more to do.
+pub fn play(edit game: Camp, name: Str, actions: Str) -> List<Event> {
+  give(edit game, name, actions)
+  var events = List<Event>()
+  while not game.hedgehog(name).plan.is_empty() { events.append(game.tick()) }
+  events
+}

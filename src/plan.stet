@@ -1,0 +1,65 @@
+// What a hedgehog can do, and how a player writes a series of those actions.
+import ./ground { Heading, Spot }
+
+pub const max_actions = 60
+
+pub type Goal = spot(Spot) | leaves | bush | burrow
+
+// An action takes one beat, except for `go`, which lasts until the hedgehog arrives.
+pub type Action = step(Heading) | go(Goal) | wait
+
+// A line that makes no sense, with what to tell the player.
+pub data Mistake { advice: Text }
+
+// Reads actions with commas between them, such as "go leaves, wait 2, n".
+pub fn parse(text: Str) -> List<Action> {
+  var actions = List<Action>()
+  for phrase in text.lower_ascii().split(',') {
+    (action, times) = parse_phrase(phrase)
+      else fail Mistake { advice: "Hedgehogs don't know how to \"{phrase.trim()}\". Try: help" }
+
+    if not (1 <= times <= max_actions - actions.size) {
+      fail Mistake { advice: "A plan has 1 to {max_actions} actions." }
+    }
+
+    actions.grow_by(times, action)
+  }
+
+  actions
+}
+
+fn parse_phrase(phrase: Str) -> (Action, Int)? {
+  match phrase.words().list() {
+    ["go", place] => (
+      if parse_heading(place) is some(heading) {
+        :step(heading)
+      } else {
+        :go(try parse_goal(place))
+      },
+      1,
+    )
+    [verb] => (try parse_verb(verb), 1)
+    [verb, times] => (try parse_verb(verb), try times.to_int())
+    else => none
+  }
+}
+
+fn parse_verb(word: Str) -> Action? {
+  match word {
+    "wait" => :wait
+    else => :step(try parse_heading(word))
+  }
+}
+
+fn parse_heading(word: Str) -> Heading? {
+  Heading.all.first_where(heading => word == heading.short or word == heading.name)
+}
+
+fn parse_goal(word: Str) -> Goal? {
+  match word {
+    "leaves" => :leaves
+    "bush" => :bush
+    "burrow" => :burrow
+    else => :spot(try ground.parse_spot(word))
+  }
+}
