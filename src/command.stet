@@ -1,7 +1,8 @@
 // Turns what a player types into a name or a command.
+import ./camp { Order }
 import ./plan { Mistake }
 
-pub type Command = say(Text) | quit
+pub type Command = order(Order) | say(Text) | look | who | help | quit
 
 // Everyone sees a name, so it's only letters, and can't pass for a message or for another name.
 pub fn parse_name(line: [u8]) -> Text {
@@ -20,8 +21,12 @@ pub fn parse(line: [u8]) -> Command {
   match (verb.lower_ascii()[..], argument) {
     ("say", "") => fail Mistake { advice: "Say what? Try: say meet me by the bucket" }
     ("say", _) => :say(argument)
+    ("look" | "l" | "map", "") => :look
+    ("who", "") => :who
+    ("help" | "?", "") => :help
     ("quit", "") => :quit
-    else => fail Mistake { advice: "Hedgehogs don't know how to \"{text.trim()}\"." }
+    ("stop", "") => :order(:stop)
+    else => :order(:add_to_plan(plan.parse(text)))
   }
 }
 

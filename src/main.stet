@@ -2,17 +2,21 @@
 
 import cli
 import net
+import shared_state
 import tasks
 import server/listener
 import ./state { Shared }
 import ./talk
 
+type BeatLength = Duration where 10ms <= it <= 1m
+
 data Options is cli.Cli {
-  listen: net.Address,  // where players connect
+  listen: net.Address,    // where players connect
+  beat: BeatLength = 1s,  // how long each action takes, from 10ms to 1m
 }
 
 fn main() {
-  Options { listen: address } = cli.read<Options>("bear")
+  Options { listen: address, beat } = cli.read<Options>("bear")
   with Shared = state.new() {
     has_listened = listener.serve(
       address.host,
@@ -21,7 +25,15 @@ fn main() {
       port => Console.line("listening on {address.line_with_port(port)}"),
       connection => talk.handle_connection(edit connection),
       talk.send_goodbye,
+      background: () => keep_time(beat),
     )
     if not has_listened { tasks.quit(1) }
+  }
+}
+
+// A busy machine makes the beats late, and never bunches them up.
+fn keep_time(beat: Duration) {
+  while tasks.sleep(beat) is :woke {
+    shared_state.change(Shared, (world, tx) => world.tick(edit tx))
   }
 }

@@ -26,6 +26,19 @@ test "hedgehogs see each other come, talk and go" with scenarios {
   })
 }
 
+test "a plan takes a beat for each action, and others see where it led" with scenarios {
+  with_server(() => {
+    join("ann")
+    join("bo")
+    expect send("bo", "e 3\n") == ""
+    wait(1s)
+    expect receive("bo") == ""
+    wait(2s)
+    expect receive("bo") == "You're at p8, on soft grass.\n"
+    expect send("ann", "look\n").contains(" @ . . & ")
+  })
+}
+
 test "a name is taken until its connection drops" with scenarios {
   with_server(() => {
     join("ann")

@@ -6,6 +6,7 @@ import tasks
 import server/listener { Connection }
 import ./command { Command }
 import ./state { Shared }
+import ./view
 
 const max_line_size = 400
 const typing_pace = BucketLimit { n: 5, per: 1s, burst: 20 }  // Faster lines wait their turn.
@@ -34,7 +35,7 @@ pub fn handle_connection(edit connection: Connection) {
   var pace = Bucket.full(typing_pace, Clock.monotonic())
   connection.send(greeting)
   player = sign_in(edit connection, edit pace)
-  connection.send("Welcome, {player.name}.\n")
+  connection.send("Welcome, {player.name}. Type look for the map, or help.\n")
   loop {
     outbox = shared_state.change(Shared, (world, _) => world.take_outbox(player.name))
     connection.send(outbox.text)
@@ -54,13 +55,13 @@ pub fn handle_connection(edit connection: Connection) {
     typed = line else continue
     wait_for_turn(edit connection, edit pace)
     if typed.trim().is_empty() { continue }
-    order = command.parse(typed) catch mistake {
+    request = command.parse(typed) catch mistake {
       connection.send("{mistake.advice}\n")
       continue
     }
 
-    obey(edit connection, player.name, order)
-    if order is :quit { return }
+    run(edit connection, player.name, request)
+    if request is :quit { return }
   }
 }
 
@@ -90,9 +91,13 @@ fn wait_for_turn(edit connection: Connection, edit pace: Bucket) {
   }
 }
 
-fn obey(edit connection: Connection, name: Str, order: Command) {
-  match order {
+fn run(edit connection: Connection, name: Str, request: Command) {
+  match request {
+    :order(order) => shared_state.change(Shared, (world, tx) => world.obey(edit tx, name, order))
     :say(message) => shared_state.change(Shared, (world, tx) => world.say(edit tx, name, message))
+    :look => connection.send(shared_state.read(Shared, world => view.look(world.game.value, name)))
+    :who => connection.send(shared_state.read(Shared, world => view.who(world.game.value)))
+    :help => connection.send(view.help)
     :quit => connection.send("Good night.\n")
   }
 }
