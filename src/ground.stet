@@ -9,6 +9,9 @@ pub type Row = Int where 0 <= it < height
 // North is up. Players write a spot as a column's letter and a row's number, from a1 to z15.
 pub data Spot { x: Column, y: Row }
 
+// Degrees clockwise from north.
+pub type Bearing = Int where 0 <= it < 360
+
 // `muffling` is how much volume a sound loses in passing through.
 pub table Terrain | symbol: Str | is_walkable: Bool | muffling: Size {
   grass           | "."         | true              | 0
@@ -86,6 +89,35 @@ fn squared_distance(from: Spot, to: Spot) -> Size {
 
 // As the crow flies, in whole squares, rounded down.
 pub fn distance(from: Spot, to: Spot) -> Size { squared_distance(from, to).isqrt() }
+
+pub fn bearing(from: Spot, to: Spot) -> Bearing {
+  degrees = F64(to.x - from.x).atan2(F64(from.y - to.y)).to_degrees().round()
+  (degrees.to_int() else panic("an angle is finite")).floor_mod(360)
+}
+
+// The shorter way round from one bearing to another. Clockwise is positive.
+pub fn turn(from: Bearing, to: Bearing) -> Int { (to - from + 180).floor_mod(360) - 180 }
+
+pub fn nearest_heading(direction: Bearing) -> Heading { Heading.all[(direction + 22) / 45 % 8] }
+
+// The spots that a straight line passes over, leaving out its ends.
+pub fn between(from: Spot, to: Spot) -> List<Spot> {
+  length = max((to.x - from.x).abs(), (to.y - from.y).abs())
+  var line = List<Spot>()
+  for done in 1..length {
+    line.push(Spot {
+      x: part_way(from.x, to.x, done, length),
+      y: part_way(from.y, to.y, done, length),
+    })
+  }
+
+  line
+}
+
+// Rounds to the nearest square, in the same way from either end.
+fn part_way(from: Int, to: Int, done: Int, length: Int) -> Int {
+  (2 * (from * (length - done) + to * done) + length) / (2 * length)
+}
 
 // The next spot on a shortest walk to the nearest goal, or none if no goal is any closer than here.
 // Among equally short walks it keeps off dry leaves, and then heads straight for a goal.

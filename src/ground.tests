@@ -44,3 +44,27 @@ test "nobody walks into a tree, into the pond or off the map" {
   expect at("a3").step(:west) is none
   expect next_step(burrow, [at("a1")]) is none
 }
+
+test "bearings go clockwise from north" {
+  heading = each(Heading.all)
+  direction = bearing(burrow, burrow.step(heading) else panic("the burrow is in the open"))
+  expect direction == 45 * Int(heading)
+  expect nearest_heading((direction + each(-22, 0, 22)).floor_mod(360)) == heading
+}
+
+expect turn(350, 10) == 20 and turn(10, 350) == -20 and turn(90, 90) == 0
+expect between(at("a1"), at("e3")).map(spot => spot.label()) == ["b2", "c2", "d3"]
+
+test "a line has no gaps, stays straight, and is the same from both ends" (from: Spot, to: Spot) {
+  line = between(from, to)
+  expect line == between(to, from).reversed()
+  (dx, dy) = (to.x - from.x, to.y - from.y)
+  var last = from
+  for spot in line {
+    expect distance(last, spot) == 1
+    expect 2 * ((spot.x - from.x) * dy - (spot.y - from.y) * dx).abs() <= max(dx.abs(), dy.abs())
+    last = spot
+  }
+
+  expect distance(last, to) <= 1
+}

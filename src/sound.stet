@@ -1,0 +1,64 @@
+// How a noise gets to a listener, and what's left of it when it does.
+import ./ground { Bearing, Spot }
+
+// What an ear can tell about the sort of sound.
+pub type Kind = step | rustle | voice | chewing
+
+// How large a sound seems, from a hedgehog's own 1 up to 3.
+pub type Heft = Int where 1 <= it <= 3
+
+pub table Source | kind: Kind | volume: Size | heft: Heft {
+  grass_step     | :step      | 3            | 1
+  leaf_step      | :step      | 7            | 2
+  grass_rustle   | :rustle    | 7            | 1
+  leaf_rustle    | :rustle    | 11           | 3
+  snuffle        | :voice     | 6            | 1
+  bucket_snuffle | :voice     | 12           | 3
+  munch          | :chewing   | 5            | 1
+}
+
+// What really happened. A later noise has a greater id.
+pub data Noise { id: Size, beat: Size, source: Source, spot: Spot }
+
+// All that a listener has to go on. It doesn't say who made the noise, or where they stood.
+pub data Sound { id: Size, beat: Size, kind: Kind, heft: Heft, bearing: Bearing }
+
+// A noise loses one unit of volume for each square, and more for each obstacle on the way.
+pub fn loudness(source: Source, from: Spot, ear: Spot) -> Size {
+  max(source.volume - ground.distance(from, ear) - muffling(from, ear), 0)
+}
+
+fn muffling(from: Spot, to: Spot) -> Size {
+  ground.between(from, to).sum(spot => spot.terrain().muffling)
+}
+
+// How large a noise seems at the ear, or none if it doesn't get there. It takes a loudness of 3 to
+// seem heavier than a hedgehog, and 5 to seem as heavy as can be.
+pub fn heft_at(source: Source, from: Spot, ear: Spot) -> Heft? {
+  Heft.of(min(source.heft, loudness(source, from, ear).ceil_div(2)))
+}
+
+pub fn hear(noise: Noise, ear: Spot) -> Sound? {
+  // A noise is heard exactly when distance and obstacles leave some of it.
+  claim (result is not none) == (loudness(noise.source, noise.spot, ear) > 0)
+
+  // Nothing is heard from beyond its range, and nothing grows on the way.
+  claim if result is some(sound) {
+    ground.distance(noise.spot, ear) < noise.source.volume and sound.heft <= noise.source.heft
+  }
+
+  // A faint sound seems small, whatever made it.
+  claim if result is some(sound) {
+    2 * sound.heft - 1 <= loudness(noise.source, noise.spot, ear)
+  }
+
+  claim if result is some(sound) { sound.id == noise.id and sound.beat == noise.beat }
+
+  Sound {
+    id: noise.id,
+    beat: noise.beat,
+    kind: noise.source.kind,
+    heft: try heft_at(noise.source, noise.spot, ear),
+    bearing: ground.bearing(ear, noise.spot),
+  }
+}
