@@ -1,0 +1,86 @@
+// How one listener merges sounds into imagined animals.
+import ./ground
+import ./sound { Sound }
+
+pub const max_angle = 45      // between any two sounds of one animal, in degrees
+pub const max_gap = 2         // from one sound of an animal to its next, in beats
+pub const attention_span = 8  // A listener decides on an animal after this many beats.
+
+spec fn agree(a: Sound, b: Sound) -> Bool {
+  apart = (a.bearing - b.bearing).abs()
+  (apart <= max_angle or 360 - apart <= max_angle) and (a.beat - b.beat).abs() < attention_span
+}
+
+// Sounds that a listener takes to come from one creature, in the order that they were heard.
+pub type Animal { pub readonly sounds: List<Sound> }
+  claim @sounds.size > 0
+  // Noises merge only when their timing and direction agree.
+  claim every a in @sounds {
+    every b in @sounds { agree(a, b) }
+  }
+  claim every i in 1..@sounds.size { 0 <= @sounds[i].beat - @sounds[i - 1].beat <= max_gap }
+
+pub fn Animal.first(self) -> Sound { @sounds[0] }
+
+pub fn Animal.last(self) -> Sound { @sounds[@sounds.size - 1] }
+
+// The direction is compared with every sound, so that an animal can't creep right round the tent.
+fn Animal.fits(self, sound: Sound) -> Bool {
+  0 <= sound.beat - @last().beat <= max_gap
+    and @sounds.all(
+      earlier => ground.turn(earlier.bearing, sound.bearing).abs() <= max_angle
+        and (sound.beat - earlier.beat).abs() < attention_span
+    )
+}
+
+// True if no sound after this beat could join it.
+fn Animal.is_complete(self, beat: Size) -> Bool {
+  beat - @last().beat >= max_gap or beat - @first().beat >= attention_span - 1
+}
+
+// How many times a sound turns up in these animals.
+spec fn times_used(animals: [Animal], id: Int) -> Int {
+  animals.sum(animal => animal.sounds.count(sound => sound.id == id))
+}
+
+// The animals that a listener is still imagining. Sounds below `next_id` have had their turn.
+pub type Mind { pub readonly animals: List<Animal> = [], pub readonly next_id: Int = 0 }
+  // Each sound belongs to at most one imagined animal.
+  claim every id: Int {
+    times_used(@animals, id) <= if id < @next_id { 1 } else { 0 }
+  }
+
+pub fn Mind.new() -> Mind { Mind {} }
+
+// Adds a sound to the oldest animal that it agrees with, or else imagines a new one.
+pub fn Mind.notice(edit self, sound: Sound) {
+  require sound.id >= @next_id
+
+  // This sound is used once, and no other is added or lost.
+  claim every id: Int {
+    times_used(@animals, id) == times_used(old @animals, id) + if id == sound.id { 1 } else { 0 }
+  }
+
+  claim @next_id == sound.id + 1
+
+  match @animals.find_where(animal => animal.fits(sound)) {
+    some(index) => @animals[index].sounds.push(sound)
+    none => @animals.push(Animal { sounds: [sound] })
+  }
+
+  @next_id = sound.id + 1
+}
+
+// Call this at the end of each beat. It hands over the animals that can grow no more.
+pub fn Mind.conclude(edit self, beat: Size) -> List<Animal> {
+  // A sound that's handed over is gone from the mind, and can't come back.
+  claim every id: Int {
+    times_used(result, id) + times_used(@animals, id) == times_used(old @animals, id)
+  }
+
+  claim @next_id == old @next_id
+
+  complete = @animals.filter(animal => animal.is_complete(beat))
+  @animals.retain(animal => not animal.is_complete(beat))
+  complete
+}
