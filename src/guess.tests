@@ -1,0 +1,38 @@
+import ./ground { Bearing }
+import ./sound { Heft, Kind }
+
+fn heard(kind: Kind, heft: Heft, beat: Size = 0, bearing: Bearing = 0) -> Sound {
+  Sound { id: 0, beat, kind, heft, bearing }
+}
+
+fn strides_in(rustles: [(Size, Bearing)]) -> Int {
+  judge(rustles.map(((beat, bearing)) => heard(:rustle, 1, beat, bearing))).strides
+}
+
+test "the deepest voice and the heaviest tread add up, and repeating them adds nothing" {
+  expect judge([heard(:step, 1)]).creature() == :mouse
+  expect judge([heard(:step, 1), heard(:voice, 1)]).creature() == :hedgehog
+  expect judge([heard(:voice, 3), heard(:voice, 3), heard(:chewing, 1)]).creature() == :raccoon
+  expect judge([heard(:step, 2), heard(:voice, 3)]).creature() == :badger
+  expect judge([heard(:rustle, 3), heard(:step, 2), heard(:voice, 3)]).creature() == :boar
+}
+
+test "a stride makes a bear, and two make something enormous" {
+  bear = [heard(:voice, 3), heard(:rustle, 3, 0, 10), heard(:rustle, 3, 1, 20)]
+  expect judge(bear[..]).creature() == :bear
+  expect judge(bear[..] + [heard(:rustle, 1, 2, 30)]).creature() == :enormous
+}
+
+test "strides are rustles a beat apart, each further round the same way" {
+  expect strides_in([(0, 350), (1, 358), (2, 6)]) == 2
+  expect strides_in([(0, 40), (1, 30), (2, 20), (3, 10)]) == 3
+  expect strides_in([(0, 10), (1, 30), (2, 10), (3, 30)]) == 1
+  expect strides_in([(0, 10), (1, 17)]) == 0
+  expect strides_in([(0, 10), (0, 30)]) == 0
+  expect strides_in([(0, 10), (2, 30)]) == 0
+  expect judge([heard(:step, 2, 0, 10), heard(:step, 2, 1, 30)]).strides == 0
+}
+
+test "a rustle out of turn doesn't spoil a stride" {
+  expect strides_in([(0, 10), (1, 45), (1, 20), (2, 5), (2, 30)]) == 2
+}
