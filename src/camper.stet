@@ -1,0 +1,97 @@
+// A camper, who lies in a tent, listens, and acts on a guess.
+import ./ground { Bearing, Spot }
+import ./guess { Creature, Guess }
+import ./mind { Animal, Mind }
+import ./sound { Noise }
+
+// How many beats each reaction lasts.
+pub const search_time = 8
+pub const hiding_time = 15
+pub const flight_time = 40
+
+// The smallest creature that brings out each reaction.
+pub table Person | title: Str | searches_for: Creature | hides_from: Creature
+    | flees_from: Creature {
+  priya | "Priya" | :raccoon  | :badger | :boar
+  gus   | "Gus"   | :hedgehog | :boar   | :bear
+  marge | "Marge" | :raccoon  | :boar   | :enormous
+  dot   | "Dot"   | :hedgehog | :bear   | :enormous
+}
+
+pub type Mood =
+  | listening
+  | searching(toward: Bearing, until: Int)
+  | hiding(until: Int)
+  | fled(until: Int)
+
+// `carry_on` is for a camper who is already doing something at least as drastic.
+pub type Reaction = shrug | search | hide | flee | carry_on
+
+pub data Verdict { animal: Animal, guess: Guess, reaction: Reaction }
+
+pub type Camper {
+  pub readonly person: Person,
+  pub readonly tent: Spot,
+  pub readonly mood: Mood = :listening,
+  mind: Mind = Mind.new(),
+}
+
+pub fn Camper.new(person: Person, tent: Spot) -> Camper { Camper { person, tent } }
+
+// This is the only way for anything to get into a camper's mind.
+pub fn Camper.listen(edit self, noise: Noise) {
+  // A noise that doesn't reach the tent leaves no trace.
+  claim if sound.loudness(noise.source, noise.spot, @tent) == 0 { identical(self, old self) }
+
+  if @mood is :fled(_) { return }
+  if sound.hear(noise, @tent) is some(heard) { @mind.notice(heard) }
+}
+
+// Ends a reaction whose time is up, and returns the mood that ended.
+pub fn Camper.settle(edit self, beat: Size) -> Mood? {
+  match @mood {
+    :listening => none
+    :searching(_, until) | :hiding(until) | :fled(until) => if beat >= until {
+      replace(edit @mood, :listening)
+    } else {
+      none
+    }
+  }
+}
+
+// Makes a guess at each animal that has been heard out, and acts on it.
+pub fn Camper.think(edit self, beat: Size) -> List<Verdict> {
+  // A camper who has heard nothing does nothing.
+  claim if (old @mind).animals.is_empty() { result.is_empty() and @mood == old @mood }
+
+  var verdicts = List<Verdict>()
+  for animal in @mind.conclude(beat) {
+    opinion = guess.judge(animal.sounds)
+    reaction = reaction_in(@mood, @person.urge(opinion.size()))
+    match reaction {
+      :search => @mood = :searching(animal.last().bearing, beat + search_time)
+      :hide => @mood = :hiding(beat + hiding_time)
+      :flee => @mood = :fled(beat + flight_time)
+      :shrug | :carry_on => {}
+    }
+
+    verdicts.push(Verdict { animal, guess: opinion, reaction })
+  }
+
+  verdicts
+}
+
+// What this person would do about an animal of this size, if they were lying calmly in the tent.
+fn Person.urge(self, size: Size) -> Reaction {
+  if size >= @flees_from.min_size { return :flee }
+  if size >= @hides_from.min_size { return :hide }
+  if size >= @searches_for.min_size { :search } else { :shrug }
+}
+
+fn reaction_in(mood: Mood, urge: Reaction) -> Reaction {
+  match (mood, urge) {
+    (:fled(_), _) => :carry_on
+    (:listening, _) | (_, :flee | :hide) => urge
+    else => :carry_on
+  }
+}
