@@ -1,20 +1,32 @@
 // The game itself. Players give their hedgehogs plans, and at each beat every hedgehog takes one
 // action.
+import ./camper { Camper, Person }
 import ./event { Event, Snag }
 import ./ground { Spot, Terrain }
+import ./mind { Animal }
 import ./plan { Action, Goal }
+import ./sound { Noise, Source }
 
 pub data Hedgehog { spot: Spot = ground.burrow, plan: List<Action> = [] }
 
 // What a player can tell a hedgehog. It takes effect between two beats.
 pub type Order = add_to_plan(List<Action>) | stop
 
+// Who really made a noise. The campers never see this.
+data Maker { name: Text, beat: Size }
+
 pub type Camp {
-  pub readonly beat: Int = 0,
+  pub readonly beat: Size = 0,
   pub readonly hedgehogs: Map<Text, Hedgehog> = Map(),  // in the order in which they came
+  pub readonly campers: List<Camper>,
+  next_noise: Size = 0,
+  // by the noise's id, for as long as a camper may be pondering it
+  makers: Map<Size, Maker> = Map(),
 }
 
-pub fn Camp.new() -> Camp { Camp {} }
+pub fn Camp.new() -> Camp {
+  Camp { campers: Person.all.map(person => Camper.new(person, ground.pitches[Int(person)])) }
+}
 
 pub fn Camp.join(edit self, name: Str) { @hedgehogs[name] = Hedgehog {} }
 
@@ -47,25 +59,47 @@ pub fn Camp.tick(edit self) -> List<Event> {
   var events = List<Event>()
   @beat += 1
   for name in @hedgehogs.keys() { @follow_plan(name, edit events) }
+  for index in 0..@campers.size { @let_camper_think(index, edit events) }
 
+  forgotten = @beat - mind.attention_span
+  @makers.retain((_, maker) => maker.beat > forgotten)
   events
+}
+
+fn Camp.let_camper_think(edit self, index: Size, edit events: List<Event>) {
+  person = @campers[index].person
+  if @campers[index].settle(@beat) is some(ended) { events.push(:settled(person, ended)) }
+  for verdict in @campers[index].think(@beat) {
+    events.push(:guessed(person, verdict, @makers_of(verdict.animal)))
+  }
+}
+
+fn Camp.makers_of(self, animal: Animal) -> List<Text> {
+  var names = Set<Text>()
+  for heard in animal.sounds {
+    names.add((@makers.get(heard.id) else panic("a maker is kept for an attention span")).name)
+  }
+
+  names.keys()
 }
 
 fn Camp.follow_plan(edit self, name: Str, edit events: List<Event>) {
   action = copy (@hedgehog(name).plan.first() else return)
-  progress = @act(name, action) catch snag {
+  progress = @act(name, action, edit events) catch snag {
     @hedgehog(name).plan.clear()
     return events.push(:snagged(name, snag))
   }
 
   edit hedgehog = @hedgehog(name)
   if progress is :done { _ = hedgehog.plan.remove(0) }
-  if hedgehog.plan.is_empty() { events.push(:finished(name, hedgehog.spot)) }
+  if hedgehog.plan.is_empty() and action is :step(_) | :go(_) | :wait {
+    events.push(:finished(name, hedgehog.spot))
+  }
 }
 
 type Progress = done | under_way
 
-fn Camp.act(edit self, name: Str, action: Action) -> Progress fails Snag {
+fn Camp.act(edit self, name: Str, action: Action, edit events: List<Event>) -> Progress fails Snag {
   here = @hedgehog(name).spot
   match action {
     :step(heading) => @walk(name, here.step(heading) else fail Snag.blocked)
@@ -77,12 +111,29 @@ fn Camp.act(edit self, name: Str, action: Action) -> Progress fails Snag {
       if not goals.has(next) { return :under_way }
     }
     :wait => {}
+    :snuffle => @perform(name, :snuffle, edit events)
+    :rustle => @perform(name, sound.rustle_on(here.terrain()), edit events)
   }
 
   :done
 }
 
-fn Camp.walk(edit self, name: Str, to: Spot) { @hedgehog(name).spot = to }
+fn Camp.walk(edit self, name: Str, to: Spot) {
+  @hedgehog(name).spot = to
+  @make_noise(name, sound.step_on(to.terrain()))
+}
+
+fn Camp.perform(edit self, name: Str, source: Source, edit events: List<Event>) {
+  @make_noise(name, source)
+  events.push(:performed(name, source))
+}
+
+fn Camp.make_noise(edit self, name: Str, source: Source) {
+  noise = Noise { id: @next_noise, beat: @beat, source, spot: @hedgehog(name).spot }
+  @next_noise += 1
+  @makers[noise.id] = Maker { name, beat: @beat }
+  for edit listener in @campers { listener.listen(noise) }
+}
 
 fn spots_of(goal: Goal) -> List<Spot> {
   match goal {

@@ -1,4 +1,4 @@
-import ./helpers { at, camp_with, give, play, run }
+import ./helpers { at, camp_with, give, guesses, place, play, run }
 
 test "hedgehogs each take one action a beat, in the order given" {
   var game = camp_with(["ann", "bo"])
@@ -13,6 +13,7 @@ test "hedgehogs each take one action a beat, in the order given" {
 test "a hedgehog finds the nearest leaves, and its way home" {
   var game = camp_with(["ann"])
   expect play(edit game, "ann", "go u9, go leaves") == [:finished("ann", at("v7"))]
+  place(edit game, "ann", "wait")  // The campers heard that step into the leaves.
   expect play(edit game, "ann", "go burrow, go burrow") == [:finished("ann", ground.burrow)]
 }
 
@@ -28,4 +29,39 @@ test "a full plan takes no more actions until it's stopped" {
   expect game.obey("ann", :add_to_plan([:wait])) == [:snagged("ann", :plan_too_long)]
   expect game.obey("ann", :stop) == [:finished("ann", ground.burrow)]
   give(edit game, "ann", "wait 60")
+}
+
+test "steps are heavier in dry leaves" {
+  var game = camp_with(["ann"])
+  place(edit game, "ann", "go g4")
+  expect guesses(play(edit game, "ann", "n, s, wait 2"), :priya) == []
+  expect guesses(play(edit game, "ann", "e, s, wait 2"), :priya) == [(:hedgehog, :shrug)]
+}
+
+test "three hedgehogs who rustle in turn are a long stride, and all at once are not" {
+  var game = camp_with(["ann", "bo", "cy"])
+  for (name, spot) in [("ann", "h3"), ("bo", "h4"), ("cy", "h5")] {
+    place(edit game, name, "go {spot}")
+  }
+
+  for name in ["ann", "bo", "cy"] { give(edit game, name, "rustle") }
+  expect guesses(run(edit game, 15), :priya) == [(:raccoon, :search)]
+
+  give(edit game, "ann", "rustle, snuffle")
+  give(edit game, "bo", "wait, rustle")
+  give(edit game, "cy", "wait 2, rustle")
+  events = run(edit game, 5)
+  expect guesses(events, :priya) == [(:bear, :flee)]
+  expect events.any(event => event is :guessed(:priya, _, ["ann", "bo", "cy"]))
+  expect guesses(events, :marge) == [(:mouse, :shrug)]  // from ten squares away
+  expect guesses(events, each(Person.gus, Person.dot)) == []
+}
+
+test "noises from two sides of a tent are two small animals" {
+  var game = camp_with(["ann", "bo"])
+  place(edit game, "ann", "go h4")
+  place(edit game, "bo", "go d7")
+  give(edit game, "ann", "rustle")
+  give(edit game, "bo", "snuffle")
+  expect guesses(run(edit game, 3), :priya) == [(:raccoon, :search), (:mouse, :carry_on)]
 }

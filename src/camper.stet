@@ -1,5 +1,5 @@
 // A camper, who lies in a tent, listens, and acts on a guess.
-import ./ground { Bearing, Spot }
+import ./ground { Bearing, Pitch }
 import ./guess { Creature, Guess }
 import ./mind { Animal, Mind }
 import ./sound { Noise }
@@ -31,20 +31,20 @@ pub data Verdict { animal: Animal, guess: Guess, reaction: Reaction }
 
 pub type Camper {
   pub readonly person: Person,
-  pub readonly tent: Spot,
+  pub readonly pitch: Pitch,
   pub readonly mood: Mood = :listening,
   mind: Mind = Mind.new(),
 }
 
-pub fn Camper.new(person: Person, tent: Spot) -> Camper { Camper { person, tent } }
+pub fn Camper.new(person: Person, pitch: Pitch) -> Camper { Camper { person, pitch } }
 
 // This is the only way for anything to get into a camper's mind.
 pub fn Camper.listen(edit self, noise: Noise) {
   // A noise that doesn't reach the tent leaves no trace.
-  claim if sound.loudness(noise.source, noise.spot, @tent) == 0 { identical(self, old self) }
+  claim if sound.loudness(noise.source, noise.spot, @pitch.tent) == 0 { identical(self, old self) }
 
   if @mood is :fled(_) { return }
-  if sound.hear(noise, @tent) is some(heard) { @mind.notice(heard) }
+  if sound.hear(noise, @pitch.tent) is some(heard) { @mind.notice(heard) }
 }
 
 // Ends a reaction whose time is up, and returns the mood that ended.

@@ -23,7 +23,7 @@ test "each camper has their own nerve" {
 }
 
 test "a larger animal turns a search into hiding, and a smaller one changes nothing" {
-  var gus = Camper.new(:gus, at("d4"))
+  var gus = Camper.new(:gus, ground.pitches[0])
   expect gus.startle(0, [:grass_step]) == []
   expect gus.startle(3, [:snuffle]) == [:shrug]
   expect gus.startle(6, [:leaf_rustle]) == [:search]
@@ -36,7 +36,7 @@ test "a larger animal turns a search into hiding, and a smaller one changes noth
 }
 
 test "another scare keeps a camper hiding for longer" {
-  var gus = Camper.new(:gus, at("d4"))
+  var gus = Camper.new(:gus, ground.pitches[0])
   for beat in [0, 10] {
     expect gus.startle(beat, [:leaf_rustle, :bucket_snuffle]) == [:hide]
   }
@@ -45,14 +45,14 @@ test "another scare keeps a camper hiding for longer" {
 }
 
 test "a camper who has fled hears nothing" {
-  var priya = Camper.new(:priya, at("d4"))
+  var priya = Camper.new(:priya, ground.pitches[0])
   expect priya.startle(0, [:leaf_rustle, :bucket_snuffle]) == [:flee]
   expect priya.startle(5, [:leaf_rustle, :bucket_snuffle]) == []
   expect priya.mood == :fled(42)
 }
 
 test "a beast behind the washhouse goes unheard" {
-  var priya = Camper.new(:priya, at("w3"))
+  var priya = Camper.new(:priya, ground.pitches[1])
   priya.listen(Noise { id: 0, beat: 0, source: :bucket_snuffle, spot: at("p3") })
   expect priya.think(2).is_empty()
 }

@@ -60,6 +60,16 @@ fn terrain_for(symbol: u8) -> Terrain {
 
 pub const burrow = Spot { x: 12, y: 7 }
 
+// A place for a tent, and for the snacks that are left outside it.
+pub data Pitch { tent: Spot, hamper: Spot }
+
+pub const pitches: [Pitch; 4] = [
+  Pitch { tent: Spot { x: 3, y: 3 }, hamper: Spot { x: 4, y: 3 } },
+  Pitch { tent: Spot { x: 22, y: 2 }, hamper: Spot { x: 22, y: 3 } },
+  Pitch { tent: Spot { x: 2, y: 12 }, hamper: Spot { x: 3, y: 13 } },
+  Pitch { tent: Spot { x: 22, y: 12 }, hamper: Spot { x: 21, y: 12 } },
+]
+
 // Every spot, in reading order.
 pub fn spots() -> List<Spot> {
   List.filled_by(width * height, index => Spot { x: index % width, y: index / width })

@@ -68,3 +68,11 @@ test "a line has no gaps, stays straight, and is the same from both ends" (from:
 
   expect distance(last, to) <= 1
 }
+
+test "each tent on the map has a pitch, with its hamper beside it" {
+  expect Set.of(pitches.map(pitch => pitch.tent))
+    == Set.of(spots().filter(spot => spot.terrain() is :tent))
+  expect pitches.all(
+    pitch => distance(pitch.tent, pitch.hamper) == 1 and pitch.hamper.terrain() is :grass
+  )
+}

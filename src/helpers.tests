@@ -1,7 +1,9 @@
 // Ways for tests to set up a camp and play it.
 import ./camp { Camp }
+import ./camper { Person, Reaction }
 import ./event { Event }
 import ./ground { Spot }
+import ./guess { Creature }
 import ./plan
 
 pub fn at(label: Str) -> Spot { ground.parse_spot(label) else panic("not a spot") }
@@ -28,4 +30,19 @@ pub fn play(edit game: Camp, name: Str, actions: Str) -> List<Event> {
   var events = List<Event>()
   while not game.hedgehog(name).plan.is_empty() { events.append(game.tick()) }
   events
+}
+
+// What one camper took each animal for, and did about it.
+pub fn guesses(events: [Event], person: Person) -> List<(Creature, Reaction)> {
+  events.filter_map(event => {
+    :guessed(who, verdict, _) = event else return none
+    if who == person { (verdict.guess.creature(), verdict.reaction) } else { none }
+  })
+}
+
+// Walks a hedgehog somewhere, and waits until every camper has calmed down.
+pub fn place(edit game: Camp, name: Str, actions: Str) {
+  _ = play(edit game, name, actions)
+  _ = run(edit game, 3)
+  while game.campers.any(camper => camper.mood is not :listening) { _ = game.tick() }
 }

@@ -39,6 +39,18 @@ test "a plan takes a beat for each action, and others see where it led" with sce
   })
 }
 
+test "a camper's guess can outlast the hedgehog who caused it" with scenarios {
+  with_server(() => {
+    join("ann")
+    join("bo")
+    _ = send("bo", "go g4, wait 5, snuffle\n")
+    scenarios.wait_for(30s, () => receive("bo").contains("You snuffle"))
+    close("bo")
+    wait(5s)
+    expect send("ann", "who\n").ends_with("bo wanders off into the night.\nann is at m8.\n")
+  })
+}
+
 test "a name is taken until its connection drops" with scenarios {
   with_server(() => {
     join("ann")

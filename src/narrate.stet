@@ -1,7 +1,11 @@
 // Puts the camp's events into words, and decides who is told.
+import ./camper { Mood, Person, Verdict }
 import ./event { Event, Snag }
 import ./ground { Terrain }
+import ./guess { Creature, Guess }
 import ./plan
+import ./sound { Source }
+import ./words
 
 pub type Audience = everyone | only(List<Text>)
 pub data Notice { audience: Audience, text: Text }
@@ -10,6 +14,19 @@ pub fn notice(event: Event) -> Notice {
   match event {
     :finished(name, spot) => to(name, "You're at {spot.label()}, {footing(spot.terrain())}.")
     :snagged(name, snag) => to(name, excuse(snag))
+    :performed(name, source) => to(name, performance(source))
+    :guessed(person, verdict, makers) => Notice {
+      audience: match verdict.reaction {
+        :search | :hide | :flee => :everyone
+        :shrug => :only(makers)
+        :carry_on => :only([])
+      },
+      text: "* {hearing(person, verdict)}\n  {response(person, verdict)}",
+    }
+    :settled(person, ended) => Notice {
+      audience: :everyone,
+      text: "* {person.title} {calming(ended)}",
+    }
   }
 }
 
@@ -28,5 +45,58 @@ fn excuse(snag: Snag) -> Text {
   match snag {
     :blocked => "There's no way through, so you stop."
     :plan_too_long => "You can't remember more than {plan.max_actions} actions. Try: stop"
+  }
+}
+
+table performance(source: Source) -> Str {
+  :grass_step     => "You patter."
+  :leaf_step      => "You crunch."
+  :grass_rustle   => "You rustle. Swish, swish."
+  :leaf_rustle    => "You thrash about in the dry leaves. CRASH, CRACKLE."
+  :snuffle        => "You snuffle. Snf, snf."
+  :bucket_snuffle => "You snuffle into the bucket. HWOOORRGH."
+  :munch          => "You munch."
+}
+
+fn hearing(person: Person, verdict: Verdict) -> Text {
+  noises = words.noises(verdict.animal.sounds, verdict.guess)
+  direction = words.direction(verdict.animal.last().bearing)
+  "{person.title} hears {noises} to the {direction}. [{sum(verdict.guess)}]"
+}
+
+// Shows the working, so that players can see what their act lacks.
+fn sum(opinion: Guess) -> Text {
+  strides = if opinion.strides > 0 { " + strides {2 * opinion.strides}" } else { "" }
+  "size {opinion.size()}: voice {opinion.voice} + tread {opinion.tread}{strides}"
+}
+
+fn response(person: Person, verdict: Verdict) -> Text {
+  deed = match verdict.reaction {
+    :shrug => "rolls over."
+    :search => "gropes for the flashlight!"
+    :hide => "hides in the sleeping bag!"
+    :flee => "bolts for the car!"
+    :carry_on => "has other worries."
+  }
+
+  "\"{remark(verdict.guess.creature())}\" {person.title} {deed}"
+}
+
+table remark(creature: Creature) -> Str {
+  :mouse    => "Only a mouse."
+  :hedgehog => "Sounds like a hedgehog."
+  :raccoon  => "Is that a raccoon?"
+  :badger   => "That's a badger, at least."
+  :boar     => "Nobody said there were wild boar here."
+  :bear     => "Surely that was a bear."
+  :enormous => "That is too big to be a bear."
+}
+
+fn calming(ended: Mood) -> Str {
+  match ended {
+    :searching(_, _) => "clicks off the flashlight."
+    :hiding(_) => "peeks out of the sleeping bag, and listens."
+    :fled(_) => "creeps back from the car, and listens."
+    :listening => panic("listening never runs out")
   }
 }

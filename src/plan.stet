@@ -6,7 +6,7 @@ pub const max_actions = 60
 pub type Goal = spot(Spot) | leaves | bush | burrow
 
 // An action takes one beat, except for `go`, which lasts until the hedgehog arrives.
-pub type Action = step(Heading) | go(Goal) | wait
+pub type Action = step(Heading) | go(Goal) | wait | snuffle | rustle
 
 // A line that makes no sense, with what to tell the player.
 pub data Mistake { advice: Text }
@@ -47,6 +47,8 @@ fn parse_phrase(phrase: Str) -> (Action, Int)? {
 fn parse_verb(word: Str) -> Action? {
   match word {
     "wait" => :wait
+    "snuffle" => :snuffle
+    "rustle" => :rustle
     else => :step(try parse_heading(word))
   }
 }

@@ -1,5 +1,5 @@
 // How a noise gets to a listener, and what's left of it when it does.
-import ./ground { Bearing, Spot }
+import ./ground { Bearing, Spot, Terrain }
 
 // What an ear can tell about the sort of sound.
 pub type Kind = step | rustle | voice | chewing
@@ -15,6 +15,14 @@ pub table Source | kind: Kind | volume: Size | heft: Heft {
   snuffle        | :voice     | 6            | 1
   bucket_snuffle | :voice     | 12           | 3
   munch          | :chewing   | 5            | 1
+}
+
+pub fn step_on(terrain: Terrain) -> Source {
+  if terrain is :leaves { :leaf_step } else { :grass_step }
+}
+
+pub fn rustle_on(terrain: Terrain) -> Source {
+  if terrain is :leaves { :leaf_rustle } else { :grass_rustle }
 }
 
 // What really happened. A later noise has a greater id.

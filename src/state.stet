@@ -72,7 +72,7 @@ pub fn State.take_outbox(edit self, name: Str) -> Outbox {
 }
 
 fn State.tell(edit self, edit tx: Tx, name: Str, line: Str) {
-  edit outbox = @outboxes.at_to_edit(name)
+  edit outbox = @outboxes.get_to_edit(name) else return  // A noise can outlast its maker's visit.
   if outbox.is_last { return }
   outbox.is_last = outbox.text.size + line.size > max_outbox_size
   outbox.text.add(if outbox.is_last { "You fell too far behind. Goodbye.\n" } else { "{line}\n" })

@@ -1,12 +1,17 @@
 // The screens that a player can ask for.
 import ./camp { Camp }
+import ./camper { Camper }
 import ./ground { Spot }
 import ./narrate
+import ./sound
+import ./words
 
 pub const help = """
   Each action takes one beat. Chain them with commas, and add a number to repeat one.
     n s e w ne nw se sw   take a step
     go PLACE              walk to a spot such as h4, or to leaves, bush or burrow
+    snuffle               use your voice
+    rustle                stamp about, which is far heavier in dry leaves
     wait                  keep quiet for a beat
   These happen at once:
     stop                  forget your plan
@@ -17,6 +22,7 @@ pub const help = """
 const legend: List<Text> = [
   "@ you",
   "& other hedgehogs",
+  "P G M D tents",
   "O burrow",
   "% dry leaves",
   "* bush",
@@ -27,12 +33,35 @@ const legend: List<Text> = [
 
 pub fn look(game: Camp, name: Str) -> Text {
   here = game.hedgehog(name).spot
-  "{map(game, here)}You're at {here.label()}, {narrate.footing(here.terrain())}.\n"
+  campers = game.campers.map(camper => status(camper, game.beat) + earshot(camper, here)).join("")
+  "{map(game, here)}{campers}You're at {here.label()}, {narrate.footing(here.terrain())}.\n"
+}
+
+fn status(camper: Camper, beat: Size) -> Text {
+  doing = match camper.mood {
+    :listening => "is listening"
+    :searching(toward, _) => "has a flashlight, pointing {words.direction(toward)}"
+    :hiding(until) => "is hiding for {(until - beat).with_noun("beat", "beats")}"
+    :fled(until) => "has fled for {(until - beat).with_noun("beat", "beats")}"
+  }
+
+  person = camper.person
+  nerve = "Hides at size {person.hides_from.min_size}, flees at {person.flees_from.min_size}."
+  "{person.title.pad_end(5)} {doing}. {nerve}\n"
+}
+
+// How large the best that can be done on this spot would seem to a camper.
+fn earshot(camper: Camper, here: Spot) -> Text {
+  tent = camper.pitch.tent
+  voice = sound.heft_at(:bucket_snuffle, here, tent) else return ""
+  tread = sound.heft_at(sound.rustle_on(here.terrain()), here, tent) else 0
+  "      From here (bearing {ground.bearing(tent, here)}), a rustle is tread {tread} and a bucket is voice {voice}.\n"
 }
 
 fn map(game: Camp, here: Spot) -> Text {
   var marks = Map<Spot, Text>()  // A later mark covers an earlier one.
   marks[ground.burrow] = "O"
+  for camper in game.campers { marks[camper.pitch.tent] = camper.person.title[..1] }
   for _, hedgehog in game.hedgehogs { marks[hedgehog.spot] = "&" }
   marks[here] = "@"
 

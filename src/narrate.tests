@@ -1,0 +1,24 @@
+import ./helpers { camp_with, play, run }
+
+test "everyone hears of a scare, and only those who made it hear of a shrug" {
+  var game = camp_with(["ann", "bo"])
+  _ = play(edit game, "ann", "go g4, wait 9, snuffle")
+  expect run(edit game, 2).map(notice) == [
+    Notice {
+      audience: :only(["ann"]),
+      text: "* Priya hears snuffling to the east. [size 1: voice 1 + tread 0]\n  \"Only a mouse.\" Priya rolls over.",
+    },
+  ]
+
+  _ = play(edit game, "ann", "e, rustle, snuffle")
+  expect run(edit game, 2).map(notice) == [
+    Notice {
+      audience: :only(["ann"]),
+      text: "* Marge hears a light rustle to the northeast. [size 1: voice 0 + tread 1]\n  \"Only a mouse.\" Marge rolls over.",
+    },
+    Notice {
+      audience: :everyone,
+      text: "* Priya hears heavy steps, a great crashing and snuffling to the east. [size 4: voice 1 + tread 3]\n  \"That's a badger, at least.\" Priya hides in the sleeping bag!",
+    },
+  ]
+}
