@@ -7,7 +7,11 @@ import ./mind { Animal }
 import ./plan { Action, Goal }
 import ./sound { Noise, Source }
 
-pub data Hedgehog { spot: Spot = ground.burrow, plan: List<Action> = [] }
+pub data Hedgehog {
+  spot: Spot = ground.burrow,
+  plan: List<Action> = [],
+  wears_bucket: Bool = false,
+}
 
 // What a player can tell a hedgehog. It takes effect between two beats.
 pub type Order = add_to_plan(List<Action>) | stop
@@ -19,6 +23,7 @@ pub type Camp {
   pub readonly beat: Size = 0,
   pub readonly hedgehogs: Map<Text, Hedgehog> = Map(),  // in the order in which they came
   pub readonly campers: List<Camper>,
+  pub readonly buckets: List<Spot> = ground.buckets,  // those that nobody is wearing
   next_noise: Size = 0,
   // by the noise's id, for as long as a camper may be pondering it
   makers: Map<Size, Maker> = Map(),
@@ -30,7 +35,10 @@ pub fn Camp.new() -> Camp {
 
 pub fn Camp.join(edit self, name: Str) { @hedgehogs[name] = Hedgehog {} }
 
-pub fn Camp.leave(edit self, name: Str) { @hedgehogs.retain((other, _) => other != name) }
+pub fn Camp.leave(edit self, name: Str) {
+  _ = @drop_bucket(name)
+  @hedgehogs.retain((other, _) => other != name)
+}
 
 pub fn Camp.hedgehog(self, name: Str) -> edit Hedgehog {
   @hedgehogs.get(name) else panic("only a player who has joined can act")
@@ -104,14 +112,28 @@ fn Camp.act(edit self, name: Str, action: Action, edit events: List<Event>) -> P
   match action {
     :step(heading) => @walk(name, here.step(heading) else fail Snag.blocked)
     :go(goal) => {
-      goals = spots_of(goal)
+      goals = @spots_of(goal)
+      if goal is :bucket and @hedgehog(name).wears_bucket { return :done }
+      if goals.is_empty() { fail Snag.buckets_all_taken }
       if goals.has(here) { return :done }
       next = ground.next_step(here, goals) else fail Snag.blocked
       @walk(name, next)
       if not goals.has(next) { return :under_way }
     }
     :wait => {}
-    :snuffle => @perform(name, :snuffle, edit events)
+    :wear => {
+      @wear_bucket(name)
+      events.push(:wore_bucket(name))
+    }
+    :drop => if @drop_bucket(name) {
+      events.push(:dropped_bucket(name))
+    } else {
+      fail Snag.no_bucket_here
+    }
+    :snuffle => {
+      is_in_bucket = @hedgehog(name).wears_bucket or @buckets.has(here)
+      @perform(name, if is_in_bucket { :bucket_snuffle } else { :snuffle }, edit events)
+    }
     :rustle => @perform(name, sound.rustle_on(here.terrain()), edit events)
   }
 
@@ -121,6 +143,19 @@ fn Camp.act(edit self, name: Str, action: Action, edit events: List<Event>) -> P
 fn Camp.walk(edit self, name: Str, to: Spot) {
   @hedgehog(name).spot = to
   @make_noise(name, sound.step_on(to.terrain()))
+}
+
+fn Camp.wear_bucket(edit self, name: Str) fails Snag {
+  if @hedgehog(name).wears_bucket { return }
+  _ = @buckets.remove(@buckets.find(@hedgehog(name).spot) else fail Snag.no_bucket_here)
+  @hedgehog(name).wears_bucket = true
+}
+
+// Returns false if there was none to drop.
+fn Camp.drop_bucket(edit self, name: Str) -> Bool {
+  had_bucket = replace(edit @hedgehog(name).wears_bucket, false)
+  if had_bucket { @buckets.push(@hedgehog(name).spot) }
+  had_bucket
 }
 
 fn Camp.perform(edit self, name: Str, source: Source, edit events: List<Event>) {
@@ -135,9 +170,10 @@ fn Camp.make_noise(edit self, name: Str, source: Source) {
   for edit listener in @campers { listener.listen(noise) }
 }
 
-fn spots_of(goal: Goal) -> List<Spot> {
+fn Camp.spots_of(self, goal: Goal) -> List<Spot> {
   match goal {
     :spot(spot) => [spot]
+    :bucket => @buckets
     :leaves => covered_by(:leaves)
     :bush => covered_by(:bush)
     :burrow => [ground.burrow]

@@ -65,3 +65,28 @@ test "noises from two sides of a tent are two small animals" {
   give(edit game, "bo", "snuffle")
   expect guesses(run(edit game, 3), :priya) == [(:raccoon, :search), (:mouse, :carry_on)]
 }
+
+test "a bucket deepens a voice, where it lies or wherever it's worn" {
+  var game = camp_with(["ann"])
+  place(edit game, "ann", "go bucket")
+  expect play(edit game, "ann", "snuffle").has(:performed("ann", :bucket_snuffle))
+  place(edit game, "ann", "wear, go k5, go h4")
+  expect guesses(play(edit game, "ann", "snuffle, rustle, wait 2"), :priya) == [(:boar, :flee)]
+  expect play(edit game, "ann", "drop, e, snuffle").has(:performed("ann", :snuffle))
+}
+
+test "one bucket fits one hedgehog, and stays behind when that one leaves" {
+  var game = camp_with(["ann", "bo"])
+  for name in ["ann", "bo"] { give(edit game, name, "go k5, wear") }
+  expect run(edit game, 4) == [:wore_bucket("ann"), :snagged("bo", :no_bucket_here)]
+  _ = play(edit game, "ann", "s")
+  game.leave("ann")
+  expect play(edit game, "bo", "s, wear").has(:wore_bucket("bo"))
+  expect game.buckets.size == 2
+}
+
+test "a hedgehog is told when there's no bucket left to go to" {
+  var game = camp_with(["ann", "bo", "cy", "di"])
+  for name in ["ann", "bo", "cy"] { place(edit game, name, "go bucket, wear") }
+  expect play(edit game, "di", "go bucket") == [:snagged("di", :buckets_all_taken)]
+}

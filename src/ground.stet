@@ -60,6 +60,9 @@ fn terrain_for(symbol: u8) -> Terrain {
 
 pub const burrow = Spot { x: 12, y: 7 }
 
+// Where the buckets lie at dusk.
+pub const buckets: List<Spot> = [Spot { x: 10, y: 4 }, Spot { x: 17, y: 6 }, Spot { x: 11, y: 10 }]
+
 // A place for a tent, and for the snacks that are left outside it.
 pub data Pitch { tent: Spot, hamper: Spot }
 

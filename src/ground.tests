@@ -76,3 +76,5 @@ test "each tent on the map has a pitch, with its hamper beside it" {
     pitch => distance(pitch.tent, pitch.hamper) == 1 and pitch.hamper.terrain() is :grass
   )
 }
+
+expect buckets.all(spot => spot.terrain() is :grass)

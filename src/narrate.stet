@@ -15,6 +15,8 @@ pub fn notice(event: Event) -> Notice {
     :finished(name, spot) => to(name, "You're at {spot.label()}, {footing(spot.terrain())}.")
     :snagged(name, snag) => to(name, excuse(snag))
     :performed(name, source) => to(name, performance(source))
+    :wore_bucket(name) => to(name, "You wear the bucket like a very large hat.")
+    :dropped_bucket(name) => to(name, "You back out of the bucket.")
     :guessed(person, verdict, makers) => Notice {
       audience: match verdict.reaction {
         :search | :hide | :flee => :everyone
@@ -44,6 +46,8 @@ pub fn footing(terrain: Terrain) -> Str {
 fn excuse(snag: Snag) -> Text {
   match snag {
     :blocked => "There's no way through, so you stop."
+    :no_bucket_here => "What bucket? Try: go bucket, wear"
+    :buckets_all_taken => "Every bucket has a hedgehog in it already."
     :plan_too_long => "You can't remember more than {plan.max_actions} actions. Try: stop"
   }
 }

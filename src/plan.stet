@@ -3,10 +3,10 @@ import ./ground { Heading, Spot }
 
 pub const max_actions = 60
 
-pub type Goal = spot(Spot) | leaves | bush | burrow
+pub type Goal = spot(Spot) | bucket | leaves | bush | burrow
 
 // An action takes one beat, except for `go`, which lasts until the hedgehog arrives.
-pub type Action = step(Heading) | go(Goal) | wait | snuffle | rustle
+pub type Action = step(Heading) | go(Goal) | wait | snuffle | rustle | wear | drop
 
 // A line that makes no sense, with what to tell the player.
 pub data Mistake { advice: Text }
@@ -49,6 +49,8 @@ fn parse_verb(word: Str) -> Action? {
     "wait" => :wait
     "snuffle" => :snuffle
     "rustle" => :rustle
+    "wear" => :wear
+    "drop" => :drop
     else => :step(try parse_heading(word))
   }
 }
@@ -59,6 +61,7 @@ fn parse_heading(word: Str) -> Heading? {
 
 fn parse_goal(word: Str) -> Goal? {
   match word {
+    "bucket" => :bucket
     "leaves" => :leaves
     "bush" => :bush
     "burrow" => :burrow

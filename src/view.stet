@@ -9,9 +9,10 @@ import ./words
 pub const help = """
   Each action takes one beat. Chain them with commas, and add a number to repeat one.
     n s e w ne nw se sw   take a step
-    go PLACE              walk to a spot such as h4, or to leaves, bush or burrow
-    snuffle               use your voice
+    go PLACE              walk to a spot such as h4, or to bucket, leaves, bush or burrow
+    snuffle               use your voice, which is far deeper in a bucket
     rustle                stamp about, which is far heavier in dry leaves
+    wear, drop            take a bucket along with you, or leave it
     wait                  keep quiet for a beat
   These happen at once:
     stop                  forget your plan
@@ -24,6 +25,7 @@ const legend: List<Text> = [
   "& other hedgehogs",
   "P G M D tents",
   "O burrow",
+  "U bucket",
   "% dry leaves",
   "* bush",
   "Y tree",
@@ -34,7 +36,8 @@ const legend: List<Text> = [
 pub fn look(game: Camp, name: Str) -> Text {
   here = game.hedgehog(name).spot
   campers = game.campers.map(camper => status(camper, game.beat) + earshot(camper, here)).join("")
-  "{map(game, here)}{campers}You're at {here.label()}, {narrate.footing(here.terrain())}.\n"
+  hat = if game.hedgehog(name).wears_bucket { ", wearing a bucket" } else { "" }
+  "{map(game, here)}{campers}You're at {here.label()}, {narrate.footing(here.terrain())}{hat}.\n"
 }
 
 fn status(camper: Camper, beat: Size) -> Text {
@@ -61,6 +64,7 @@ fn earshot(camper: Camper, here: Spot) -> Text {
 fn map(game: Camp, here: Spot) -> Text {
   var marks = Map<Spot, Text>()  // A later mark covers an earlier one.
   marks[ground.burrow] = "O"
+  for bucket in game.buckets { marks[bucket] = "U" }
   for camper in game.campers { marks[camper.pitch.tent] = camper.person.title[..1] }
   for _, hedgehog in game.hedgehogs { marks[hedgehog.spot] = "&" }
   marks[here] = "@"
