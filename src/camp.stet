@@ -22,8 +22,8 @@ data Maker { name: Text, beat: Size }
 pub type Camp {
   pub readonly beat: Size = 0,
   pub readonly hedgehogs: Map<Text, Hedgehog> = Map(),  // in the order in which they came
-  pub readonly campers: List<Camper>,
-  pub readonly buckets: List<Spot> = ground.buckets,  // those that nobody is wearing
+  pub readonly campers: List<Camper>,                   // in the order of Person.all
+  pub readonly buckets: List<Spot> = ground.buckets,    // those that nobody is wearing
   next_noise: Size = 0,
   // by the noise's id, for as long as a camper may be pondering it
   makers: Map<Size, Maker> = Map(),
@@ -99,13 +99,17 @@ fn Camp.follow_plan(edit self, name: Str, edit events: List<Event>) {
   }
 
   edit hedgehog = @hedgehog(name)
-  if progress is :done { _ = hedgehog.plan.remove(0) }
+  match progress {
+    :done => _ = hedgehog.plan.remove(0)
+    :then(next) => hedgehog.plan[0] = next
+  }
+
   if hedgehog.plan.is_empty() and action is :step(_) | :go(_) | :wait {
     events.push(:finished(name, hedgehog.spot))
   }
 }
 
-type Progress = done | under_way
+type Progress = done | then(Action)
 
 fn Camp.act(edit self, name: Str, action: Action, edit events: List<Event>) -> Progress fails Snag {
   here = @hedgehog(name).spot
@@ -118,9 +122,10 @@ fn Camp.act(edit self, name: Str, action: Action, edit events: List<Event>) -> P
       if goals.has(here) { return :done }
       next = ground.next_step(here, goals) else fail Snag.blocked
       @walk(name, next)
-      if not goals.has(next) { return :under_way }
+      if not goals.has(next) { return :then(action) }
     }
     :wait => {}
+    :eat | :lurk => return @raid(name, action, edit events)
     :wear => {
       @wear_bucket(name)
       events.push(:wore_bucket(name))
@@ -143,6 +148,29 @@ fn Camp.act(edit self, name: Str, action: Action, edit events: List<Event>) -> P
 fn Camp.walk(edit self, name: Str, to: Spot) {
   @hedgehog(name).spot = to
   @make_noise(name, sound.step_on(to.terrain()))
+}
+
+// Eats a snack a beat for as long as that's possible. At a guarded hamper, a hedgehog goes on with
+// its plan, or lies in wait if it has nothing else to do.
+fn Camp.raid(edit self, name: Str, action: Action, edit events: List<Event>) -> Progress
+    fails Snag {
+  here = @hedgehog(name).spot
+  index = @campers.find_where(owner => owner.pitch.hamper == here) else fail Snag.no_snacks_here
+  owner = @campers[index].person
+  match @campers[index].lose_snack(name) {
+    :empty => fail Snag.no_snacks_here
+    :guarded => {
+      if action is :eat { events.push(:found_guarded(name, owner)) }
+      if @hedgehog(name).plan.size > 1 { :done } else { :then(:lurk) }
+    }
+    :taken => {
+      if @drop_bucket(name) { events.push(:dropped_bucket(name)) }
+      @make_noise(name, :munch)
+      left = @campers[index].snacks_left()
+      events.push(:ate(name, owner, left))
+      if left == 0 { :done } else { :then(:eat) }
+    }
+  }
 }
 
 fn Camp.wear_bucket(edit self, name: Str) fails Snag {
@@ -173,6 +201,7 @@ fn Camp.make_noise(edit self, name: Str, source: Source) {
 fn Camp.spots_of(self, goal: Goal) -> List<Spot> {
   match goal {
     :spot(spot) => [spot]
+    :hamper(person) => [@campers[Int(person)].pitch.hamper]
     :bucket => @buckets
     :leaves => covered_by(:leaves)
     :bush => covered_by(:bush)

@@ -90,3 +90,40 @@ test "a hedgehog is told when there's no bucket left to go to" {
   for name in ["ann", "bo", "cy"] { place(edit game, name, "go bucket, wear") }
   expect play(edit game, "di", "go bucket") == [:snagged("di", :buckets_all_taken)]
 }
+
+fn bites(events: [Event], eater: Str) -> Int {
+  events.count(event => event is :ate(name, _, _) and name == eater)
+}
+
+test "a hedgehog lies in wait, eats while the camper hides, and then waits again" {
+  var game = camp_with(["ann", "bo"])
+  place(edit game, "bo", "go h4")
+  give(edit game, "ann", "go priya, eat")
+  events = run(edit game, 40)
+  expect events.count(event => event == :found_guarded("ann", :priya)) == 1
+  expect bites(events, "ann") == 0
+
+  give(edit game, "bo", "rustle, snuffle")
+  expect bites(run(edit game, 40), "ann") == 15
+  expect game.campers[0].snacks_left() == 5
+  expect play(edit game, "ann", "e").has(:finished("ann", at("f4")))
+}
+
+test "three hedgehogs share one hamper, and the last snack goes to only one" {
+  var game = camp_with(["ann", "bo", "cy", "di"])
+  place(edit game, "di", "go k5, wear, go h4")
+  for name in ["ann", "bo", "cy"] { give(edit game, name, "go priya, eat") }
+  _ = run(edit game, 30)
+  give(edit game, "di", "rustle, snuffle")
+  events = run(edit game, 20)
+  expect ["ann", "bo", "cy"].map(name => bites(events, name)) == [7, 7, 6]
+  expect events.has(:snagged("cy", :no_snacks_here))
+}
+
+test "snacks are only at a hamper, and a bucket comes off to eat them" {
+  var game = camp_with(["ann"])
+  expect play(edit game, "ann", "eat") == [:snagged("ann", :no_snacks_here)]
+  events = play(edit game, "ann", "go k5, wear, go h4, wait 3, snuffle, rustle, go priya, eat")
+  expect bites(events, "ann") == 20
+  expect game.buckets.has(at("e4"))
+}

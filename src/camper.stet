@@ -9,13 +9,15 @@ pub const search_time = 8
 pub const hiding_time = 15
 pub const flight_time = 40
 
-// The smallest creature that brings out each reaction.
-pub table Person | title: Str | searches_for: Creature | hides_from: Creature
+pub const stock = 20  // snacks in each hamper at dusk
+
+// Each creature here is the smallest that brings out that reaction.
+pub table Person | title: Str | snacks: Str | searches_for: Creature | hides_from: Creature
     | flees_from: Creature {
-  priya | "Priya" | :raccoon  | :badger | :boar
-  gus   | "Gus"   | :hedgehog | :boar   | :bear
-  marge | "Marge" | :raccoon  | :boar   | :enormous
-  dot   | "Dot"   | :hedgehog | :bear   | :enormous
+  priya | "Priya" | "marshmallows" | :raccoon  | :badger | :boar
+  gus   | "Gus"   | "sausages"     | :hedgehog | :boar   | :bear
+  marge | "Marge" | "crackers"     | :raccoon  | :boar   | :enormous
+  dot   | "Dot"   | "brownies"     | :hedgehog | :bear   | :enormous
 }
 
 pub type Mood =
@@ -33,10 +35,41 @@ pub type Camper {
   pub readonly person: Person,
   pub readonly pitch: Pitch,
   pub readonly mood: Mood = :listening,
+  pub readonly eaten_by: List<Text> = [],  // a name for each snack that's gone
   mind: Mind = Mind.new(),
 }
+  // No more snacks are eaten than there were.
+  claim @eaten_by.size <= stock
+  // Snacks go only while their owner is hiding or has fled.
+  claim every method {
+    @eaten_by == old @eaten_by or (old @mood) is :hiding(_) | :fled(_)
+  }
 
 pub fn Camper.new(person: Person, pitch: Pitch) -> Camper { Camper { person, pitch } }
+
+pub fn Camper.snacks_left(self) -> Size { stock - @eaten_by.size }
+
+pub type Theft = taken | guarded | empty
+
+pub fn Camper.lose_snack(edit self, thief: Str) -> Theft {
+  // A scared camper's snacks can always be had, down to the last one.
+  claim (result is :taken)
+    == ((old @mood) is :hiding(_) | :fled(_) and (old @eaten_by).size < stock)
+
+  // A snack that's taken is put down to its thief, once.
+  claim if result is :taken {
+    @eaten_by.size == (old @eaten_by).size + 1
+      and @eaten_by[..@eaten_by.size - 1] == old @eaten_by
+      and @eaten_by[@eaten_by.size - 1] == thief
+  } else {
+    @eaten_by == old @eaten_by
+  }
+
+  if @snacks_left() == 0 { return :empty }
+  if @mood is :listening | :searching(_, _) { return :guarded }
+  @eaten_by.push(thief)
+  :taken
+}
 
 // This is the only way for anything to get into a camper's mind.
 pub fn Camper.listen(edit self, noise: Noise) {

@@ -4,7 +4,7 @@ import ./ground { Spot }
 import ./sound { Source }
 
 // Why a hedgehog gave up its plan.
-pub type Snag = blocked | plan_too_long | no_bucket_here | buckets_all_taken
+pub type Snag = blocked | plan_too_long | no_bucket_here | buckets_all_taken | no_snacks_here
 
 pub type Event =
   | finished(name: Text, spot: Spot)
@@ -12,5 +12,7 @@ pub type Event =
   | performed(name: Text, source: Source)
   | wore_bucket(name: Text)
   | dropped_bucket(name: Text)
+  | ate(name: Text, owner: Person, left: Size)
+  | found_guarded(name: Text, owner: Person)
   | guessed(person: Person, verdict: Verdict, makers: List<Text>)
   | settled(person: Person, ended: Mood)

@@ -17,6 +17,14 @@ pub fn notice(event: Event) -> Notice {
     :performed(name, source) => to(name, performance(source))
     :wore_bucket(name) => to(name, "You wear the bucket like a very large hat.")
     :dropped_bucket(name) => to(name, "You back out of the bucket.")
+    :ate(name, owner, 0) => Notice {
+      audience: :everyone,
+      text: "* {name} eats the last of {owner.title}'s {owner.snacks}!",
+    }
+    :ate(name, owner, left) =>
+      to(name, "You munch one of {owner.title}'s {owner.snacks}. {left} left.")
+    :found_guarded(name, owner) =>
+      to(name, "{owner.title} has a hand on the hamper. You'll have to wait for a scare.")
     :guessed(person, verdict, makers) => Notice {
       audience: match verdict.reaction {
         :search | :hide | :flee => :everyone
@@ -48,6 +56,7 @@ fn excuse(snag: Snag) -> Text {
     :blocked => "There's no way through, so you stop."
     :no_bucket_here => "What bucket? Try: go bucket, wear"
     :buckets_all_taken => "Every bucket has a hedgehog in it already."
+    :no_snacks_here => "There's nothing to eat here."
     :plan_too_long => "You can't remember more than {plan.max_actions} actions. Try: stop"
   }
 }

@@ -1,12 +1,14 @@
 // What a hedgehog can do, and how a player writes a series of those actions.
+import ./camper { Person }
 import ./ground { Heading, Spot }
 
 pub const max_actions = 60
 
-pub type Goal = spot(Spot) | bucket | leaves | bush | burrow
+pub type Goal = spot(Spot) | hamper(Person) | bucket | leaves | bush | burrow
 
-// An action takes one beat, except for `go`, which lasts until the hedgehog arrives.
-pub type Action = step(Heading) | go(Goal) | wait | snuffle | rustle | wear | drop
+// An action takes one beat, except for `go` and `eat`, which last until they're done. Nobody types
+// `lurk`: it's what `eat` turns into while the hamper is guarded.
+pub type Action = step(Heading) | go(Goal) | wait | snuffle | rustle | wear | drop | eat | lurk
 
 // A line that makes no sense, with what to tell the player.
 pub data Mistake { advice: Text }
@@ -51,6 +53,7 @@ fn parse_verb(word: Str) -> Action? {
     "rustle" => :rustle
     "wear" => :wear
     "drop" => :drop
+    "eat" => :eat
     else => :step(try parse_heading(word))
   }
 }
@@ -60,6 +63,7 @@ fn parse_heading(word: Str) -> Heading? {
 }
 
 fn parse_goal(word: Str) -> Goal? {
+  if Person.from_name(word) is some(person) { return :hamper(person) }
   match word {
     "bucket" => :bucket
     "leaves" => :leaves

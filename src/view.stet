@@ -1,6 +1,6 @@
 // The screens that a player can ask for.
 import ./camp { Camp }
-import ./camper { Camper }
+import ./camper { Camper, stock }
 import ./ground { Spot }
 import ./narrate
 import ./sound
@@ -9,10 +9,12 @@ import ./words
 pub const help = """
   Each action takes one beat. Chain them with commas, and add a number to repeat one.
     n s e w ne nw se sw   take a step
-    go PLACE              walk to a spot such as h4, or to bucket, leaves, bush or burrow
+    go PLACE              walk to a spot such as h4, to a camper's snacks (go gus),
+                          or to the nearest bucket, leaves, bush or burrow
     snuffle               use your voice, which is far deeper in a bucket
     rustle                stamp about, which is far heavier in dry leaves
     wear, drop            take a bucket along with you, or leave it
+    eat                   lie in wait at a hamper, and eat while its owner is scared
     wait                  keep quiet for a beat
   These happen at once:
     stop                  forget your plan
@@ -24,6 +26,7 @@ const legend: List<Text> = [
   "@ you",
   "& other hedgehogs",
   "P G M D tents",
+  "$ snacks",
   "O burrow",
   "U bucket",
   "% dry leaves",
@@ -50,7 +53,7 @@ fn status(camper: Camper, beat: Size) -> Text {
 
   person = camper.person
   nerve = "Hides at size {person.hides_from.min_size}, flees at {person.flees_from.min_size}."
-  "{person.title.pad_end(5)} {doing}. {nerve}\n"
+  "{person.title.pad_end(5)} {doing}, with {camper.snacks_left()}/{stock} {person.snacks}. {nerve}\n"
 }
 
 // How large the best that can be done on this spot would seem to a camper.
@@ -64,8 +67,12 @@ fn earshot(camper: Camper, here: Spot) -> Text {
 fn map(game: Camp, here: Spot) -> Text {
   var marks = Map<Spot, Text>()  // A later mark covers an earlier one.
   marks[ground.burrow] = "O"
+  for camper in game.campers {
+    marks[camper.pitch.tent] = camper.person.title[..1]
+    if camper.snacks_left() > 0 { marks[camper.pitch.hamper] = "$" }
+  }
+
   for bucket in game.buckets { marks[bucket] = "U" }
-  for camper in game.campers { marks[camper.pitch.tent] = camper.person.title[..1] }
   for _, hedgehog in game.hedgehogs { marks[hedgehog.spot] = "&" }
   marks[here] = "@"
 
