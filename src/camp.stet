@@ -2,6 +2,7 @@
 // action.
 import ./camper { Camper, Person }
 import ./event { Event, Snag }
+import ./flashlight
 import ./ground { Spot, Terrain }
 import ./mind { Animal }
 import ./plan { Action, Goal }
@@ -11,10 +12,11 @@ pub data Hedgehog {
   spot: Spot = ground.burrow,
   plan: List<Action> = [],
   wears_bucket: Bool = false,
+  is_curled: Bool = false,
 }
 
 // What a player can tell a hedgehog. It takes effect between two beats.
-pub type Order = add_to_plan(List<Action>) | stop
+pub type Order = add_to_plan(List<Action>) | stop | curl
 
 // Who really made a noise. The campers never see this.
 data Maker { name: Text, beat: Size }
@@ -59,6 +61,11 @@ pub fn Camp.obey(edit self, name: Str, order: Order) -> List<Event> {
       hedgehog.plan.clear()
       [:finished(name, hedgehog.spot)]
     }
+    :curl => {
+      hedgehog.plan.clear()
+      hedgehog.is_curled = true
+      [:curled(name)]
+    }
   }
 }
 
@@ -67,7 +74,10 @@ pub fn Camp.tick(edit self) -> List<Event> {
   var events = List<Event>()
   @beat += 1
   for name in @hedgehogs.keys() { @follow_plan(name, edit events) }
-  for index in 0..@campers.size { @let_camper_think(index, edit events) }
+  for index in 0..@campers.size {
+    @let_camper_think(index, edit events)
+    @shine_flashlight(index, edit events)
+  }
 
   forgotten = @beat - mind.attention_span
   @makers.retain((_, maker) => maker.beat > forgotten)
@@ -82,6 +92,21 @@ fn Camp.let_camper_think(edit self, index: Size, edit events: List<Event>) {
   }
 }
 
+// A hedgehog who is seen is shooed back to the burrow, and leaves any bucket behind.
+fn Camp.shine_flashlight(edit self, index: Size, edit events: List<Event>) {
+  :searching(toward, until) = @campers[index].mood else return
+  (person, tent) = (@campers[index].person, @campers[index].pitch.tent)
+  if until - @beat > flashlight.beam_time { return }
+  if until - @beat == flashlight.beam_time { events.push(:lit_up(person, toward)) }
+  for name in @hedgehogs.keys() {
+    if flashlight.reveals(tent, toward, @hedgehog(name).spot, @hedgehog(name).is_curled) {
+      _ = @drop_bucket(name)
+      @hedgehog(name) = Hedgehog {}
+      events.push(:spotted(name, person))
+    }
+  }
+}
+
 fn Camp.makers_of(self, animal: Animal) -> List<Text> {
   var names = Set<Text>()
   for heard in animal.sounds {
@@ -93,6 +118,7 @@ fn Camp.makers_of(self, animal: Animal) -> List<Text> {
 
 fn Camp.follow_plan(edit self, name: Str, edit events: List<Event>) {
   action = copy (@hedgehog(name).plan.first() else return)
+  if action is not :wait { @hedgehog(name).is_curled = false }
   progress = @act(name, action, edit events) catch snag {
     @hedgehog(name).plan.clear()
     return events.push(:snagged(name, snag))

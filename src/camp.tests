@@ -45,7 +45,9 @@ test "three hedgehogs who rustle in turn are a long stride, and all at once are 
   }
 
   for name in ["ann", "bo", "cy"] { give(edit game, name, "rustle") }
-  expect guesses(run(edit game, 15), :priya) == [(:raccoon, :search)]
+  expect guesses(run(edit game, 3), :priya) == [(:raccoon, :search)]
+  for name in ["ann", "bo", "cy"] { _ = game.obey(name, :curl) }
+  _ = run(edit game, 12)
 
   give(edit game, "ann", "rustle, snuffle")
   give(edit game, "bo", "wait, rustle")
@@ -126,4 +128,19 @@ test "snacks are only at a hamper, and a bucket comes off to eat them" {
   events = play(edit game, "ann", "go k5, wear, go h4, wait 3, snuffle, rustle, go priya, eat")
   expect bites(events, "ann") == 20
   expect game.buckets.has(at("e4"))
+}
+
+test "four beats after a warning, the flashlight finds whoever hasn't curled up" {
+  var game = camp_with(["ann", "bo"])
+  place(edit game, "ann", "go h4")
+  place(edit game, "bo", "go k5, wear, go h5")
+  expect guesses(play(edit game, "bo", "rustle, wait 2"), :priya) == [(:raccoon, :search)]
+  give(edit game, "bo", "wait 20")
+  expect run(edit game, 3) == []
+  expect run(edit game, 1) == [:lit_up(:priya, 104), :spotted("bo", :priya)]
+  expect game.hedgehog("bo") == Hedgehog { spot: ground.burrow, plan: [], wears_bucket: false }
+  expect game.buckets.has(at("h5"))
+
+  // Moving uncurls a hedgehog.
+  expect play(edit game, "ann", "w").has(:spotted("ann", :priya))
 }

@@ -26,6 +26,7 @@ pub fn parse(line: [u8]) -> Command {
     ("help" | "?", "") => :help
     ("quit", "") => :quit
     ("stop", "") => :order(:stop)
+    ("curl", "" | "up") => :order(:curl)
     else => :order(:add_to_plan(plan.parse(text)))
   }
 }

@@ -1,6 +1,6 @@
 // What happens in the camp that some player should be told about.
 import ./camper { Mood, Person, Verdict }
-import ./ground { Spot }
+import ./ground { Bearing, Spot }
 import ./sound { Source }
 
 // Why a hedgehog gave up its plan.
@@ -15,4 +15,7 @@ pub type Event =
   | ate(name: Text, owner: Person, left: Size)
   | found_guarded(name: Text, owner: Person)
   | guessed(person: Person, verdict: Verdict, makers: List<Text>)
+  | curled(name: Text)
+  | lit_up(person: Person, toward: Bearing)
+  | spotted(name: Text, person: Person)
   | settled(person: Person, ended: Mood)

@@ -13,14 +13,14 @@ pub data Spot { x: Column, y: Row }
 pub type Bearing = Int where 0 <= it < 360
 
 // `muffling` is how much volume a sound loses in passing through.
-pub table Terrain | symbol: Str | is_walkable: Bool | muffling: Size {
-  grass           | "."         | true              | 0
-  leaves          | "%"         | true              | 0
-  bush            | "*"         | true              | 1
-  tree            | "Y"         | false             | 2
-  wall            | "#"         | false             | 8
-  pond            | "~"         | false             | 0
-  tent            | "A"         | false             | 1
+pub table Terrain | symbol: Str | is_walkable: Bool | is_opaque: Bool | muffling: Size {
+  grass           | "."         | true              | false           | 0
+  leaves          | "%"         | true              | false           | 0
+  bush            | "*"         | true              | true            | 1
+  tree            | "Y"         | false             | true            | 2
+  wall            | "#"         | false             | true            | 8
+  pond            | "~"         | false             | false           | 0
+  tent            | "A"         | false             | true            | 1
 }
 
 pub table Heading | dx: Int | dy: Int | short: Str {

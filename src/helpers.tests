@@ -40,9 +40,10 @@ pub fn guesses(events: [Event], person: Person) -> List<(Creature, Reaction)> {
   })
 }
 
-// Walks a hedgehog somewhere, and waits until every camper has calmed down.
+// Walks a hedgehog somewhere, and has it lie curled up until every camper has calmed down.
 pub fn place(edit game: Camp, name: Str, actions: Str) {
   _ = play(edit game, name, actions)
+  _ = game.obey(name, :curl)
   _ = run(edit game, 3)
   while game.campers.any(camper => camper.mood is not :listening) { _ = game.tick() }
 }

@@ -17,14 +17,16 @@ pub fn notice(event: Event) -> Notice {
     :performed(name, source) => to(name, performance(source))
     :wore_bucket(name) => to(name, "You wear the bucket like a very large hat.")
     :dropped_bucket(name) => to(name, "You back out of the bucket.")
-    :ate(name, owner, 0) => Notice {
-      audience: :everyone,
-      text: "* {name} eats the last of {owner.title}'s {owner.snacks}!",
-    }
+    :ate(name, owner, 0) => to_all("{name} eats the last of {owner.title}'s {owner.snacks}!")
     :ate(name, owner, left) =>
       to(name, "You munch one of {owner.title}'s {owner.snacks}. {left} left.")
     :found_guarded(name, owner) =>
       to(name, "{owner.title} has a hand on the hamper. You'll have to wait for a scare.")
+    :curled(name) => to(name, "You curl up and think pine cone thoughts.")
+    :lit_up(person, toward) =>
+      to_all("{person.title}'s flashlight sweeps the {words.direction(toward)}.")
+    :spotted(name, person) =>
+      to_all("\"Oh, it's only a hedgehog. Shoo!\" {person.title} sends {name} back to the burrow.")
     :guessed(person, verdict, makers) => Notice {
       audience: match verdict.reaction {
         :search | :hide | :flee => :everyone
@@ -33,14 +35,13 @@ pub fn notice(event: Event) -> Notice {
       },
       text: "* {hearing(person, verdict)}\n  {response(person, verdict)}",
     }
-    :settled(person, ended) => Notice {
-      audience: :everyone,
-      text: "* {person.title} {calming(ended)}",
-    }
+    :settled(person, ended) => to_all("{person.title} {calming(ended)}")
   }
 }
 
 fn to(name: Str, text: Str) -> Notice { Notice { audience: :only([name]), text } }
+
+fn to_all(text: Str) -> Notice { Notice { audience: :everyone, text: "* {text}" } }
 
 pub fn footing(terrain: Terrain) -> Str {
   match terrain {
@@ -86,7 +87,7 @@ fn sum(opinion: Guess) -> Text {
 fn response(person: Person, verdict: Verdict) -> Text {
   deed = match verdict.reaction {
     :shrug => "rolls over."
-    :search => "gropes for the flashlight!"
+    :search => "gropes for the flashlight! Curl up or get clear."
     :hide => "hides in the sleeping bag!"
     :flee => "bolts for the car!"
     :carry_on => "has other worries."

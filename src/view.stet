@@ -18,6 +18,7 @@ pub const help = """
     wait                  keep quiet for a beat
   These happen at once:
     stop                  forget your plan
+    curl                  forget your plan, and pass for a pine cone in a flashlight's beam
     look, who, say WORDS, help, quit
 
   """
