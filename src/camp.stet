@@ -11,12 +11,13 @@ import ./sound { Noise, Source }
 pub data Hedgehog {
   spot: Spot = ground.burrow,
   plan: List<Action> = [],
+  part: List<Action> = [],  // what it will do at the next cue
   wears_bucket: Bool = false,
   is_curled: Bool = false,
 }
 
 // What a player can tell a hedgehog. It takes effect between two beats.
-pub type Order = add_to_plan(List<Action>) | stop | curl
+pub type Order = add_to_plan(List<Action>) | ready(List<Action>) | cue | stop | curl
 
 // Who really made a noise. The campers never see this.
 data Maker { name: Text, beat: Size }
@@ -57,8 +58,14 @@ pub fn Camp.obey(edit self, name: Str, order: Order) -> List<Event> {
       hedgehog.plan.extend(actions)
       []
     }
+    :ready(actions) => {
+      hedgehog.part = actions
+      [:got_ready(name)]
+    }
+    :cue => @cue(name)
     :stop => {
       hedgehog.plan.clear()
+      hedgehog.part.clear()
       [:finished(name, hedgehog.spot)]
     }
     :curl => {
@@ -67,6 +74,18 @@ pub fn Camp.obey(edit self, name: Str, order: Order) -> List<Event> {
       [:curled(name)]
     }
   }
+}
+
+// Everyone who is ready drops what they're doing, and begins their part on the same beat.
+fn Camp.cue(edit self, caller: Str) -> List<Event> {
+  cast = @hedgehogs.keys().filter(name => not @hedgehog(name).part.is_empty())
+  if cast.is_empty() { return [:snagged(caller, :nobody_ready)] }
+  for name in cast {
+    edit hedgehog = @hedgehog(name)
+    hedgehog.plan = replace(edit hedgehog.part, [])
+  }
+
+  [:cued(caller, cast)]
 }
 
 // Plays one beat.

@@ -144,3 +144,16 @@ test "four beats after a warning, the flashlight finds whoever hasn't curled up"
   // Moving uncurls a hedgehog.
   expect play(edit game, "ann", "w").has(:spotted("ann", :priya))
 }
+
+test "a cue replaces the plans of those who are ready, once" {
+  var game = camp_with(["ann", "bo", "cy"])
+  for name in ["ann", "bo", "cy"] { give(edit game, name, "wait 9") }
+  for name in ["ann", "bo"] {
+    expect game.obey(name, :ready([:rustle])) == [:got_ready(name)]
+  }
+
+  _ = game.obey("bo", :stop)
+  expect game.obey("cy", :cue) == [:cued("cy", ["ann"])]
+  expect game.hedgehog("ann").plan == [:rustle] and game.hedgehog("cy").plan.size == 9
+  expect game.obey("cy", :cue) == [:snagged("cy", :nobody_ready)]
+}

@@ -26,6 +26,9 @@ pub fn parse(line: [u8]) -> Command {
     ("help" | "?", "") => :help
     ("quit", "") => :quit
     ("stop", "") => :order(:stop)
+    ("ready", "") => fail Mistake { advice: "Ready for what? Try: ready wait, rustle" }
+    ("ready", _) => :order(:ready(plan.parse(argument)))
+    ("cue", "") => :order(:cue)
     ("curl", "" | "up") => :order(:curl)
     else => :order(:add_to_plan(plan.parse(text)))
   }

@@ -4,7 +4,13 @@ import ./ground { Bearing, Spot }
 import ./sound { Source }
 
 // Why a hedgehog gave up its plan.
-pub type Snag = blocked | plan_too_long | no_bucket_here | buckets_all_taken | no_snacks_here
+pub type Snag =
+  | blocked
+  | plan_too_long
+  | nobody_ready
+  | no_bucket_here
+  | buckets_all_taken
+  | no_snacks_here
 
 pub type Event =
   | finished(name: Text, spot: Spot)
@@ -15,6 +21,8 @@ pub type Event =
   | ate(name: Text, owner: Person, left: Size)
   | found_guarded(name: Text, owner: Person)
   | guessed(person: Person, verdict: Verdict, makers: List<Text>)
+  | got_ready(name: Text)
+  | cued(caller: Text, cast: List<Text>)
   | curled(name: Text)
   | lit_up(person: Person, toward: Bearing)
   | spotted(name: Text, person: Person)

@@ -51,6 +51,23 @@ test "a camper's guess can outlast the hedgehog who caused it" with scenarios {
   })
 }
 
+test "two players who give the cue at once make one bear" with scenarios {
+  with_server(() => {
+    players = ["ann", "bo"]
+    for name in players { join(name) }
+    _ = send("ann", "go k5, wear, go h4\nready snuffle, rustle\n")
+    _ = send("bo", "wait 15, go h5\nready wait 2, rustle\n")
+    wait(45s)
+    for name in players { _ = receive(name) }
+    replies = simulate(only: [], () => tasks.map(players, name => send(name, "cue\n")))
+    expect replies.count(reply => reply.contains("Nobody is waiting")) == 1
+    wait(6s)
+    for name in players {
+      expect receive(name).count("\"Surely that was a bear.\" Priya bolts") == 1
+    }
+  })
+}
+
 test "a name is taken until its connection drops" with scenarios {
   with_server(() => {
     join("ann")

@@ -22,6 +22,8 @@ pub fn notice(event: Event) -> Notice {
       to(name, "You munch one of {owner.title}'s {owner.snacks}. {left} left.")
     :found_guarded(name, owner) =>
       to(name, "{owner.title} has a hand on the hamper. You'll have to wait for a scare.")
+    :got_ready(name) => to_all("{name} is ready, and waiting for a cue.")
+    :cued(caller, cast) => to_all("{caller} gives the cue to {words.names(cast)}.")
     :curled(name) => to(name, "You curl up and think pine cone thoughts.")
     :lit_up(person, toward) =>
       to_all("{person.title}'s flashlight sweeps the {words.direction(toward)}.")
@@ -58,6 +60,7 @@ fn excuse(snag: Snag) -> Text {
     :no_bucket_here => "What bucket? Try: go bucket, wear"
     :buckets_all_taken => "Every bucket has a hedgehog in it already."
     :no_snacks_here => "There's nothing to eat here."
+    :nobody_ready => "Nobody is waiting for a cue. Try: ready rustle"
     :plan_too_long => "You can't remember more than {plan.max_actions} actions. Try: stop"
   }
 }

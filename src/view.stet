@@ -17,7 +17,9 @@ pub const help = """
     eat                   lie in wait at a hamper, and eat while its owner is scared
     wait                  keep quiet for a beat
   These happen at once:
-    stop                  forget your plan
+    ready ACTIONS         learn a part, such as: ready wait, rustle
+    cue                   start everyone who is ready, on the same beat
+    stop                  forget your plan and your part
     curl                  forget your plan, and pass for a pine cone in a flashlight's beam
     look, who, say WORDS, help, quit
 
@@ -92,5 +94,10 @@ fn map(game: Camp, here: Spot) -> Text {
 }
 
 pub fn who(game: Camp) -> Text {
-  game.hedgehogs.map((name, hedgehog) => "{name} is at {hedgehog.spot.label()}.\n").join("")
+  game.hedgehogs
+    .map((name, hedgehog) => {
+      readiness = if hedgehog.part.is_empty() { "" } else { ", ready for a cue" }
+      "{name} is at {hedgehog.spot.label()}{readiness}.\n"
+    })
+    .join("")
 }
