@@ -8,22 +8,30 @@ import ./mind { Animal }
 import ./plan { Action, Goal }
 import ./sound { Noise, Source }
 
+pub const night_length = 360  // in beats, each of which is a minute to the campers
+const morning_length = 20
+
 pub data Hedgehog {
   spot: Spot = ground.burrow,
   plan: List<Action> = [],
   part: List<Action> = [],  // what it will do at the next cue
   wears_bucket: Bool = false,
   is_curled: Bool = false,
+  is_asleep: Bool = false,
 }
 
 // What a player can tell a hedgehog. It takes effect between two beats.
-pub type Order = add_to_plan(List<Action>) | ready(List<Action>) | cue | stop | curl
+pub type Order = add_to_plan(List<Action>) | ready(List<Action>) | cue | stop | curl | sleep
 
 // Who really made a noise. The campers never see this.
 data Maker { name: Text, beat: Size }
 
+pub type Phase = night | morning(until: Int)
+
 pub type Camp {
-  pub readonly beat: Size = 0,
+  pub readonly night: Size = 1,
+  pub readonly phase: Phase = :night,
+  pub readonly beat: Size = 0,                          // since dusk
   pub readonly hedgehogs: Map<Text, Hedgehog> = Map(),  // in the order in which they came
   pub readonly campers: List<Camper>,                   // in the order of Person.all
   pub readonly buckets: List<Spot> = ground.buckets,    // those that nobody is wearing
@@ -32,8 +40,13 @@ pub type Camp {
   makers: Map<Size, Maker> = Map(),
 }
 
-pub fn Camp.new() -> Camp {
-  Camp { campers: Person.all.map(person => Camper.new(person, ground.pitches[Int(person)])) }
+pub fn Camp.new() -> Camp { Camp { campers: pitch_tents(1) } }
+
+// The campers move on by one pitch each night, so that each needs a new approach.
+fn pitch_tents(night: Size) -> List<Camper> {
+  Person.all.map(
+    person => Camper.new(person, ground.pitches[(Int(person) + night - 1).floor_mod(4)])
+  )
 }
 
 pub fn Camp.join(edit self, name: Str) { @hedgehogs[name] = Hedgehog {} }
@@ -48,7 +61,9 @@ pub fn Camp.hedgehog(self, name: Str) -> edit Hedgehog {
 }
 
 pub fn Camp.obey(edit self, name: Str, order: Order) -> List<Event> {
+  if @phase is :morning(_) { return [:snagged(name, :daylight)] }
   edit hedgehog = @hedgehog(name)
+  hedgehog.is_asleep = false
   match order {
     :add_to_plan(actions) => {
       if hedgehog.plan.size + actions.size > plan.max_actions {
@@ -73,6 +88,10 @@ pub fn Camp.obey(edit self, name: Str, order: Order) -> List<Event> {
       hedgehog.is_curled = true
       [:curled(name)]
     }
+    :sleep => {
+      hedgehog = Hedgehog { ..hedgehog, plan: [], part: [], is_curled: true, is_asleep: true }
+      [:fell_asleep(name)]
+    }
   }
 }
 
@@ -92,6 +111,41 @@ fn Camp.cue(edit self, caller: Str) -> List<Event> {
 pub fn Camp.tick(edit self) -> List<Event> {
   var events = List<Event>()
   @beat += 1
+  match @phase {
+    :night => {
+      @play_beat(edit events)
+      if @is_night_over() { @end_night(edit events) }
+    }
+    :morning(until) => if @beat >= until { @begin_night(edit events) }
+  }
+
+  events
+}
+
+fn Camp.is_night_over(self) -> Bool {
+  @beat >= night_length
+    or @campers.all(owner => owner.snacks_left() == 0)
+    or (not @hedgehogs.is_empty() and @hedgehogs.all((_, hedgehog) => hedgehog.is_asleep))
+}
+
+fn Camp.end_night(edit self, edit events: List<Event>) {
+  // A last silence lets the campers make up their minds about whatever they were still hearing.
+  @beat += mind.max_gap
+  for index in 0..@campers.size { @let_camper_think(index, edit events) }
+
+  for name in @hedgehogs.keys() { @hedgehog(name) = Hedgehog {} }
+  @buckets = ground.buckets
+  @phase = :morning(@beat + morning_length)
+  events.push(:dawn)
+}
+
+fn Camp.begin_night(edit self, edit events: List<Event>) {
+  night = @night + 1
+  self = Camp { night, hedgehogs: @hedgehogs, campers: pitch_tents(night) }
+  events.push(:dusk(night))
+}
+
+fn Camp.play_beat(edit self, edit events: List<Event>) {
   for name in @hedgehogs.keys() { @follow_plan(name, edit events) }
   for index in 0..@campers.size {
     @let_camper_think(index, edit events)
@@ -100,7 +154,6 @@ pub fn Camp.tick(edit self) -> List<Event> {
 
   forgotten = @beat - mind.attention_span
   @makers.retain((_, maker) => maker.beat > forgotten)
-  events
 }
 
 fn Camp.let_camper_think(edit self, index: Size, edit events: List<Event>) {

@@ -157,3 +157,77 @@ test "a cue replaces the plans of those who are ready, once" {
   expect game.hedgehog("ann").plan == [:rustle] and game.hedgehog("cy").plan.size == 9
   expect game.obey("cy", :cue) == [:snagged("cy", :nobody_ready)]
 }
+
+test "a night runs its length, and the next begins afresh with the tents swapped" {
+  var game = camp_with(["ann"])
+  _ = play(edit game, "ann", "go k5, wear, go h4, wait 3, snuffle, rustle, go priya, eat")
+  expect not run(edit game, 359 - game.beat).has(:dawn)
+  expect game.tick() == [:dawn]
+  expect game.obey("ann", :add_to_plan([:rustle])) == [:snagged("ann", :daylight)]
+  expect run(edit game, 20) == [:dusk(2)]
+  expect game.hedgehog("ann") == Hedgehog {} and game.buckets == ground.buckets
+  expect game.campers.all(camper => camper.snacks_left() == 20 and camper.mood is :listening)
+  expect game.campers.map(camper => camper.pitch.tent.label()) == ["w3", "c13", "w13", "d4"]
+}
+
+test "morning comes early only when everyone is asleep" {
+  var game = camp_with(["ann", "bo"])
+  _ = game.obey("ann", :sleep)
+  expect game.tick() == []
+  _ = game.obey("ann", :stop)
+  _ = game.obey("bo", :sleep)
+  expect game.tick() == []
+  _ = game.obey("ann", :sleep)
+  expect game.tick() == [:dawn]
+}
+
+test "a noise just before dawn still gets its guess" {
+  var game = camp_with(["ann"])
+  place(edit game, "ann", "go g4")
+  _ = play(edit game, "ann", "snuffle")
+  _ = game.obey("ann", :sleep)
+  expect guesses(game.tick(), :priya) == [(:mouse, :shrug)]
+}
+
+// Three spots in the leaves near each pitch, in order round the tent.
+const stages: List<List<Text>> = [
+  ["h3", "h4", "h5"],
+  ["v7", "w7", "x7"],
+  ["i12", "i13", "i14"],
+  ["s12", "s13", "s14"],
+]
+
+// Plays until everyone has arrived and curled up, and the campers have calmed down.
+fn gather(edit game: Camp) {
+  while game.hedgehogs.any((_, hedgehog) => not hedgehog.plan.is_empty()) {
+    for event in game.tick() {
+      if event is :finished(name, _) { _ = game.obey(name, :curl) }
+    }
+  }
+
+  _ = run(edit game, 12)
+}
+
+test "three hedgehogs can rout every camper on every pitch, which ends the night" {
+  cast = ["ann", "bo", "cy"]
+  var game = camp_with(cast)
+  for _ in 0..each(0..4) {
+    for name in cast { _ = game.obey(name, :sleep) }
+    _ = run(edit game, 21)
+  }
+
+  for person in Person.all {
+    stage = stages[ground.pitches.find(game.campers[Int(person)].pitch) else panic("no pitch")]
+    give(edit game, "ann", "go bucket, wear")
+    for index, name in cast { give(edit game, name, "go {stage[index]}") }
+    gather(edit game)
+    give(edit game, "ann", "rustle, snuffle")
+    give(edit game, "bo", "wait, rustle")
+    give(edit game, "cy", "wait 2, rustle")
+    expect guesses(run(edit game, 5), person) == [(:enormous, :flee)]
+    for name in cast { give(edit game, name, "go {person.name}, eat") }
+    _ = run(edit game, 16)
+  }
+
+  expect game.phase is :morning(_) and game.beat < night_length
+}

@@ -29,6 +29,7 @@ pub fn parse(line: [u8]) -> Command {
     ("ready", "") => fail Mistake { advice: "Ready for what? Try: ready wait, rustle" }
     ("ready", _) => :order(:ready(plan.parse(argument)))
     ("cue", "") => :order(:cue)
+    ("sleep", "") => :order(:sleep)
     ("curl", "" | "up") => :order(:curl)
     else => :order(:add_to_plan(plan.parse(text)))
   }

@@ -8,6 +8,7 @@ pub type Snag =
   | blocked
   | plan_too_long
   | nobody_ready
+  | daylight
   | no_bucket_here
   | buckets_all_taken
   | no_snacks_here
@@ -23,6 +24,9 @@ pub type Event =
   | guessed(person: Person, verdict: Verdict, makers: List<Text>)
   | got_ready(name: Text)
   | cued(caller: Text, cast: List<Text>)
+  | fell_asleep(name: Text)
+  | dawn
+  | dusk(night: Int)
   | curled(name: Text)
   | lit_up(person: Person, toward: Bearing)
   | spotted(name: Text, person: Person)

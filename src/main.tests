@@ -68,6 +68,14 @@ test "two players who give the cue at once make one bear" with scenarios {
   })
 }
 
+test "time stands still while nobody is playing" with scenarios {
+  with_server(() => {
+    wait(100s)
+    join("ann")
+    expect send("ann", "look\n").starts_with("Night 1, 23:00.")
+  })
+}
+
 test "a name is taken until its connection drops" with scenarios {
   with_server(() => {
     join("ann")

@@ -24,6 +24,10 @@ pub fn notice(event: Event) -> Notice {
       to(name, "{owner.title} has a hand on the hamper. You'll have to wait for a scare.")
     :got_ready(name) => to_all("{name} is ready, and waiting for a cue.")
     :cued(caller, cast) => to_all("{caller} gives the cue to {words.names(cast)}.")
+    :fell_asleep(name) => to_all("{name} dozes off. Morning comes early once everyone is asleep.")
+    :dawn => to_all("The sky pales, and the hedgehogs trundle home.")
+    :dusk(night) =>
+      to_all("Night {night} falls. The campers have swapped pitches and restocked. Try: look")
     :curled(name) => to(name, "You curl up and think pine cone thoughts.")
     :lit_up(person, toward) =>
       to_all("{person.title}'s flashlight sweeps the {words.direction(toward)}.")
@@ -61,6 +65,7 @@ fn excuse(snag: Snag) -> Text {
     :buckets_all_taken => "Every bucket has a hedgehog in it already."
     :no_snacks_here => "There's nothing to eat here."
     :nobody_ready => "Nobody is waiting for a cue. Try: ready rustle"
+    :daylight => "Not in broad daylight. Night will fall soon."
     :plan_too_long => "You can't remember more than {plan.max_actions} actions. Try: stop"
   }
 }

@@ -21,6 +21,7 @@ pub const help = """
     cue                   start everyone who is ready, on the same beat
     stop                  forget your plan and your part
     curl                  forget your plan, and pass for a pine cone in a flashlight's beam
+    sleep                 vote for morning
     look, who, say WORDS, help, quit
 
   """
@@ -40,18 +41,25 @@ const legend: List<Text> = [
 ]
 
 pub fn look(game: Camp, name: Str) -> Text {
+  if game.phase is :morning(until) {
+    return "It's morning, and you're in the burrow. Night falls in {beats(until - game.beat)}.\n"
+  }
+
   here = game.hedgehog(name).spot
+  clock = "Night {game.night}, {words.time(game.beat)}. Dawn is in {beats(camp.night_length - game.beat)}.\n"
   campers = game.campers.map(camper => status(camper, game.beat) + earshot(camper, here)).join("")
   hat = if game.hedgehog(name).wears_bucket { ", wearing a bucket" } else { "" }
-  "{map(game, here)}{campers}You're at {here.label()}, {narrate.footing(here.terrain())}{hat}.\n"
+  "{clock}{map(game, here)}{campers}You're at {here.label()}, {narrate.footing(here.terrain())}{hat}.\n"
 }
+
+fn beats(count: Int) -> Text { count.with_noun("beat", "beats") }
 
 fn status(camper: Camper, beat: Size) -> Text {
   doing = match camper.mood {
     :listening => "is listening"
     :searching(toward, _) => "has a flashlight, pointing {words.direction(toward)}"
-    :hiding(until) => "is hiding for {(until - beat).with_noun("beat", "beats")}"
-    :fled(until) => "has fled for {(until - beat).with_noun("beat", "beats")}"
+    :hiding(until) => "is hiding for {beats(until - beat)}"
+    :fled(until) => "has fled for {beats(until - beat)}"
   }
 
   person = camper.person
@@ -96,7 +104,14 @@ fn map(game: Camp, here: Spot) -> Text {
 pub fn who(game: Camp) -> Text {
   game.hedgehogs
     .map((name, hedgehog) => {
-      readiness = if hedgehog.part.is_empty() { "" } else { ", ready for a cue" }
+      readiness = if not hedgehog.part.is_empty() {
+        ", ready for a cue"
+      } else if hedgehog.is_asleep {
+        ", asleep"
+      } else {
+        ""
+      }
+
       "{name} is at {hedgehog.spot.label()}{readiness}.\n"
     })
     .join("")

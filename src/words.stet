@@ -17,6 +17,11 @@ pub fn names(all: [Text]) -> Text {
   if all.size <= 5 { list(all) } else { "{all[..4].join(", ")} and {all.size - 4} others" }
 }
 
+// The night begins at 23:00, and a beat is a minute.
+pub fn time(beat: Size) -> Text {
+  "{((23 + beat / 60) % 24).zero_pad(2)}:{(beat % 60).zero_pad(2)}"
+}
+
 pub fn direction(bearing: Bearing) -> Text { ground.nearest_heading(bearing).name }
 
 // Names the heaviest sound of each kind, and any strides.
