@@ -5,6 +5,7 @@ import ./event { Event, Snag }
 import ./flashlight
 import ./ground { Spot, Terrain }
 import ./mind { Animal }
+import ./morning { Entry, Report }
 import ./plan { Action, Goal }
 import ./sound { Noise, Source }
 
@@ -35,6 +36,8 @@ pub type Camp {
   pub readonly hedgehogs: Map<Text, Hedgehog> = Map(),  // in the order in which they came
   pub readonly campers: List<Camper>,                   // in the order of Person.all
   pub readonly buckets: List<Spot> = ground.buckets,    // those that nobody is wearing
+  pub readonly last_report: Frozen<Report>? = none,
+  entries: List<Frozen<Entry>> = [],  // for the next report
   next_noise: Size = 0,
   // by the noise's id, for as long as a camper may be pondering it
   makers: Map<Size, Maker> = Map(),
@@ -136,12 +139,25 @@ fn Camp.end_night(edit self, edit events: List<Event>) {
   for name in @hedgehogs.keys() { @hedgehog(name) = Hedgehog {} }
   @buckets = ground.buckets
   @phase = :morning(@beat + morning_length)
-  events.push(:dawn)
+  report = Frozen.of(Report {
+    night: @night,
+    entries: @entries,
+    eaten_by: @campers.map(owner => owner.eaten_by),
+  })
+
+  @last_report = report
+  events.push(:dawn(report))
 }
 
 fn Camp.begin_night(edit self, edit events: List<Event>) {
   night = @night + 1
-  self = Camp { night, hedgehogs: @hedgehogs, campers: pitch_tents(night) }
+  self = Camp {
+    night,
+    hedgehogs: @hedgehogs,
+    campers: pitch_tents(night),
+    last_report: @last_report,
+  }
+
   events.push(:dusk(night))
 }
 
@@ -160,7 +176,9 @@ fn Camp.let_camper_think(edit self, index: Size, edit events: List<Event>) {
   person = @campers[index].person
   if @campers[index].settle(@beat) is some(ended) { events.push(:settled(person, ended)) }
   for verdict in @campers[index].think(@beat) {
-    events.push(:guessed(person, verdict, @makers_of(verdict.animal)))
+    makers = @makers_of(verdict.animal)
+    @entries.push(Frozen.of(Entry { person, verdict, makers }))
+    events.push(:guessed(person, verdict, makers))
   }
 }
 

@@ -1,8 +1,9 @@
 // Turns what a player types into a name or a command.
 import ./camp { Order }
+import ./camper { Person }
 import ./plan { Mistake }
 
-pub type Command = order(Order) | say(Text) | look | who | help | quit
+pub type Command = order(Order) | say(Text) | look | who | log(Person?) | help | quit
 
 // Everyone sees a name, so it's only letters, and can't pass for a message or for another name.
 pub fn parse_name(line: [u8]) -> Text {
@@ -23,6 +24,9 @@ pub fn parse(line: [u8]) -> Command {
     ("say", _) => :say(argument)
     ("look" | "l" | "map", "") => :look
     ("who", "") => :who
+    ("log", "") => :log(none)
+    ("log", _) => :log(Person.from_name(argument.lower_ascii())
+      else fail Mistake { advice: "The campers are Priya, Gus, Marge and Dot." })
     ("help" | "?", "") => :help
     ("quit", "") => :quit
     ("stop", "") => :order(:stop)

@@ -1,6 +1,7 @@
 // What happens in the camp that some player should be told about.
 import ./camper { Mood, Person, Verdict }
 import ./ground { Bearing, Spot }
+import ./morning { Report }
 import ./sound { Source }
 
 // Why a hedgehog gave up its plan.
@@ -25,7 +26,7 @@ pub type Event =
   | got_ready(name: Text)
   | cued(caller: Text, cast: List<Text>)
   | fell_asleep(name: Text)
-  | dawn
+  | dawn(Frozen<Report>)
   | dusk(night: Int)
   | curled(name: Text)
   | lit_up(person: Person, toward: Bearing)

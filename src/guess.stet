@@ -4,14 +4,14 @@ import ./sound { Sound }
 
 pub const min_stride = 8  // in degrees
 
-pub table Creature | min_size: Size | title: Str {
-  mouse            | 0              | "a mouse"
-  hedgehog         | 2              | "a hedgehog"
-  raccoon          | 3              | "a raccoon"
-  badger           | 4              | "a badger"
-  boar             | 6              | "a wild boar"
-  bear             | 8              | "a bear"
-  enormous         | 10             | "something enormous"
+pub table Creature | min_size: Size | title: Str           | plural: Str {
+  mouse            | 0              | "a mouse"            | "mice"
+  hedgehog         | 2              | "a hedgehog"         | "hedgehogs"
+  raccoon          | 3              | "a raccoon"          | "raccoons"
+  badger           | 4              | "a badger"           | "badgers"
+  boar             | 6              | "a wild boar"        | "wild boar"
+  bear             | 8              | "a bear"             | "bears"
+  enormous         | 10             | "something enormous" | "enormous things"
 }
 
 pub type Weight = Int where 0 <= it <= 3  // the greatest heft among some sounds, or 0 if none

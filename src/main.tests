@@ -76,6 +76,21 @@ test "time stands still while nobody is playing" with scenarios {
   })
 }
 
+test "the log arrives at dawn, and can be read again the next night" with scenarios {
+  with_server(() => {
+    join("ann")
+    expect send("ann", "log\n") == "There's no log until the first morning.\n"
+    _ = send("ann", "go h4, snuffle, rustle, go priya, eat\n")
+    wait(370s)
+    losses = "Priya is missing 15 of 20 marshmallows (ann 15).\n"  // one for each beat of hiding
+    expect receive("ann").contains("=== THE MORNING LOG, NIGHT 1 ===\n{losses}")
+    wait(20s)
+    expect receive("ann").starts_with("* Night 2 falls.")
+    expect send("ann", "log Priya\n").starts_with(losses)
+    expect send("ann", "log ann\n") == "The campers are Priya, Gus, Marge and Dot.\n"
+  })
+}
+
 test "a name is taken until its connection drops" with scenarios {
   with_server(() => {
     join("ann")

@@ -25,7 +25,7 @@ pub fn notice(event: Event) -> Notice {
     :got_ready(name) => to_all("{name} is ready, and waiting for a cue.")
     :cued(caller, cast) => to_all("{caller} gives the cue to {words.names(cast)}.")
     :fell_asleep(name) => to_all("{name} dozes off. Morning comes early once everyone is asleep.")
-    :dawn => to_all("The sky pales, and the hedgehogs trundle home.")
+    :dawn(report) => to_all("The sky pales, and the hedgehogs trundle home.\n{report.summary()}")
     :dusk(night) =>
       to_all("Night {night} falls. The campers have swapped pitches and restocked. Try: look")
     :curled(name) => to(name, "You curl up and think pine cone thoughts.")

@@ -1,6 +1,6 @@
 // The screens that a player can ask for.
 import ./camp { Camp }
-import ./camper { Camper, stock }
+import ./camper { Camper, Person, stock }
 import ./ground { Spot }
 import ./narrate
 import ./sound
@@ -22,6 +22,7 @@ pub const help = """
     stop                  forget your plan and your part
     curl                  forget your plan, and pass for a pine cone in a flashlight's beam
     sleep                 vote for morning
+    log, log CAMPER       read the last morning log, in brief or in full
     look, who, say WORDS, help, quit
 
   """
@@ -115,4 +116,9 @@ pub fn who(game: Camp) -> Text {
       "{name} is at {hedgehog.spot.label()}{readiness}.\n"
     })
     .join("")
+}
+
+pub fn log(game: Camp, camper: Person?) -> Text {
+  report = game.last_report else return "There's no log until the first morning.\n"
+  if camper is some(person) { report.in_full(person) } else { "{report.summary()}\n" }
 }
