@@ -191,7 +191,7 @@ fn Camp.shine_flashlight(edit self, index: Size, edit events: List<Event>) {
   for name in @hedgehogs.keys() {
     if flashlight.reveals(tent, toward, @hedgehog(name).spot, @hedgehog(name).is_curled) {
       _ = @drop_bucket(name)
-      @hedgehog(name) = Hedgehog {}
+      @hedgehog(name) = Hedgehog { is_asleep: @hedgehog(name).is_asleep }
       events.push(:spotted(name, person))
     }
   }

@@ -1,3 +1,5 @@
+import ./ground { Heading }
+import ./narrate
 import ./helpers { at, camp_with, give, guesses, place, play, run }
 
 test "hedgehogs each take one action a beat, in the order given" {
@@ -181,6 +183,15 @@ test "morning comes early only when everyone is asleep" {
   expect game.tick() is [:dawn(_)]
 }
 
+test "a sleeper who is shooed home still votes for morning" {
+  var game = camp_with(["ann", "bo"])
+  place(edit game, "ann", "go priya")
+  _ = game.obey("ann", :sleep)
+  expect play(edit game, "bo", "go h4, rustle, e 2, wait 12").has(:spotted("ann", :priya))
+  _ = game.obey("bo", :sleep)
+  expect game.tick() is [:dawn(_)]
+}
+
 test "a noise just before dawn still gets its guess" {
   var game = camp_with(["ann"])
   place(edit game, "ann", "go g4")
@@ -230,4 +241,109 @@ test "three hedgehogs can rout every camper on every pitch, which ends the night
   }
 
   expect game.phase is :morning(_) and game.beat < night_length
+}
+
+// Whole nights of random play near Priya's tent, checked against the rules in NOTES.md.
+type Player = ann | bo | cy
+
+type Deed =
+  | snuffle
+  | rustle
+  | step(Heading)
+  | eat
+  | wear
+  | drop
+  | to_leaves
+  | to_hamper
+  | curl
+  | rejoin
+
+type Turn { deeds: List<(Player, Deed)> }
+
+fn arrive(edit game: Camp, player: Player) {
+  game.join(player.name)
+  game.hedgehog(player.name).spot = at(stages[0][Int(player)])
+}
+
+fn attempt(edit game: Camp, name: Str, deed: Deed) {
+  action: Action = match deed {
+    :snuffle => :snuffle
+    :rustle => :rustle
+    :step(heading) => :step(heading)
+    :eat => :eat
+    :wear => :wear
+    :drop => :drop
+    :to_leaves => :go(:leaves)
+    :to_hamper => :go(:hamper(:priya))
+    :curl => {
+      _ = game.obey(name, :curl)
+      return
+    }
+    :rejoin => {
+      game.leave(name)
+      return game.join(name)
+    }
+  }
+
+  _ = game.obey(name, :add_to_plan([action]))
+}
+
+// Plays a night in which the cast takes on the deeds, and returns its report.
+fn play_night(cast: [Player], turns: [Turn]) -> Report {
+  var game = Camp.new(), events = List<Event>()
+  for player in cast { arrive(edit game, player) }
+  game.buckets[0] = at("h3")
+  give(edit game, "ann", "wear")
+  for turn in turns.first_items(100) + List.filled(20, Turn { deeds: [] }) {
+    for (player, deed) in turn.deeds {
+      attempt(edit game, cast[Int(player) % cast.size].name, deed)
+    }
+
+    moods = game.campers.map(owner => owner.mood)
+    for event in game.tick() {
+      if event is :ate(_, owner, _) { expect moods[Int(owner)] is :hiding(_) | :fled(_) }
+      events.push(event)
+    }
+
+    expect game.buckets.size + game.hedgehogs.count((_, hedgehog) => hedgehog.wears_bucket) == 3
+    expect game.hedgehogs.all((_, hedgehog) => hedgehog.spot.terrain().is_walkable)
+  }
+
+  for player in cast { _ = game.obey(player.name, :sleep) }
+  events.append(game.tick())
+  for event in events { _ = narrate.notice(event) }
+
+  report = (game.last_report else panic("morning has come")).value
+  expect_true_report(report, events)
+  report
+}
+
+fn expect_true_report(report: Report, events: [Event]) {
+  for person in Person.all {
+    entries = report.entries.filter(entry => entry.person == person)
+    expect entries.map(entry => (entry.verdict.guess.creature(), entry.verdict.reaction))
+      == guesses(events, person)
+    ids = entries.flat_map(entry => entry.verdict.animal.sounds.map(heard => heard.id))
+    expect Set.of(ids).size == ids.size
+    expect report.eaten_by[Int(person)] == events.filter_map(event => {
+      if event is :ate(name, owner, _) and owner == person { some(name) } else { none }
+    })
+  }
+}
+
+test "however three hedgehogs play, the log is true and no bucket is lost" (turns: List<Turn>) {
+  _ = play_night(Player.all, turns)
+}
+
+test "however one hedgehog plays, nobody hears a bear" (turns: List<Turn>) {
+  expect play_night([:ann], turns).entries.all(entry => entry.verdict.guess.size() < 8)
+}
+
+// Otherwise a hedgehog could take a stride alone, by being sent home between two rustles.
+test "no camper can hear a rustle at the burrow" {
+  expect sound.loudness(
+    sound.rustle_on(ground.burrow.terrain()),
+    ground.burrow,
+    each(ground.pitches).tent,
+  ) == 0
 }
