@@ -3,7 +3,7 @@
 import ./camper { Camper, Person }
 import ./event { Event, Snag }
 import ./flashlight
-import ./ground { Spot, Terrain }
+import ./ground { Spot }
 import ./mind { Animal }
 import ./morning { Entry, Report }
 import ./plan { Action, Goal }
@@ -39,8 +39,7 @@ pub type Camp {
   pub readonly last_report: Frozen<Report>? = none,
   entries: List<Frozen<Entry>> = [],  // for the next report
   next_noise: Size = 0,
-  // by the noise's id, for as long as a camper may be pondering it
-  makers: Map<Size, Maker> = Map(),
+  makers: Map<Size, Maker> = Map(),  // of recent noises, by id
 }
 
 pub fn Camp.new() -> Camp { Camp { campers: pitch_tents(1) } }
@@ -241,7 +240,7 @@ fn Camp.act(edit self, name: Str, action: Action, edit events: List<Event>) -> P
       if not goals.has(next) { return :then(action) }
     }
     :wait => {}
-    :eat | :lurk => return @raid(name, action, edit events)
+    :eat | :lurk | :keep_eating => return @raid(name, action, edit events)
     :wear => {
       @wear_bucket(name)
       events.push(:wore_bucket(name))
@@ -276,15 +275,19 @@ fn Camp.raid(edit self, name: Str, action: Action, edit events: List<Event>) -> 
   match @campers[index].lose_snack(name) {
     :empty => fail Snag.no_snacks_here
     :guarded => {
-      if action is :eat { events.push(:found_guarded(name, owner)) }
+      if action is not :lurk {
+        events.push(:found_guarded(name, owner, @campers[index].snacks_left()))
+      }
+
       if @hedgehog(name).plan.size > 1 { :done } else { :then(:lurk) }
     }
     :taken => {
       if @drop_bucket(name) { events.push(:dropped_bucket(name)) }
+      if action is not :keep_eating { events.push(:tucked_in(name, owner)) }
       @make_noise(name, :munch)
       left = @campers[index].snacks_left()
       events.push(:ate(name, owner, left))
-      if left == 0 { :done } else { :then(:eat) }
+      if left == 0 { :done } else { :then(:keep_eating) }
     }
   }
 }
@@ -319,12 +322,8 @@ fn Camp.spots_of(self, goal: Goal) -> List<Spot> {
     :spot(spot) => [spot]
     :hamper(person) => [@campers[Int(person)].pitch.hamper]
     :bucket => @buckets
-    :leaves => covered_by(:leaves)
-    :bush => covered_by(:bush)
+    :leaves => ground.covered_by(:leaves)
+    :bush => ground.covered_by(:bush)
     :burrow => [ground.burrow]
   }
-}
-
-fn covered_by(terrain: Terrain) -> List<Spot> {
-  ground.spots().filter(spot => spot.terrain() == terrain)
 }

@@ -104,7 +104,7 @@ test "a hedgehog lies in wait, eats while the camper hides, and then waits again
   place(edit game, "bo", "go h4")
   give(edit game, "ann", "go priya, eat")
   events = run(edit game, 40)
-  expect events.count(event => event == :found_guarded("ann", :priya)) == 1
+  expect events.count(event => event == :found_guarded("ann", :priya, 20)) == 1
   expect bites(events, "ann") == 0
 
   give(edit game, "bo", "rustle, snuffle")

@@ -20,8 +20,9 @@ pub type Event =
   | performed(name: Text, source: Source)
   | wore_bucket(name: Text)
   | dropped_bucket(name: Text)
+  | tucked_in(name: Text, owner: Person)
   | ate(name: Text, owner: Person, left: Size)
-  | found_guarded(name: Text, owner: Person)
+  | found_guarded(name: Text, owner: Person, left: Size)
   | guessed(person: Person, verdict: Verdict, makers: List<Text>)
   | got_ready(name: Text)
   | cued(caller: Text, cast: List<Text>)

@@ -78,6 +78,10 @@ pub fn spots() -> List<Spot> {
   List.filled_by(width * height, index => Spot { x: index % width, y: index / width })
 }
 
+pub fn covered_by(terrain: Terrain) -> List<Spot> {
+  spots().filter(spot => spot.terrain() == terrain)
+}
+
 fn Spot.index(self) -> Int { @y * width + @x }
 
 pub fn Spot.terrain(self) -> Terrain { cells[@index()] }

@@ -10,7 +10,8 @@ import ./words
 pub type Audience = everyone | only(List<Text>)
 pub data Notice { audience: Audience, text: Text }
 
-pub fn notice(event: Event) -> Notice {
+// Returns none for an event that isn't worth interrupting a player's typing.
+pub fn notice(event: Event) -> Notice? {
   match event {
     :finished(name, spot) => to(name, "You're at {spot.label()}, {footing(spot.terrain())}.")
     :snagged(name, snag) => to(name, excuse(snag))
@@ -18,10 +19,11 @@ pub fn notice(event: Event) -> Notice {
     :wore_bucket(name) => to(name, "You wear the bucket like a very large hat.")
     :dropped_bucket(name) => to(name, "You back out of the bucket.")
     :ate(name, owner, 0) => to_all("{name} eats the last of {owner.title}'s {owner.snacks}!")
-    :ate(name, owner, left) =>
-      to(name, "You munch one of {owner.title}'s {owner.snacks}. {left} left.")
-    :found_guarded(name, owner) =>
-      to(name, "{owner.title} has a hand on the hamper. You'll have to wait for a scare.")
+    :ate(_, _, _) => none
+    :tucked_in(name, owner) =>
+      to(name, "You tuck into {owner.title}'s {owner.snacks}. Munch, munch, munch...")
+    :found_guarded(name, owner, left) =>
+      to(name, "{owner.title} has a hand on the hamper, with {left} left. You need a scare.")
     :got_ready(name) => to_all("{name} is ready, and waiting for a cue.")
     :cued(caller, cast) => to_all("{caller} gives the cue to {words.names(cast)}.")
     :fell_asleep(name) => to_all("{name} dozes off. Morning comes early once everyone is asleep.")
@@ -37,7 +39,7 @@ pub fn notice(event: Event) -> Notice {
       audience: match verdict.reaction {
         :search | :hide | :flee => :everyone
         :shrug => :only(makers)
-        :carry_on => :only([])
+        :carry_on => return none
       },
       text: "* {hearing(person, verdict)}\n  {response(person, verdict)}",
     }

@@ -3,7 +3,7 @@ import ./helpers { camp_with, play, run }
 test "everyone hears of a scare, and only those who made it hear of a shrug" {
   var game = camp_with(["ann", "bo"])
   _ = play(edit game, "ann", "go g4, wait 9, snuffle")
-  expect run(edit game, 2).map(notice) == [
+  expect run(edit game, 2).filter_map(notice) == [
     Notice {
       audience: :only(["ann"]),
       text: "* Priya hears snuffling to the east. [size 1: voice 1 + tread 0]\n  \"Only a mouse.\" Priya rolls over.",
@@ -11,7 +11,7 @@ test "everyone hears of a scare, and only those who made it hear of a shrug" {
   ]
 
   _ = play(edit game, "ann", "e, rustle, snuffle")
-  expect run(edit game, 2).map(notice) == [
+  expect run(edit game, 2).filter_map(notice) == [
     Notice {
       audience: :only(["ann"]),
       text: "* Marge hears a light rustle to the northeast. [size 1: voice 0 + tread 1]\n  \"Only a mouse.\" Marge rolls over.",
@@ -21,4 +21,16 @@ test "everyone hears of a scare, and only those who made it hear of a shrug" {
       text: "* Priya hears heavy steps, a great crashing and snuffling to the east. [size 4: voice 1 + tread 3]\n  \"That's a badger, at least.\" Priya hides in the sleeping bag!",
     },
   ]
+}
+
+test "a meal is told when it starts and when it stops, and not bite by bite" {
+  var game = camp_with(["ann"])
+  events = play(edit game, "ann", "go h4, snuffle, rustle, go priya, wait 2, eat, e")
+  expect events.filter_map(notice)
+      .map(told => told.text)
+      .filter(text => text.contains("marshmallows") or text.contains("hamper"))
+    == [
+      "You tuck into Priya's marshmallows. Munch, munch, munch...",
+      "Priya has a hand on the hamper, with 6 left. You need a scare.",
+    ]
 }

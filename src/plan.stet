@@ -7,8 +7,19 @@ pub const max_actions = 60
 pub type Goal = spot(Spot) | hamper(Person) | bucket | leaves | bush | burrow
 
 // An action takes one beat, except for `go` and `eat`, which last until they're done. Nobody types
-// `lurk`: it's what `eat` turns into while the hamper is guarded.
-pub type Action = step(Heading) | go(Goal) | wait | snuffle | rustle | wear | drop | eat | lurk
+// `lurk` or `keep_eating`: `eat` turns into them, so that the player isn't told the same thing at
+// every beat.
+pub type Action =
+  | step(Heading)
+  | go(Goal)
+  | wait
+  | snuffle
+  | rustle
+  | wear
+  | drop
+  | eat
+  | lurk
+  | keep_eating
 
 // A line that makes no sense, with what to tell the player.
 pub data Mistake { advice: Text }

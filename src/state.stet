@@ -54,7 +54,7 @@ pub fn State.tick(edit self, edit tx: Tx) {
 
 fn State.announce(edit self, edit tx: Tx, events: [Event]) {
   for event in events {
-    notice = narrate.notice(event)
+    notice = narrate.notice(event) else continue
     match notice.audience {
       :everyone => @tell_everyone(edit tx, notice.text)
       :only(names) => for name in names { @tell(edit tx, name, notice.text) }

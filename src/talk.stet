@@ -36,6 +36,7 @@ pub fn handle_connection(edit connection: Connection) {
   connection.send(greeting)
   player = sign_in(edit connection, edit pace)
   connection.send("Welcome, {player.name}. Type look for the map, or help.\n")
+  connection.send(shared_state.read(Shared, world => view.hint(world.game.value)))
   loop {
     outbox = shared_state.change(Shared, (world, _) => world.take_outbox(player.name))
     connection.send(outbox.text)

@@ -24,6 +24,11 @@ pub const help = """
     sleep                 vote for morning
     log, log CAMPER       read the last morning log, in brief or in full
     look, who, say WORDS, help, quit
+  How to be a bear:
+    A camper takes noises for one animal if they come from about the same direction, close together.
+    Its size is the deepest voice (up to 3), plus the heaviest tread (up to 3), plus 2 for each stride.
+    A stride is a rustle one beat after another, a little further round the tent, so bring friends.
+    Distance, trees, bushes and walls make everything seem smaller.
 
   """
 
@@ -51,6 +56,14 @@ pub fn look(game: Camp, name: Str) -> Text {
   campers = game.campers.map(camper => status(camper, game.beat) + earshot(camper, here)).join("")
   hat = if game.hedgehog(name).wears_bucket { ", wearing a bucket" } else { "" }
   "{clock}{map(game, here)}{campers}You're at {here.label()}, {narrate.footing(here.terrain())}{hat}.\n"
+}
+
+// A first raid that works alone from the burrow, on the most timid camper, wherever she is tonight.
+pub fn hint(game: Camp) -> Text {
+  tent = game.campers[Int(Person.priya)].pitch.tent
+  stage = ground.covered_by(:leaves).max_by(spot => sound.loudness(:leaf_rustle, spot, tent))
+    else panic("there are leaves")
+  "Priya scares easily. Try: go bucket, wear, go {stage.label()}, snuffle, rustle, go priya, eat\n"
 }
 
 fn beats(count: Int) -> Text { count.with_noun("beat", "beats") }
