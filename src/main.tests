@@ -146,6 +146,22 @@ test "a client that stops reading is dropped, and delays nobody" with scenarios 
   })
 }
 
+test "a flood of chat can't disconnect a slow reader, or drown out the game" with scenarios {
+  with_server(() => {
+    join("slow")
+    pests = "abcdefghijklmnopqrstuvwxyz".bytes.map(letter => "pest{Char(letter)}")
+    for pest in pests { join(pest) }
+    for pest in pests { _ = send(pest, "say {"a".repeat(390)}\n".repeat(20)) }
+    _ = send("pesta", "sleep\n")
+    wait(1s)
+    var heard = ""
+    for _ in 0..5 { heard.add(receive("slow")) }
+    expect heard.contains("(You missed some of the commotion.)\n")
+    expect heard.contains("pesta dozes off")
+    expect send("slow", "say still here\n").ends_with("<slow> still here\n")
+  })
+}
+
 test "a shutdown says goodbye, and doesn't wait for an idle player" with scenarios {
   with_server(() => {
     join("ann")

@@ -6,13 +6,17 @@ import ./camp { Camp, Order }
 import ./event { Event }
 import ./narrate
 
-const max_outbox_size = 64 << 10  // A client that falls further behind than this is disconnected.
+// A player who falls further behind than this misses lines. Chat goes first, so that other players
+// can't drown out the game. Its room holds the longest line from everyone at once.
+const room_for_chat = 96 << 10
+const room_for_news = 128 << 10
+
 const output_added = tasks.Notify.new()
 
 pub shared port Shared = SharedState<State>
 
-// What a player has yet to be sent. If `is_last` is set, the connection ends after that.
-pub data Outbox { text: Text = "", is_last: Bool = false }
+// What a player has yet to be sent. `has_gap` is set if a line didn't fit.
+pub data Outbox { text: Text = "", has_gap: Bool = false }
 
 // The camp is Frozen so that a change to the outboxes alone doesn't copy it.
 pub type State {
@@ -40,7 +44,7 @@ pub fn State.leave(edit self, edit tx: Tx, name: Str) {
 }
 
 pub fn State.say(edit self, edit tx: Tx, name: Str, message: Str) {
-  @tell_everyone(edit tx, "<{name}> {message}")
+  @tell_everyone(edit tx, "<{name}> {message}", room_for_chat)
 }
 
 pub fn State.obey(edit self, edit tx: Tx, name: Str, order: Order) {
@@ -71,14 +75,16 @@ pub fn State.take_outbox(edit self, name: Str) -> Outbox {
   replace(edit @outboxes.at_to_edit(name), Outbox {})
 }
 
-fn State.tell(edit self, edit tx: Tx, name: Str, line: Str) {
-  edit outbox = @outboxes.get_to_edit(name) else return  // A noise can outlast its maker's visit.
-  if outbox.is_last { return }
-  outbox.is_last = outbox.text.size + line.size > max_outbox_size
-  outbox.text.add(if outbox.is_last { "You fell too far behind. Goodbye.\n" } else { "{line}\n" })
-  tx.wake_all(doorbell(name))
+fn State.tell(edit self, edit tx: Tx, name: Str, line: Str, room: Size = room_for_news) {
+  outbox = @outboxes.get(name) else return  // A noise can outlast its maker's visit.
+  if outbox.text.size + line.size < room {
+    @outboxes.at_to_edit(name).text.add("{line}\n")
+    tx.wake_all(doorbell(name))
+  } else if not outbox.has_gap {
+    @outboxes.at_to_edit(name).has_gap = true
+  }
 }
 
-fn State.tell_everyone(edit self, edit tx: Tx, line: Str) {
-  for name in @outboxes.keys() { @tell(edit tx, name, line) }
+fn State.tell_everyone(edit self, edit tx: Tx, line: Str, room: Size = room_for_news) {
+  for name in @outboxes.keys() { @tell(edit tx, name, line, room) }
 }

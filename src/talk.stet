@@ -40,7 +40,7 @@ pub fn handle_connection(edit connection: Connection) {
   loop {
     outbox = shared_state.change(Shared, (world, _) => world.take_outbox(player.name))
     connection.send(outbox.text)
-    if outbox.is_last { return }
+    if outbox.has_gap { connection.send("(You missed some of the commotion.)\n") }
 
     connection.mark_idle()
     line = connection.read_line_or(
