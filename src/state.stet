@@ -1,6 +1,6 @@
 // What all connections share. Each player has an outbox, and only that player's own task writes to
 // the socket, so a slow client delays nobody else.
-import shared_state { SharedState, Table, Tx, Visitor }
+import shared_state { Queue, SharedState, Table, Tx, Visitor }
 import tasks
 import ./camp { Camp, Order }
 import ./event { Event }
@@ -16,7 +16,9 @@ const output_added = tasks.Notify.new()
 pub shared port Shared = SharedState<State>
 
 // What a player has yet to be sent. `has_gap` is set if a line didn't fit.
-pub data Outbox { text: Text = "", has_gap: Bool = false }
+type Outbox { lines: Queue<Text> = Queue(), size: Size = 0, has_gap: Bool = false }
+
+fn Outbox.visit_tables(edit self, edit visitor: Visitor) { @lines.visit(edit visitor) }
 
 // The camp is Frozen so that a change to the outboxes alone doesn't copy it.
 pub type State {
@@ -24,7 +26,9 @@ pub type State {
   outboxes: Table<Text, Outbox> = Table(),
 }
 
-fn State.visit_tables(edit self, edit visitor: Visitor) { @outboxes.visit(edit visitor) }
+fn State.visit_tables(edit self, edit visitor: Visitor) {
+  @outboxes.visit_with_rows(edit visitor, Outbox.visit_tables)
+}
 
 pub fn new() -> SharedState<State> { shared_state.new(State {}, State.visit_tables) }
 
@@ -69,16 +73,22 @@ fn State.announce(edit self, edit tx: Tx, events: [Event]) {
 // What wakes a player's task when there's something in the outbox.
 pub fn doorbell(name: Str) -> tasks.Notify { output_added.derive_from_text(name) }
 
-pub fn State.has_output(self, name: Str) -> Bool { @outboxes.at(name).text != "" }
+pub fn State.has_output(self, name: Str) -> Bool { not @outboxes.at(name).lines.is_empty() }
 
-pub fn State.take_outbox(edit self, name: Str) -> Outbox {
-  replace(edit @outboxes.at_to_edit(name), Outbox {})
+pub fn State.take_outbox(edit self, name: Str) -> Text {
+  outbox = replace(edit @outboxes.at_to_edit(name), Outbox {})
+  var text = ""
+  outbox.lines.each(line => text.add("{line}\n"))
+  if outbox.has_gap { text.add("(You missed some of the commotion.)\n") }
+  text
 }
 
 fn State.tell(edit self, edit tx: Tx, name: Str, line: Str, room: Size = room_for_news) {
   outbox = @outboxes.get(name) else return  // A noise can outlast its maker's visit.
-  if outbox.text.size + line.size < room {
-    @outboxes.at_to_edit(name).text.add("{line}\n")
+  if outbox.size + line.size < room {
+    edit growing = @outboxes.at_to_edit(name)
+    growing.lines.push_back(line)
+    growing.size += line.size + 1
     tx.wake_all(doorbell(name))
   } else if not outbox.has_gap {
     @outboxes.at_to_edit(name).has_gap = true

@@ -38,10 +38,7 @@ pub fn handle_connection(edit connection: Connection) {
   connection.send("Welcome, {player.name}. Type look for the map, or help.\n")
   connection.send(shared_state.read(Shared, world => view.hint(world.game.value)))
   loop {
-    outbox = shared_state.change(Shared, (world, _) => world.take_outbox(player.name))
-    connection.send(outbox.text)
-    if outbox.has_gap { connection.send("(You missed some of the commotion.)\n") }
-
+    connection.send(shared_state.change(Shared, (world, _) => world.take_outbox(player.name)))
     connection.mark_idle()
     line = connection.read_line_or(
       max_line_size,
