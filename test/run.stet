@@ -1,9 +1,13 @@
-// Runs the built server on real sockets. Its path is in PROGRAM, and a free port is in PORT.
+// Fills the built server with a noisy crowd for a whole night, on real sockets. The program's path
+// is in PROGRAM, and a free port is in PORT.
 import exec
 import net
 import settings
+import tasks
 
 const crowd_size = 200
+const stages: List<Text> = ["h4", "w7", "i13", "s13"]  // dry leaves near each tent
+const campers: List<Text> = ["priya", "gus", "marge", "dot"]
 
 fn name_of(number: Int) -> Text {
   "hog{Char(u8(97 + number / 26))}{Char(u8(97 + number % 26))}"
@@ -11,18 +15,30 @@ fn name_of(number: Int) -> Text {
 
 // Reads until `wanted` has arrived, and returns all that was read.
 fn read_until(client: net.Conn, wanted: Str) -> Text {
-  var text = ""
-  while not text.contains(wanted) {
-    text.add((client.next() else panic("closed before \"{wanted}\"")).utf8_lossy())
+  var bytes = List<u8>()
+  loop {
+    searched = max(bytes.size - wanted.size, 0)
+    bytes.extend(client.next() else panic("closed before \"{wanted}\""))
+    if bytes[searched..].contains(wanted) { return bytes.utf8_lossy() }
+  }
+}
+
+// Everyone says the longest line there is, and gives a long plan. The last few go for the snacks.
+fn play(client: net.Conn, number: Int) -> Text {
+  plan = if number < crowd_size - 4 {
+    "go {stages[number % 4]}, {if number % 8 < 4 { "rustle" } else { "snuffle" }} 59"
+  } else {
+    "go {campers[number % 4]}, eat"
   }
 
-  text
+  client.add("stop\n{plan}\nlook\nwho\nsay {"z".repeat(396)}\n".bytes)
+  read_until(client, "try: log gus\n")
 }
 
 fn main() {
   program = Env.get("PROGRAM") else panic("PROGRAM isn't set")
   port = settings.port("PORT") else panic("PORT isn't set")
-  command = exec.any_program(program, ["--listen", "127.0.0.1:{port}"])
+  command = exec.any_program(program, ["--listen", "127.0.0.1:{port}", "--beat", "40ms"])
   :started(server) = exec.start(command, exec.Start { output: :pipe, error: :inherit })
     else panic("the server didn't start")
   if Exec.stream(server, :output)?.next() is none { panic("the server didn't start") }
@@ -36,8 +52,16 @@ fn main() {
   }
 
   _ = read_until(net.connect("127.0.0.1", port), "The burrow is full")
-  clients[0].add("say all here\n".bytes)
-  for client in clients { _ = read_until(client, "<hogaa> all here\n") }
+  nights = tasks.map_index(crowd_size, number => play(clients[number], number))
+  logs = nights.map(night => copy (night.cut_text("THE MORNING LOG").1 else panic("no log")))
+  if not logs.all(log => log == logs[0]) { panic("players were given different logs") }
+  if not logs[0].contains("Priya is missing 20 of 20") {
+    panic("Priya kept some snacks: {logs[0]}")
+  }
 
+  if nights.any(night => night.count("> zzz") != crowd_size) { panic("a message was lost") }
+
+  clients[0].add("log priya\nquit\n".bytes)
+  if not read_until(clients[0], "Good night").contains("Took it for") { panic("the log is empty") }
   if exec.stop(server, :term, 10s) is not :exited(0) { panic("the server didn't stop cleanly") }
 }
