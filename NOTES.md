@@ -12,3 +12,39 @@
 5. The morning log tells the truth about what each camper heard and how much food disappeared.
 6. It takes more than one hedgehog to sound like a bear.
 7. No player can freeze the night for the others, or speak in another's name.
+
+## Other rules that a player would notice
+Sound
+- A noise loses 1 volume for each square of distance, 1 for each square of bush or tent in the way, 2 for a tree and 8 for a wall. Water takes nothing.
+- Volumes are 3 for a step on grass, 5 for chewing, 6 for a snuffle, 7 for a step in leaves or a rustle on grass, 11 for a rustle in leaves and 12 for a snuffle in a bucket.
+- A step in leaves counts as tread 2. A sound needs 3 volume left to count as 2, and 5 to count as 3.
+- A sound that agrees with two imagined animals joins the older one.
+- Several strides add up only if they follow one another the same way round the tent.
+
+Campers
+- A camper decides on an animal after two silent beats, or on its eighth beat.
+- Hiding lasts 15 beats, and another scare starts it again. Fleeing lasts 40, and a camper hears nothing from the car.
+- Everyone is told of a search, a hiding or a flight. Only those who made the noise are told of a shrug.
+- A flashlight comes on 4 beats after the warning, and stays on for 4. It reaches 8 squares, 30 degrees to each side of the last sound.
+- A bush, or anything solid in the way, hides a hedgehog. Curling up does too, except right beside the tent. Any action but `wait` uncurls it.
+- A hedgehog who is seen goes back to the burrow, and loses its plan, its part and its bucket.
+
+Hedgehogs
+- A new line of actions goes on the end of the plan, which holds 60. An action that can't be done ends the whole plan.
+- Hedgehogs can share a square. They act in the order in which they joined, which settles who gets a bucket or the last snack.
+- `go` takes a shortest way, and keeps off leaves where the next step has a choice.
+- There are three buckets. One works for anyone on its square, or for its wearer alone. It comes off to eat, or when its wearer leaves.
+- `eat` takes one of a hamper's 20 snacks each beat. At a guarded hamper it waits for a scare, unless the plan has more to do.
+- Anyone can give a cue, which replaces the plans of all who are ready.
+
+Nights
+- Morning comes early if every snack is gone or every player has typed `sleep`. Any other order wakes a sleeper.
+- Morning lasts 20 beats. Then the hampers are full, the buckets are back, and each camper has moved on by one pitch.
+- Time stands still while nobody is playing.
+- The log at dawn counts all that each camper heard, and spells out the three largest animals. `log gus` has them all, until the next dawn.
+
+Connections
+- There's room for 200. A name is 1 to 16 letters, is shown in lower case, and is free again once its player leaves.
+- A line is at most 400 bytes of printable UTF-8. After a burst of 20, lines are taken at 5 a second.
+- A player who falls far behind misses chat first and then other news, and is told so.
+- A client is disconnected after sending nothing for 30 minutes, or after its socket has been blocked for a minute.

@@ -12,7 +12,7 @@ type BeatLength = Duration where 10ms <= it <= 1m
 
 data Options is cli.Cli {
   listen: net.Address,    // where players connect
-  beat: BeatLength = 1s,  // how long each action takes, from 10ms to 1m
+  beat: BeatLength = 1s,  // how long each action takes
 }
 
 fn main() {
