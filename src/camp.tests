@@ -19,6 +19,11 @@ test "a hedgehog finds the nearest leaves, and its way home" {
   expect play(edit game, "ann", "go burrow, go burrow") == [:finished("ann", ground.burrow)]
 }
 
+test "a hedgehog finds the nearest bush" {
+  var game = camp_with(["ann"])
+  expect play(edit game, "ann", "n, go bush") == [:finished("ann", at("n6"))]
+}
+
 test "a blocked way ends the whole plan" {
   var game = camp_with(["ann"])
   expect play(edit game, "ann", each("s 9, e", "s 4, go a1, e")) == [:snagged("ann", :blocked)]
@@ -79,6 +84,25 @@ test "a bucket deepens a voice, where it lies or wherever it's worn" {
   expect play(edit game, "ann", "drop, e, snuffle").has(:performed("ann", :snuffle))
 }
 
+test "a bucket on the ground works for all on its square, and a worn one for its wearer alone" {
+  var game = camp_with(["ann", "bo"])
+  for name in ["ann", "bo"] { place(edit game, name, "go k5") }
+  for name in ["ann", "bo"] { give(edit game, name, "snuffle") }
+  expect game.tick() == [:performed("ann", :bucket_snuffle), :performed("bo", :bucket_snuffle)]
+  _ = play(edit game, "ann", "wear")
+  for name in ["ann", "bo"] { give(edit game, name, "snuffle") }
+  expect game.tick().first_items(2)
+    == [:performed("ann", :bucket_snuffle), :performed("bo", :snuffle)]
+}
+
+test "a hedgehog in a bucket doesn't fetch or wear a second" {
+  var game = camp_with(["ann"])
+  place(edit game, "ann", "go k5, wear")
+  expect play(edit game, "ann", "go bucket") == [:finished("ann", at("k5"))]
+  _ = play(edit game, "ann", "go l11, wear")
+  expect game.buckets == [at("r7"), at("l11")]
+}
+
 test "one bucket fits one hedgehog, and stays behind when that one leaves" {
   var game = camp_with(["ann", "bo"])
   for name in ["ann", "bo"] { give(edit game, name, "go k5, wear") }
@@ -124,6 +148,22 @@ test "three hedgehogs share one hamper, and the last snack goes to only one" {
   expect events.has(:snagged("cy", :no_snacks_here))
 }
 
+test "a camper who is hiding hears every bite" {
+  var game = camp_with(["ann", "bo"])
+  place(edit game, "bo", "go h4")
+  give(edit game, "ann", "go priya, eat")
+  _ = run(edit game, 30)
+  give(edit game, "bo", "rustle, snuffle")
+  events = run(edit game, 30)
+  chewing = events.flat_map(event => match event {
+    :guessed(:priya, verdict, ["ann"]) =>
+      verdict.animal.sounds.filter(heard => heard.kind is :chewing)
+    else => []
+  })
+
+  expect chewing.size == 15 and bites(events, "ann") == 15
+}
+
 test "snacks are only at a hamper, and a bucket comes off to eat them" {
   var game = camp_with(["ann"])
   expect play(edit game, "ann", "eat") == [:snagged("ann", :no_snacks_here)]
@@ -145,6 +185,17 @@ test "four beats after a warning, the flashlight finds whoever hasn't curled up"
 
   // Moving uncurls a hedgehog.
   expect play(edit game, "ann", "w").has(:spotted("ann", :priya))
+}
+
+test "the flashlight stays on for four beats, and finds whoever uncurls before it's off" {
+  var game = camp_with(["ann"])
+  place(edit game, "ann", "go h4")
+  _ = play(edit game, "ann", "rustle, wait 2")
+  _ = game.obey("ann", :curl)
+  beat = each(1..=8)  // since the warning
+  events = run(edit game, beat - 1) + play(edit game, "ann", "drop")
+  _ = game.obey("ann", :curl)
+  expect events.has(:spotted("ann", :priya)) == (4 <= beat <= 7)
 }
 
 test "a cue replaces the plans of those who are ready, once" {

@@ -117,13 +117,24 @@ test "a bad line gets advice, and the game goes on" with scenarios {
   })
 }
 
+test "a line may have 400 bytes, and no more" with scenarios {
+  with_server(() => {
+    join("ann")
+    expect send("ann", "say {"a".repeat(396)}\n") == "<ann> {"a".repeat(396)}\n"
+    expect send("ann", "say {"a".repeat(397)}\n").starts_with("That's too long")
+  })
+}
+
 test "a flood of lines is slowed down, and none is lost" with scenarios {
   with_server(() => {
     join("ann")
     at_once = send("ann", "say hi\n".repeat(40)).count("<ann> hi\n")
-    expect at_once <= 21
-    wait(5s)
-    expect at_once + receive("ann").count("<ann> hi\n") == 40
+    expect 19 <= at_once <= 21
+    wait(2s)
+    soon = receive("ann").count("<ann> hi\n")
+    expect 10 <= soon <= 12
+    wait(3s)
+    expect at_once + soon + receive("ann").count("<ann> hi\n") == 40
   })
 }
 
@@ -169,5 +180,19 @@ test "a shutdown says goodbye, and doesn't wait for an idle player" with scenari
     send_sigterm()
     expect since.exit_codes() == [0]
     expect receive("ann").ends_with("The campground is closing. Good night.\n")
+  })
+}
+
+test "a client that sends nothing for 30 minutes is dropped, however much news it gets"
+    with scenarios {
+  with_server(() => {
+    join("ann")
+    for _ in 0..29 {
+      wait(1m)
+      expect not receive("ann").contains("hibernating")
+    }
+
+    wait(2m)
+    expect receive("ann").ends_with("You've been still for so long that you're hibernating.\n")
   })
 }

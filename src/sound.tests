@@ -9,8 +9,27 @@ test "each kind of obstacle takes its share, and water takes none" {
   expect loudness(:bucket_snuffle, at("k8"), at("o8")) == 8
   expect loudness(:bucket_snuffle, at("d12"), at("h12")) == 8  // the pond
   expect loudness(:bucket_snuffle, at("l6"), at("p6")) == 7    // a bush
+  expect loudness(:bucket_snuffle, at("f4"), at("b4")) == 7    // a tent
   expect loudness(:bucket_snuffle, at("k13"), at("o13")) == 6  // a tree
   expect loudness(:bucket_snuffle, at("p3"), at("t3")) == 0    // the washhouse
+}
+
+test "one square of wall takes 8, and obstacles add up" {
+  expect loudness(:bucket_snuffle, at("p3"), at("r1")) == 2  // the washhouse's corner
+  expect loudness(:bucket_snuffle, at("j1"), at("n1")) == 7  // a bush, and not the tree at the end
+  expect loudness(:bucket_snuffle, at("j1"), at("p1")) == 1  // a bush and two trees
+}
+
+test "each noise starts at the volume in the notes" {
+  expect Source.all.map(source => "{source.name} {loudness(source, at("m8"), at("m8"))}") == [
+    "grass_step 3",
+    "leaf_step 7",
+    "grass_rustle 7",
+    "leaf_rustle 11",
+    "snuffle 6",
+    "bucket_snuffle 12",
+    "munch 5",
+  ]
 }
 
 test "a listener learns the direction, and when" {
