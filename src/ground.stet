@@ -105,7 +105,13 @@ fn squared_distance(from: Spot, to: Spot) -> Size {
 }
 
 // As the crow flies, in whole squares, rounded down.
-pub fn distance(from: Spot, to: Spot) -> Size { squared_distance(from, to).isqrt() }
+pub fn distance(from: Spot, to: Spot) -> Size {
+  spec dx = to.x - from.x
+  spec dy = to.y - from.y
+  claim result * result <= dx * dx + dy * dy < (result + 1) * (result + 1)
+
+  squared_distance(from, to).isqrt()
+}
 
 pub fn bearing(from: Spot, to: Spot) -> Bearing {
   degrees = F64(to.x - from.x).atan2(F64(from.y - to.y)).to_degrees().round()
@@ -113,7 +119,11 @@ pub fn bearing(from: Spot, to: Spot) -> Bearing {
 }
 
 // The shorter way round from one bearing to another. Clockwise is positive.
-pub fn turn(from: Bearing, to: Bearing) -> Int { (to - from + 180).floor_mod(360) - 180 }
+pub fn turn(from: Bearing, to: Bearing) -> Int {
+  claim -180 <= result < 180 and (from + result - to) % 360 == 0
+
+  (to - from + 180).floor_mod(360) - 180
+}
 
 pub fn nearest_heading(direction: Bearing) -> Heading { Heading.all[(direction + 22) / 45 % 8] }
 

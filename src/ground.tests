@@ -33,6 +33,25 @@ test "a walk moves one square at a time, over open ground, to its goal" (from: S
   expect here == to
 }
 
+// Counts steps by spreading out from a spot, one ring at a time.
+fn fewest_steps(from: Spot, to: Spot) -> Int {
+  var reached = Set.of([from]), count = 0
+  while not reached.has(to) {
+    for spot in reached.keys() {
+      reached.extend(Heading.all.filter_map(heading => spot.step(heading)))
+    }
+
+    count += 1
+  }
+
+  count
+}
+
+test "no walk is longer than it has to be" (from: Spot, to: Spot) {
+  if not (from.terrain().is_walkable and to.terrain().is_walkable) { return }
+  expect walk(from, [to]).size == fewest_steps(from, to)
+}
+
 test "a walk goes to the nearest goal, and keeps off leaves if that's no longer" {
   expect walk(burrow, [at("a3"), at("p8")]).map(spot => spot.label()) == ["n8", "o8", "p8"]
   expect walk(at("g6"), [at("i6")]).map(spot => spot.label()) == ["h7", "i6"]
@@ -52,10 +71,22 @@ test "bearings go clockwise from north" {
   expect nearest_heading((direction + each(-22, 0, 22)).floor_mod(360)) == heading
 }
 
+test "every bearing on the map points at its spot, to the nearest degree" {
+  for from in spots() {
+    for to in spots().filter(other => other != from) {
+      angle = F64(bearing(from, to)).to_radians()
+      (east, north) = (F64(to.x - from.x), F64(from.y - to.y))
+      ahead = east * angle.sin() + north * angle.cos()
+      aside = east * angle.cos() - north * angle.sin()
+      expect ahead > 0.0 and aside.abs() <= ahead * F64(0.5).to_radians().tan()
+    }
+  }
+}
+
 expect turn(350, 10) == 20 and turn(10, 350) == -20 and turn(90, 90) == 0
 expect between(at("a1"), at("e3")).map(spot => spot.label()) == ["b2", "c2", "d3"]
 
-test "a line has no gaps, stays straight, and is the same from both ends" (from: Spot, to: Spot) {
+fn expect_straight_line(from: Spot, to: Spot) {
   line = between(from, to)
   expect line == between(to, from).reversed()
   (dx, dy) = (to.x - from.x, to.y - from.y)
@@ -67,6 +98,13 @@ test "a line has no gaps, stays straight, and is the same from both ends" (from:
   }
 
   expect distance(last, to) <= 1
+  expect line.size == max(max(dx.abs(), dy.abs()) - 1, 0) and not line.has(to)
+}
+
+test "every line on the map has no gaps, stays straight, and is the same from both ends" {
+  for from in spots() {
+    for to in spots() { expect_straight_line(from, to) }
+  }
 }
 
 test "each tent on the map has a pitch, with its hamper beside it" {
