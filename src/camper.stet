@@ -2,7 +2,7 @@
 import ./ground { Bearing, Pitch }
 import ./guess { Creature, Guess }
 import ./mind { Animal, Mind }
-import ./sound { Noise }
+import ./sound { Noise, Sound }
 
 // How many beats each reaction lasts.
 pub const search_time = 8
@@ -75,6 +75,15 @@ pub fn Camper.lose_snack(edit self, thief: Str) -> Theft {
 pub fn Camper.listen(edit self, noise: Noise) {
   // A noise that doesn't reach the tent leaves no trace.
   claim if sound.loudness(noise.source, noise.spot, @pitch.tent) == 0 { identical(self, old self) }
+
+  // A camper who hasn't fled takes in the weakened sound, once, and nothing else.
+  claim every heard: Sound {
+    mind.times_heard(@mind.animals, heard)
+      == mind.times_heard((old @mind).animals, heard)
+        + if @mood is not :fled(_) and sound.is_heard_as(noise, @pitch.tent, heard) { 1 } else { 0 }
+  }
+
+  claim identical(self, Camper { ..old self, mind: @mind })
 
   if @mood is :fled(_) { return }
   if sound.hear(noise, @pitch.tent) is some(heard) { @mind.notice(heard) }

@@ -43,6 +43,11 @@ spec fn times_used(animals: [Animal], id: Int) -> Int {
   animals.sum(animal => animal.sounds.count(sound => sound.id == id))
 }
 
+// The same, but it only counts a sound that's unchanged in every way.
+pub spec fn times_heard(animals: [Animal], sound: Sound) -> Int {
+  animals.sum(animal => animal.sounds.count(other => other == sound))
+}
+
 // The animals that a listener is still imagining. Sounds below `next_id` have had their turn.
 pub type Mind { pub readonly animals: List<Animal> = [], pub readonly next_id: Int = 0 }
   // Each sound belongs to at most one imagined animal.
@@ -59,6 +64,12 @@ pub fn Mind.notice(edit self, sound: Sound) {
   // This sound is used once, and no other is added or lost.
   claim every id: Int {
     times_used(@animals, id) == times_used(old @animals, id) + if id == sound.id { 1 } else { 0 }
+  }
+
+  // It goes in as it came, and no other is changed.
+  claim every other: Sound {
+    times_heard(@animals, other)
+      == times_heard(old @animals, other) + if other == sound { 1 } else { 0 }
   }
 
   claim @next_id == sound.id + 1

@@ -46,7 +46,20 @@ pub fn heft_at(source: Source, from: Spot, ear: Spot) -> Heft? {
   Heft.of(min(source.heft, loudness(source, from, ear).ceil_div(2)))
 }
 
+// The rule as the notes word it, for claims. It's kept apart from the code above, which it checks.
+pub spec fn is_heard_as(noise: Noise, ear: Spot, sound: Sound) -> Bool {
+  obstacles = ground.between(noise.spot, ear).sum(spot => spot.terrain().muffling)
+  left = noise.source.volume - ground.distance(noise.spot, ear) - obstacles
+  left > 0
+    and sound.heft == min(noise.source.heft, if left >= 5 { 3 } else if left >= 3 { 2 } else { 1 })
+    and sound.bearing == ground.bearing(ear, noise.spot)
+    and (sound.id, sound.beat, sound.kind) == (noise.id, noise.beat, noise.source.kind)
+}
+
 pub fn hear(noise: Noise, ear: Spot) -> Sound? {
+  // What arrives is the weakened noise, from its true direction.
+  claim every sound: Sound { (result == sound) == is_heard_as(noise, ear, sound) }
+
   // A noise is heard exactly when distance and obstacles leave some of it.
   claim (result is not none) == (loudness(noise.source, noise.spot, ear) > 0)
 
