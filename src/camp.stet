@@ -41,6 +41,8 @@ pub type Camp {
   next_noise: Size = 0,
   makers: Map<Size, Maker> = Map(),  // of recent noises, by id
 }
+  // The next noise is new to every camper.
+  claim every listener in @campers { listener.mind.next_id <= @next_noise }
 
 pub fn Camp.new() -> Camp { Camp { campers: pitch_tents(1) } }
 

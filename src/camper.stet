@@ -36,7 +36,7 @@ pub type Camper {
   pub readonly pitch: Pitch,
   pub readonly mood: Mood = :listening,
   pub readonly eaten_by: List<Text> = [],  // a name for each snack that's gone
-  mind: Mind = Mind.new(),
+  pub readonly mind: Mind = Mind.new(),
 }
   // No more snacks are eaten than there were.
   claim @eaten_by.size <= stock
@@ -73,6 +73,10 @@ pub fn Camper.lose_snack(edit self, thief: Str) -> Theft {
 
 // This is the only way for anything to get into a camper's mind.
 pub fn Camper.listen(edit self, noise: Noise) {
+  // No noise is played to a camper twice.
+  proved require noise.id >= @mind.next_id
+  claim @mind.next_id <= noise.id + 1
+
   // A noise that doesn't reach the tent leaves no trace.
   claim if sound.loudness(noise.source, noise.spot, @pitch.tent) == 0 { identical(self, old self) }
 

@@ -59,7 +59,9 @@ pub fn Mind.new() -> Mind { Mind {} }
 
 // Adds a sound to the oldest animal that it agrees with, or else imagines a new one.
 pub fn Mind.notice(edit self, sound: Sound) {
+  // No sound is noticed twice.
   require sound.id >= @next_id
+  proved require sound.id >= @next_id
 
   // This sound is used once, and no other is added or lost.
   claim every id: Int {
