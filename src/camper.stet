@@ -29,7 +29,13 @@ pub type Mood =
 // `carry_on` is for a camper who is already doing something at least as drastic.
 pub type Reaction = shrug | search | hide | flee | carry_on
 
-pub data Verdict { animal: Animal, guess: Guess, reaction: Reaction }
+pub type Verdict {
+  pub readonly animal: Animal,
+  pub readonly guess: Guess,
+  pub readonly reaction: Reaction,
+}
+  // A guess is made from all of its animal's sounds, and from nothing else.
+  claim @guess == guess.judge(@animal.sounds)
 
 pub type Camper {
   pub readonly person: Person,
@@ -110,8 +116,26 @@ pub fn Camper.think(edit self, beat: Size) -> List<Verdict> {
   // A camper who has heard nothing does nothing.
   claim if (old @mind).animals.is_empty() { result.is_empty() and @mood == old @mood }
 
+  // Each sound that leaves the mind is in one verdict.
+  claim every heard: Sound {
+    result.sum(verdict => verdict.animal.sounds.count(other => other == heard))
+        + mind.times_heard(@mind.animals, heard)
+      == mind.times_heard((old @mind).animals, heard)
+  }
+
+  // A camper ends up scared only by an animal that seemed large enough, and always by one that did.
+  claim (@mood is :hiding(_) | :fled(_))
+    == ((old @mood) is :hiding(_) | :fled(_)
+      or result.any(verdict => verdict.guess.size() >= @person.hides_from.min_size))
+  claim (@mood is :fled(_))
+    == ((old @mood) is :fled(_)
+      or result.any(verdict => verdict.guess.size() >= @person.flees_from.min_size))
+
   var verdicts = List<Verdict>()
-  for animal in @mind.conclude(beat) {
+  animals = @mind.conclude(beat)
+  for done, animal in animals {
+    invariant verdicts.map(verdict => verdict.animal) == animals[..done]
+
     opinion = guess.judge(animal.sounds)
     reaction = reaction_in(@mood, @person.urge(opinion.size()))
     match reaction {

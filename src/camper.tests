@@ -56,3 +56,9 @@ test "a beast behind the washhouse goes unheard" {
   priya.listen(Noise { id: 0, beat: 0, source: :bucket_snuffle, spot: at("p3") })
   expect priya.think(2).is_empty()
 }
+
+test "the last sound of a crowd counts as much as the first" {
+  var gus = Camper.new(:gus, ground.pitches[0])
+  expect gus.startle(0, List.filled(198, Source.snuffle) + [:leaf_rustle, :bucket_snuffle])
+    == [:hide]
+}

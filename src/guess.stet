@@ -1,6 +1,6 @@
 // How large an imagined animal seems, and what a camper takes it for.
 import ./ground
-import ./sound { Sound }
+import ./sound { Kind, Sound }
 
 pub const min_stride = 8  // in degrees
 
@@ -34,12 +34,46 @@ spec fn could_be_alone(sounds: [Sound]) -> Bool {
   }
 }
 
+// True if this is the greatest heft among the sounds of these two kinds, or 0 if there are none.
+spec fn is_heaviest(weight: Int, sounds: [Sound], one: Kind, other: Kind) -> Bool {
+  (every sound in sounds {
+    if sound.kind == one or sound.kind == other { sound.heft <= weight }
+  })
+    and (weight == 0 or any sound in sounds {
+      (sound.kind == one or sound.kind == other) and sound.heft == weight
+    })
+}
+
+// True if this many strides lead up to the sound at `last`, all going the same way.
+spec fn ends_run(sounds: [Sound], last: Int, count: Int, sweep: Sweep) -> Bool {
+  require 0 <= last < sounds.size
+
+  count <= 0 or any earlier in 0..last {
+    is_stride(sounds[earlier], sounds[last], sweep) and ends_run(sounds, earlier, count - 1, sweep)
+  }
+}
+
+spec fn has_run(sounds: [Sound], count: Int, sweep: Sweep) -> Bool {
+  count <= 0 or any last in 0..sounds.size { ends_run(sounds, last, count, sweep) }
+}
+
 // Judges the sounds of one animal, which are in the order that they were heard.
 pub fn judge(sounds: [Sound]) -> Guess {
   claim if could_be_alone(sounds) { result.size() < Creature.bear.min_size }
 
+  // Every sound counts, however many there are.
+  claim is_heaviest(result.voice, sounds, :voice, :chewing)
+  claim is_heaviest(result.tread, sounds, :step, :rustle)
+  claim every count: Int {
+    (count <= result.strides)
+      == (has_run(sounds, count, :clockwise) or has_run(sounds, count, :anticlockwise))
+  }
+
   var voice: Weight = 0, tread: Weight = 0
-  for sound in sounds {
+  for at, sound in sounds {
+    invariant is_heaviest(voice, sounds[..at], :voice, :chewing)
+    invariant is_heaviest(tread, sounds[..at], :step, :rustle)
+
     match sound.kind {
       :voice | :chewing => voice = max(voice, sound.heft)
       :step | :rustle => tread = max(tread, sound.heft)
@@ -54,11 +88,30 @@ type Sweep = clockwise | anticlockwise
 // The most strides that follow one another, all going the same way round the tent.
 fn strides(sounds: [Sound], sweep: Sweep) -> Size {
   claim if could_be_alone(sounds) { result == 0 }
+  claim every count: Int { (count <= result) == has_run(sounds, count, sweep) }
 
   var ending_at = List<Size>(), most: Size = 0
   for index, sound in sounds {
+    invariant ending_at.size == index
+    invariant every last in 0..index {
+      every count: Int {
+        (count <= ending_at[last]) == ends_run(sounds, last, count, sweep)
+      }
+    }
+
+    invariant every last in 0..index { ending_at[last] <= most }
+    invariant most == 0 or any last in 0..index { ending_at[last] == most }
+
     var run: Size = 0
     for earlier in 0..index {
+      invariant every at in 0..earlier {
+        if is_stride(sounds[at], sound, sweep) { ending_at[at] < run }
+      }
+
+      invariant run == 0 or any at in 0..earlier {
+        is_stride(sounds[at], sound, sweep) and ending_at[at] + 1 == run
+      }
+
       if is_stride(sounds[earlier], sound, sweep) { run = max(run, ending_at[earlier] + 1) }
     }
 
@@ -70,6 +123,20 @@ fn strides(sounds: [Sound], sweep: Sweep) -> Size {
 }
 
 fn is_stride(from: Sound, to: Sound, sweep: Sweep) -> Bool {
+  spec round = if sweep is :clockwise {
+    to.bearing - from.bearing
+  } else {
+    from.bearing - to.bearing
+  }
+
+  claim if round.abs() != 180 {
+    result
+      == (from.kind is :rustle
+        and to.kind is :rustle
+        and to.beat - from.beat == 1
+        and 8 <= (round + 360) % 360 < 180)
+  }
+
   if from.kind is not :rustle or to.kind is not :rustle or to.beat != from.beat + 1 { return false }
   turn = ground.turn(from.bearing, to.bearing)
   match sweep {

@@ -91,6 +91,10 @@ pub fn Mind.conclude(edit self, beat: Size) -> List<Animal> {
     times_used(result, id) + times_used(@animals, id) == times_used(old @animals, id)
   }
 
+  claim every sound: Sound {
+    times_heard(result, sound) + times_heard(@animals, sound) == times_heard(old @animals, sound)
+  }
+
   claim @next_id == old @next_id
 
   complete = @animals.filter(animal => animal.is_complete(beat))
