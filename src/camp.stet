@@ -1,13 +1,13 @@
 // The game itself. Players give their hedgehogs plans, and at each beat every hedgehog takes one
 // action.
-import ./camper { Camper, Person }
+import ./camper { Camper, Mood, Person }
 import ./event { Event, Snag }
 import ./flashlight
 import ./ground { Spot }
 import ./mind { Animal }
 import ./morning { Entry, Report }
 import ./plan { Action, Goal }
-import ./sound { Noise, Source }
+import ./sound { Noise, Sound, Source }
 
 pub const night_length = 360  // in beats, each of which is a minute to the campers
 const morning_length = 20
@@ -27,6 +27,25 @@ pub type Order = add_to_plan(List<Action>) | ready(List<Action>) | cue | stop | 
 // Who really made a noise. The campers never see this.
 data Maker { name: Text, beat: Size }
 
+// A noise as it was really made, and what each camper was doing just then. Only proofs keep these.
+spec data Fact { noise: Noise, maker: Text, moods: List<Mood> }
+
+// How many of these noises came to the camper's tent as this sound, while the camper was in it.
+spec fn times_arrived(facts: [Fact], person: Person, tent: Spot, heard: Sound) -> Int {
+  facts.count(
+    fact => fact.moods.get(Int(person)) is not some(:fled(_))
+      and sound.is_heard_as(fact.noise, tent, heard)
+  )
+}
+
+spec fn times_logged(entries: [Frozen<Entry>], person: Person, heard: Sound) -> Int {
+  entries.sum(entry => if entry.person == person {
+    entry.verdict.animal.sounds.count(other => other == heard)
+  } else {
+    0
+  })
+}
+
 pub type Phase = night | morning(until: Int)
 
 pub type Camp {
@@ -39,8 +58,24 @@ pub type Camp {
   pub readonly last_report: Frozen<Report>? = none,
   entries: List<Frozen<Entry>> = [],  // for the next report
   next_noise: Size = 0,
-  makers: Map<Size, Maker> = Map(),  // of recent noises, by id
+  makers: Map<Size, Maker> = Map(),               // of recent noises, by id
+  facts: ProofOnly<List<Fact>> = proof_only([]),  // every noise since dusk
 }
+  claim @campers.size == 4 and every index, listener in @campers { Int(listener.person) == index }
+  // No two noises have the same id.
+  claim @facts.size == @next_noise and every id, fact in @facts { fact.noise.id == id }
+  // What a camper has guessed at, or is still imagining, is just what reached the tent, once each.
+  claim every listener in @campers {
+    every heard: Sound {
+      times_logged(@entries, listener.person, heard)
+          + mind.times_heard(listener.mind.animals, heard)
+        == times_arrived(@facts, listener.person, listener.pitch.tent, heard)
+    }
+  }
+  // Nobody is imagining a sound from the future.
+  claim every listener in @campers {
+    every animal in listener.mind.animals { animal.last().beat <= @beat }
+  }
   // The next noise is new to every camper.
   claim every listener in @campers { listener.mind.next_id <= @next_noise }
 
@@ -133,9 +168,32 @@ fn Camp.is_night_over(self) -> Bool {
 }
 
 fn Camp.end_night(edit self, edit events: List<Event>) {
+  // The report has every sound that reached each camper, once, and no other.
+  claim @last_report is some(report) and every listener in @campers {
+    every heard: Sound {
+      times_logged(report.entries, listener.person, heard)
+        == times_arrived(old @facts, listener.person, listener.pitch.tent, heard)
+    }
+  }
+
+  // It puts each camper's lost snacks down to that camper.
+  claim @last_report is some(report)
+    and every owner in old @campers { report.eaten_by.get(Int(owner.person)) == owner.eaten_by }
+
+  // It's the report that players are given.
+  claim events.last() is some(:dawn(report)) and @last_report == report
+
   // A last silence lets the campers make up their minds about whatever they were still hearing.
   @beat += mind.max_gap
-  for index in 0..@campers.size { @let_camper_think(index, edit events) }
+  for index in 0..@campers.size {
+    invariant every listener in @campers {
+      every animal in listener.mind.animals { animal.last().beat <= old @beat }
+    }
+
+    invariant every done in 0..index { @campers[done].mind.animals.is_empty() }
+
+    @let_camper_think(index, edit events)
+  }
 
   for name in @hedgehogs.keys() { @hedgehog(name) = Hedgehog {} }
   @buckets = ground.buckets
@@ -174,10 +232,25 @@ fn Camp.play_beat(edit self, edit events: List<Event>) {
 }
 
 fn Camp.let_camper_think(edit self, index: Size, edit events: List<Event>) {
+  claim every animal in @campers[index].mind.animals { @beat - animal.last().beat < mind.max_gap }
+
   person = @campers[index].person
   if @campers[index].settle(@beat) is some(ended) { events.push(:settled(person, ended)) }
-  for verdict in @campers[index].think(@beat) {
-    makers = @makers_of(verdict.animal)
+  verdicts = @campers[index].think(@beat)
+  for done, verdict in verdicts {
+    invariant every someone: Person {
+      every heard: Sound {
+        times_logged(@entries, someone, heard)
+          == times_logged(old @entries, someone, heard)
+            + if someone == person {
+              verdicts[..done].sum(told => told.animal.sounds.count(other => other == heard))
+            } else {
+              0
+            }
+      }
+    }
+
+    makers = makers_of(verdict.animal, @makers)
     @entries.push(Frozen.of(Entry { person, verdict, makers }))
     events.push(:guessed(person, verdict, makers))
   }
@@ -198,10 +271,10 @@ fn Camp.shine_flashlight(edit self, index: Size, edit events: List<Event>) {
   }
 }
 
-fn Camp.makers_of(self, animal: Animal) -> List<Text> {
+fn makers_of(animal: Animal, makers: Map<Size, Maker>) -> List<Text> {
   var names = Set<Text>()
   for heard in animal.sounds {
-    names.add((@makers.get(heard.id) else panic("a maker is kept for an attention span")).name)
+    names.add((makers.get(heard.id) else panic("a maker is kept for an attention span")).name)
   }
 
   names.keys()
@@ -316,6 +389,9 @@ fn Camp.make_noise(edit self, name: Str, source: Source) {
   noise = Noise { id: @next_noise, beat: @beat, source, spot: @hedgehog(name).spot }
   @next_noise += 1
   @makers[noise.id] = Maker { name, beat: @beat }
+  @facts = proof_only(
+    @facts + [Fact { noise, maker: name, moods: @campers.map(listener => listener.mood) }]
+  )
   for edit listener in @campers { listener.listen(noise) }
 }
 

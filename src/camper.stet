@@ -123,6 +123,11 @@ pub fn Camper.think(edit self, beat: Size) -> List<Verdict> {
       == mind.times_heard((old @mind).animals, heard)
   }
 
+  // No animal is kept waiting once it has fallen silent.
+  claim every animal in @mind.animals {
+    (old @mind).animals.has(animal) and beat - animal.last().beat < mind.max_gap
+  }
+
   // A camper ends up scared only by an animal that seemed large enough, and always by one that did.
   claim (@mood is :hiding(_) | :fled(_))
     == ((old @mood) is :hiding(_) | :fled(_)
