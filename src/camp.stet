@@ -46,6 +46,17 @@ spec fn times_logged(entries: [Frozen<Entry>], person: Person, heard: Sound) -> 
   })
 }
 
+// True if the entry names those who really made its sounds, and nobody else.
+spec fn names_its_makers(entry: Entry, facts: [Fact]) -> Bool {
+  sounds = entry.verdict.animal.sounds
+  (every heard in sounds {
+    heard.id < facts.size and entry.makers.has(facts[heard.id].maker)
+  })
+    and every name in entry.makers {
+      any heard in sounds { facts[heard.id].maker == name }
+    }
+}
+
 pub type Phase = night | morning(until: Int)
 
 pub type Camp {
@@ -72,6 +83,9 @@ pub type Camp {
         == times_arrived(@facts, listener.person, listener.pitch.tent, heard)
     }
   }
+  // The log blames the right hedgehogs.
+  claim every entry in @entries { names_its_makers(entry.value, @facts) }
+  claim every id, maker in @makers { id < @facts.size and @facts[id].maker == maker.name }
   // Nobody is imagining a sound from the future.
   claim every listener in @campers {
     every animal in listener.mind.animals { animal.last().beat <= @beat }
@@ -176,6 +190,8 @@ fn Camp.end_night(edit self, edit events: List<Event>) {
     }
   }
 
+  claim @last_report is some(report) and report.entries == @entries
+
   // It puts each camper's lost snacks down to that camper.
   claim @last_report is some(report)
     and every owner in old @campers { report.eaten_by.get(Int(owner.person)) == owner.eaten_by }
@@ -272,6 +288,14 @@ fn Camp.shine_flashlight(edit self, index: Size, edit events: List<Event>) {
 }
 
 fn makers_of(animal: Animal, makers: Map<Size, Maker>) -> List<Text> {
+  claim every heard in animal.sounds {
+    makers.get(heard.id) is some(maker) and result.has(maker.name)
+  }
+
+  claim every name in result {
+    any heard in animal.sounds { makers.get(heard.id)?.name == name }
+  }
+
   var names = Set<Text>()
   for heard in animal.sounds {
     names.add((makers.get(heard.id) else panic("a maker is kept for an attention span")).name)

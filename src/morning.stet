@@ -41,12 +41,21 @@ pub fn Report.in_full(self, person: Person) -> Text {
 }
 
 fn Report.heard_by(self, person: Person) -> List<Frozen<Entry>> {
+  // It has each of this camper's animals once, whatever came of it, from the earliest on.
+  claim is_permutation(result, @entries.filter(entry => entry.person == person))
+  claim every index in 1..result.size {
+    result[index - 1].verdict.animal.first().beat <= result[index].verdict.animal.first().beat
+  }
+
   @entries
     .filter(entry => entry.person == person)
     .sorted_by(entry => entry.verdict.animal.first().beat)
 }
 
 fn Report.losses(self, person: Person) -> Text {
+  claim @eaten_by.get(Int(person)) is some(lost)
+    and result.starts_with("{person.title} is missing {lost.size} of 20 ")
+
   eaters = @eaten_by[Int(person)]
   "{person.title} is missing {eaters.size} of {stock} {person.snacks}{shares(eaters)}.\n"
 }
