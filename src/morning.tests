@@ -1,5 +1,6 @@
 import ./camp { Camp }
-import ./helpers { camp_with, give, place, play, run }
+import ./narrate
+import ./helpers { at, camp_with, give, place, play, run }
 
 fn sleep_until_morning(edit game: Camp) -> Report {
   for name in game.hedgehogs.keys() { _ = game.obey(name, :sleep) }
@@ -35,6 +36,53 @@ test "the summary counts every animal and tells of the three largest" {
   expect report.summary().count("Took it for a hedgehog") == 2
   expect report.summary().count("Took it for a mouse") == 1
   expect report.in_full(:priya).count("Took it for a mouse") == 3
+}
+
+test "each camper's losses are their own" {
+  report = Report {
+    night: 3,
+    entries: [],
+    eaten_by: [["ann"], ["ann", "bo", "bo"], [], ["cy", "cy"]],
+  }
+
+  expect report.summary() == """
+    === THE MORNING LOG, NIGHT 3 ===
+    Priya is missing 1 of 20 marshmallows (ann 1).
+      Heard nothing.
+    Gus is missing 3 of 20 sausages (bo 2, ann 1).
+      Heard nothing.
+    Marge is missing 0 of 20 crackers.
+      Heard nothing.
+    Dot is missing 2 of 20 brownies (cy 2).
+      Heard nothing.
+    In all, 6 of 80 snacks disappeared (ann 2, bo 2, cy 2).
+    For everything that one camper heard, try: log gus
+    """
+}
+
+test "the log gives an animal's first minute and its last direction, and keeps one that was ignored" {
+  var game = camp_with(["ann", "bo", "cy"])
+  for (name, spot) in [("ann", "h4"), ("bo", "g6"), ("cy", "d2")] {
+    game.hedgehog(name).spot = at(spot)
+  }
+
+  _ = run(edit game, 129)
+  give(edit game, "ann", "rustle")
+  give(edit game, "bo", "wait, snuffle")
+  give(edit game, "cy", "wait 2, snuffle")
+  news = run(edit game, 5).filter_map(narrate.notice).map(told => told.text)
+  expect news.any(
+    text => text.contains("Priya hears a great crashing and snuffling to the southeast.")
+  )
+  expect sleep_until_morning(edit game).in_full(:priya) == """
+    Priya is missing 0 of 20 marshmallows.
+      Heard a badger and a mouse.
+      01:10 a great crashing and snuffling to the southeast.
+            Took it for a badger, and hid. It was ann and bo.
+      01:12 snuffling to the north.
+            Took it for a mouse. It was cy.
+
+    """
 }
 
 test "a quiet night has a short log" {
