@@ -1,4 +1,8 @@
+import random
 import ./helpers { at }
+import ./model_camper { Listener }
+import ./morning { Entry, Report }
+import ./narrate
 import ./sound { Source }
 
 // Makes noises together at h4, which is four squares east of the tent, and waits for the verdict.
@@ -61,4 +65,32 @@ test "the last sound of a crowd counts as much as the first" {
   var gus = Camper.new(:gus, ground.pitches[0])
   expect gus.startle(0, List.filled(198, Source.snuffle) + [:leaf_rustle, :bucket_snuffle])
     == [:hide]
+}
+
+type Din = Int where 1 <= it <= 12
+
+test "any camper on any pitch does and says what a plain one would" (seed: u32, din: Din) {
+  (person, pitch) = (each(Person.all), each(ground.pitches))
+  nearby = ground.spots().filter(spot => 1 <= ground.distance(spot, pitch.tent) <= 7)
+  var real = Camper.new(person, pitch), plain = Listener { person, tent: pitch.tent }
+  var rng = random.new(seed), id: Size = 0, entries = List<Frozen<Entry>>()
+  for beat in 0..60 {
+    for _ in 0..if rng.chance(0.4) { 0 } else { rng.below(din + 1) } {
+      (source, spot) = (Source.all[rng.below(7)], nearby[rng.below(nearby.size)])
+      real.listen(Noise { id, beat, source, spot })
+      plain.hear(beat, source, spot, "ann")
+      id += 1
+    }
+
+    _ = real.settle(beat)
+    verdicts = real.think(beat)
+    expect verdicts.filter_map(verdict => narrate.notice(:guessed(person, verdict, ["ann"])))
+      == plain.think(beat)
+    expect real.mood == plain.mood
+    entries.append(verdicts.map(verdict => Frozen.of(Entry { person, verdict, makers: ["ann"] })))
+  }
+
+  report = Report { night: 1, entries, eaten_by: [[], [], [], []] }
+  expect report.in_full(person) == plain.log(is_brief: false)
+  expect report.summary().contains(plain.log(is_brief: true))
 }
