@@ -1,0 +1,143 @@
+// Whole nights of random play all over the campground, beside a plain model. The players only type
+// commands, and the log is checked in the words that they read.
+import random { Rng }
+import ./camp { Camp, Hedgehog, Order }
+import ./camper { Person }
+import ./command
+import ./ground { Heading }
+import ./model_camp { Model }
+import ./narrate
+import ./view
+
+type Twins { real: Camp = Camp.new(), plain: Model = model_camp.dusk(1) }
+
+fn Twins.join(edit self, name: Str) {
+  @real.join(name)
+  @plain.join(name)
+}
+
+fn Twins.leave(edit self, name: Str) {
+  @real.leave(name)
+  @plain.leave(name)
+}
+
+fn Twins.type_in(edit self, name: Str, line: Str) {
+  :order(order) = command.parse(line) else panic("not an order")
+  for event in @real.obey(name, order) { _ = narrate.notice(event) }
+  @plain.obey(name, order)
+}
+
+fn Twins.tick(edit self) {
+  (events, expected) = (@real.tick(), @plain.tick())
+  expect events.filter(event => event is :guessed(_, _, _)).filter_map(narrate.notice) == expected
+  expect @real.hedgehogs.map((name, me) => (name, as_typed(me)))
+    == @plain.hedgehogs.map((name, me) => (name, me))
+  expect @real.buckets == @plain.buckets
+  expect @real.campers.map(owner => (owner.mood, owner.eaten_by))
+    == @plain.campers.map(owner => (owner.mood, owner.eaters))
+  expect (@real.night, @real.phase is :night) == (@plain.night, @plain.morning_left == 0)
+
+  news = events.filter_map(narrate.notice)
+  if @plain.morning_left != 20 { return }
+  expect news.last() is some(told)
+    and told.audience is :everyone
+    and told.text.ends_with("\n{@plain.summary()}")
+  expect view.log(@real, none) == "{@plain.summary()}\n"
+  for listener in @plain.campers {
+    expect view.log(@real, listener.person) == listener.log(is_brief: false)
+  }
+}
+
+fn as_typed(me: Hedgehog) -> Hedgehog {
+  Hedgehog {
+    ..me,
+    plan: me.plan.map(action => if action is :lurk | :keep_eating { :eat } else { action }),
+  }
+}
+
+// Something that a player might type while out to scare this camper.
+fn whim(edit rng: Rng, game: Camp, target: Person) -> Text {
+  tent = game.campers[Int(target)].pitch.tent
+  stages = ground.covered_by(:leaves).sorted_by(spot => ground.distance(spot, tent))
+  stage = stages[rng.below(6)].label()
+  heading = Heading.all[rng.below(8)].short
+  match rng.below(32) {
+    0..=2 => "go bucket, wear, go {stage}, snuffle"
+    3..=6 => "go {stage}, rustle, snuffle"
+    7..=10 => "rustle {rng.between(1, 4)}"
+    11..=13 => "snuffle, wait, rustle"
+    14..=16 => "rustle, {heading}, rustle"
+    17..=18 => "go {target.name}, eat"
+    19 => "go {target.name}, eat, go {stage}"
+    20 => "go {ground.spots()[rng.below(390)].label()}, snuffle"
+    21 => ["go bush", "go leaves", "go burrow", "wait 59"][rng.below(4)]
+    22 => ["drop, snuffle", "wear, snuffle", "eat, rustle"][rng.below(3)]
+    23..=24 => "ready wait {rng.between(1, 4)}, rustle, snuffle"
+    25 => "cue"
+    26..=27 => "curl"
+    28 => "stop"
+    29 => "sleep"
+    else => "wait {rng.between(1, 6)}"
+  }
+}
+
+// Plays the given night from dusk to the next dusk, and returns all of its log.
+fn play_night(seed: u32, night: Int, cast_size: Size) -> Text {
+  var twins = Twins {}, rng = random.new(seed)
+  cast = List.filled_by(cast_size, number => "hog{Char(u8(97 + number))}")
+  for name in cast { twins.join(name) }
+  while twins.real.night < night {
+    for name in cast { twins.type_in(name, "sleep") }
+    twins.tick()
+  }
+
+  first_target = rng.below(4)
+  while twins.real.night == night {
+    target = Person.all[(first_target + twins.real.beat / 90) % 4]
+    for name in cast {
+      if rng.chance(0.003) {
+        twins.leave(name)
+        twins.join(name)
+      }
+
+      if rng.chance(if twins.real.hedgehog(name).plan.is_empty() { 0.6 } else { 0.04 }) {
+        line = whim(edit rng, twins.real, target)
+
+        // Otherwise a small cast's night would seldom last.
+        if line != "sleep" or cast_size > 2 or twins.real.beat > 300 { twins.type_in(name, line) }
+      }
+    }
+
+    twins.tick()
+  }
+
+  Person.all.map(person => view.log(twins.real, person)).join("")
+}
+
+type Night = Int where 1 <= it <= 5
+type CastSize = Int where 2 <= it <= 8
+
+test "however hedgehogs play, players read what a plain model says" (
+  seed: u32,
+  night: Night,
+  cast_size: CastSize,
+) {
+  set_time_limit(120s)
+  _ = play_night(seed, night, cast_size)
+}
+
+test "a lone hedgehog is never a bear, on any night" (seed: u32, night: Night) {
+  set_time_limit(120s)
+  log = play_night(seed, night, 1)
+  expect not log.contains("bear") and not log.contains("enormous")
+}
+
+test "a crowd's night has every kind of line for the model to check" {
+  log = play_night(1, each(1..=4), 12)
+  for phrase in [
+    "a mouse", "a bear", "enormous", "strides", "chewing", "others.", "rolled over", "a flashlight",
+    "and hid", "and fled", "mouse. It was",
+  ] {
+    expect log.contains(phrase)
+  }
+}
