@@ -294,7 +294,7 @@ test "three hedgehogs can rout every camper on every pitch, which ends the night
   expect game.phase is :morning(_) and game.beat < night_length
 }
 
-// Whole nights of random play near Priya's tent, checked against the rules in NOTES.md.
+// Whole nights of random play near any tent on any night, checked against the rules in NOTES.md.
 type Player = ann | bo | cy
 
 type Deed =
@@ -311,12 +311,10 @@ type Deed =
 
 type Turn { deeds: List<(Player, Deed)> }
 
-fn arrive(edit game: Camp, player: Player) {
-  game.join(player.name)
-  game.hedgehog(player.name).spot = at(stages[0][Int(player)])
-}
+type Night = Int where 1 <= it <= 4
+type Setting { night: Night, target: Person }
 
-fn attempt(edit game: Camp, name: Str, deed: Deed) {
+fn attempt(edit game: Camp, name: Str, deed: Deed, target: Person) {
   action: Action = match deed {
     :snuffle => :snuffle
     :rustle => :rustle
@@ -325,7 +323,7 @@ fn attempt(edit game: Camp, name: Str, deed: Deed) {
     :wear => :wear
     :drop => :drop
     :to_leaves => :go(:leaves)
-    :to_hamper => :go(:hamper(:priya))
+    :to_hamper => :go(:hamper(target))
     :curl => {
       _ = game.obey(name, :curl)
       return
@@ -340,14 +338,21 @@ fn attempt(edit game: Camp, name: Str, deed: Deed) {
 }
 
 // Plays a night in which the cast takes on the deeds, and returns its report.
-fn play_night(cast: [Player], turns: [Turn]) -> Report {
+fn play_night(setting: Setting, cast: [Player], turns: [Turn]) -> Report {
   var game = Camp.new(), events = List<Event>()
-  for player in cast { arrive(edit game, player) }
-  game.buckets[0] = at("h3")
+  while game.night < setting.night { game.begin_night(edit events) }
+  stage =
+    stages[ground.pitches.find(game.campers[Int(setting.target)].pitch) else panic("no pitch")]
+  for player in cast {
+    game.join(player.name)
+    game.hedgehog(player.name).spot = at(stage[Int(player)])
+  }
+
+  game.buckets[0] = at(stage[0])
   give(edit game, "ann", "wear")
   for turn in turns.first_items(100) + List.filled(20, Turn { deeds: [] }) {
     for (player, deed) in turn.deeds {
-      attempt(edit game, cast[Int(player) % cast.size].name, deed)
+      attempt(edit game, cast[Int(player) % cast.size].name, deed, setting.target)
     }
 
     moods = game.campers.map(owner => owner.mood)
@@ -382,12 +387,15 @@ fn expect_true_report(report: Report, events: [Event]) {
   }
 }
 
-test "however three hedgehogs play, the log is true and no bucket is lost" (turns: List<Turn>) {
-  _ = play_night(Player.all, turns)
+test "however three hedgehogs play, the log is true and no bucket is lost" (
+  setting: Setting,
+  turns: List<Turn>,
+) {
+  _ = play_night(setting, Player.all, turns)
 }
 
-test "however one hedgehog plays, nobody hears a bear" (turns: List<Turn>) {
-  expect play_night([:ann], turns).entries.all(entry => entry.verdict.guess.size() < 8)
+test "however one hedgehog plays, nobody hears a bear" (setting: Setting, turns: List<Turn>) {
+  expect play_night(setting, [:ann], turns).entries.all(entry => entry.verdict.guess.size() < 8)
 }
 
 // Otherwise a hedgehog could take a stride alone, by being sent home between two rustles.
