@@ -8,6 +8,7 @@ import ./mind { Animal }
 import ./morning { Entry, Report }
 import ./plan { Action, Goal }
 import ./sound { Noise, Sound, Source }
+import ./truth { Fact }
 
 pub const night_length = 360  // in beats, each of which is a minute to the campers
 const morning_length = 20
@@ -26,36 +27,6 @@ pub type Order = add_to_plan(List<Action>) | ready(List<Action>) | cue | stop | 
 
 // Who really made a noise. The campers never see this.
 data Maker { name: Text, beat: Size }
-
-// A noise as it was really made, and what each camper was doing just then. Only proofs keep these.
-spec data Fact { noise: Noise, maker: Text, moods: List<Mood> }
-
-// How many of these noises came to the camper's tent as this sound, while the camper was in it.
-spec fn times_arrived(facts: [Fact], person: Person, tent: Spot, heard: Sound) -> Int {
-  facts.count(
-    fact => fact.moods.get(Int(person)) is not some(:fled(_))
-      and sound.is_heard_as(fact.noise, tent, heard)
-  )
-}
-
-spec fn times_logged(entries: [Frozen<Entry>], person: Person, heard: Sound) -> Int {
-  entries.sum(entry => if entry.person == person {
-    entry.verdict.animal.sounds.count(other => other == heard)
-  } else {
-    0
-  })
-}
-
-// True if the entry names those who really made its sounds, and nobody else.
-spec fn names_its_makers(entry: Entry, facts: [Fact]) -> Bool {
-  sounds = entry.verdict.animal.sounds
-  (every heard in sounds {
-    heard.id < facts.size and entry.makers.has(facts[heard.id].maker)
-  })
-    and every name in entry.makers {
-      any heard in sounds { facts[heard.id].maker == name }
-    }
-}
 
 pub type Phase = night | morning(until: Int)
 
@@ -78,13 +49,13 @@ pub type Camp {
   // What a camper has guessed at, or is still imagining, is just what reached the tent, once each.
   claim every listener in @campers {
     every heard: Sound {
-      times_logged(@entries, listener.person, heard)
+      truth.times_logged(@entries, listener.person, heard)
           + mind.times_heard(listener.mind.animals, heard)
-        == times_arrived(@facts, listener.person, listener.pitch.tent, heard)
+        == truth.times_arrived(@facts, listener.person, listener.pitch.tent, heard)
     }
   }
   // The log blames the right hedgehogs.
-  claim every entry in @entries { names_its_makers(entry.value, @facts) }
+  claim every entry in @entries { truth.names_its_makers(entry.value, @facts) }
   claim every id, maker in @makers { id < @facts.size and @facts[id].maker == maker.name }
   // Nobody is imagining a sound from the future.
   claim every listener in @campers {
@@ -185,8 +156,8 @@ fn Camp.end_night(edit self, edit events: List<Event>) {
   // The report has every sound that reached each camper, once, and no other.
   claim @last_report is some(report) and every listener in @campers {
     every heard: Sound {
-      times_logged(report.entries, listener.person, heard)
-        == times_arrived(old @facts, listener.person, listener.pitch.tent, heard)
+      truth.times_logged(report.entries, listener.person, heard)
+        == truth.times_arrived(old @facts, listener.person, listener.pitch.tent, heard)
     }
   }
 
@@ -256,8 +227,8 @@ fn Camp.let_camper_think(edit self, index: Size, edit events: List<Event>) {
   for done, verdict in verdicts {
     invariant every someone: Person {
       every heard: Sound {
-        times_logged(@entries, someone, heard)
-          == times_logged(old @entries, someone, heard)
+        truth.times_logged(@entries, someone, heard)
+          == truth.times_logged(old @entries, someone, heard)
             + if someone == person {
               verdicts[..done].sum(told => told.animal.sounds.count(other => other == heard))
             } else {
