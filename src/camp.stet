@@ -61,8 +61,64 @@ pub type Camp {
   claim every listener in @campers {
     every animal in listener.mind.animals { animal.last().beat <= @beat }
   }
+  // A hedgehog needs a beat to move, so it can't take a stride by itself.
+  claim truth.nobody_strides_alone(@facts)
+  claim every name, hedgehog in @hedgehogs { truth.has_stayed(@facts, name, hedgehog.spot, @beat) }
+  claim every fact in @facts { fact.noise.beat <= @beat }
+  claim every listener in @campers { ground.pitches.has(listener.pitch) }
   // The next noise is new to every camper.
   claim every listener in @campers { listener.mind.next_id <= @next_noise }
+
+// True if the hedgehog has yet to take this beat's action.
+spec fn Camp.has_turn(self, name: Str) -> Bool {
+  truth.has_been_quiet(@facts, name, @beat)
+    and if @hedgehogs.get(name) is some(hedgehog) {
+      truth.has_stayed(@facts, name, hedgehog.spot, @beat - 1)
+    }
+}
+
+spec fn keeps_other_turns(before: Camp, after: Camp, name: Str) -> Bool {
+  every other: Text {
+    if other != name and before.has_turn(other) { after.has_turn(other) }
+  }
+}
+
+// It takes more than one hedgehog to sound like a bear.
+pub proof fn a_bear_takes_two(game: Camp, index: Int) {
+  require 0 <= index < game.entries.size
+
+  spec entry = game.entries[index]
+  claim if entry.verdict.guess.size() >= 8 {
+    any one in entry.makers {
+      any other in entry.makers { one != other }
+    }
+  }
+
+  tent = game.campers[Int(entry.person)].pitch.tent
+  sounds = entry.verdict.animal.sounds
+  prove every heard in sounds {
+    heard.id < game.facts.size and sound.is_heard_as(game.facts[heard.id].noise, tent, heard)
+  } by {
+    prove sounds.count(other => other == heard) > 0
+    prove truth.times_logged(game.entries, entry.person, heard) > 0
+    truth.has_a_source(game.facts, entry.person, tent, heard)
+  }
+
+  prove ground.distance(ground.burrow, tent) >= 7
+  if every one in entry.makers {
+    every other in entry.makers { one == other }
+  } {
+    prove every first in sounds {
+      every next in sounds {
+        if first.kind is :rustle and next.kind is :rustle and next.beat == first.beat + 1 {
+          first.bearing == next.bearing
+        }
+      }
+    } by {
+      truth.is_no_stride(game.facts, tent, first, next)
+    }
+  }
+}
 
 pub fn Camp.new() -> Camp { Camp { campers: pitch_tents(1) } }
 
@@ -208,7 +264,15 @@ fn Camp.begin_night(edit self, edit events: List<Event>) {
 }
 
 fn Camp.play_beat(edit self, edit events: List<Event>) {
-  for name in @hedgehogs.keys() { @follow_plan(name, edit events) }
+  proved require every name: Text { @has_turn(name) }
+
+  names = @hedgehogs.keys()
+  for done, name in names {
+    invariant every later in done..names.size { @has_turn(names[later]) }
+
+    @follow_plan(name, edit events)
+  }
+
   for index in 0..@campers.size {
     @let_camper_think(index, edit events)
     @shine_flashlight(index, edit events)
@@ -276,6 +340,9 @@ fn makers_of(animal: Animal, makers: Map<Size, Maker>) -> List<Text> {
 }
 
 fn Camp.follow_plan(edit self, name: Str, edit events: List<Event>) {
+  proved require @has_turn(name)
+  claim keeps_other_turns(old self, self, name)
+
   action = copy (@hedgehog(name).plan.first() else return)
   if action is not :wait { @hedgehog(name).is_curled = false }
   progress = @act(name, action, edit events) catch snag {
@@ -297,6 +364,9 @@ fn Camp.follow_plan(edit self, name: Str, edit events: List<Event>) {
 type Progress = done | then(Action)
 
 fn Camp.act(edit self, name: Str, action: Action, edit events: List<Event>) -> Progress fails Snag {
+  proved require @has_turn(name)
+  claim keeps_other_turns(old self, self, name)
+
   here = @hedgehog(name).spot
   match action {
     :step(heading) => @walk(name, here.step(heading) else fail Snag.blocked)
@@ -331,6 +401,9 @@ fn Camp.act(edit self, name: Str, action: Action, edit events: List<Event>) -> P
 }
 
 fn Camp.walk(edit self, name: Str, to: Spot) {
+  proved require @has_turn(name)
+  claim keeps_other_turns(old self, self, name)
+
   @hedgehog(name).spot = to
   @make_noise(name, sound.step_on(to.terrain()))
 }
@@ -339,6 +412,9 @@ fn Camp.walk(edit self, name: Str, to: Spot) {
 // its plan, or lies in wait if it has nothing else to do.
 fn Camp.raid(edit self, name: Str, action: Action, edit events: List<Event>) -> Progress
     fails Snag {
+  proved require @has_turn(name)
+  claim keeps_other_turns(old self, self, name)
+
   here = @hedgehog(name).spot
   index = @campers.find_where(owner => owner.pitch.hamper == here) else fail Snag.no_snacks_here
   owner = @campers[index].person
@@ -376,11 +452,23 @@ fn Camp.drop_bucket(edit self, name: Str) -> Bool {
 }
 
 fn Camp.perform(edit self, name: Str, source: Source, edit events: List<Event>) {
+  proved require if source.kind is :rustle {
+    @has_turn(name) and source == sound.rustle_on(@hedgehog(name).spot.terrain())
+  }
+
+  claim keeps_other_turns(old self, self, name)
+
   @make_noise(name, source)
   events.push(:performed(name, source))
 }
 
 fn Camp.make_noise(edit self, name: Str, source: Source) {
+  proved require if source.kind is :rustle {
+    @has_turn(name) and source == sound.rustle_on(@hedgehog(name).spot.terrain())
+  }
+
+  claim keeps_other_turns(old self, self, name)
+
   noise = Noise { id: @next_noise, beat: @beat, source, spot: @hedgehog(name).spot }
   @next_noise += 1
   @makers[noise.id] = Maker { name, beat: @beat }

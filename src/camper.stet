@@ -35,7 +35,8 @@ pub type Verdict {
   pub readonly reaction: Reaction,
 }
   // A guess is made from all of its animal's sounds, and from nothing else.
-  claim @guess == guess.judge(@animal.sounds)
+  claim guess.is_measure_of(@guess, @animal.sounds)
+  claim if guess.could_be_alone(@animal.sounds) { @guess.strides == 0 }
 
 pub type Camper {
   pub readonly person: Person,

@@ -26,7 +26,7 @@ pub fn Guess.creature(self) -> Creature {
 
 // True if no rustle was followed, a beat later, by one from somewhere else. That's so for a lone
 // hedgehog, which needs a beat to move.
-spec fn could_be_alone(sounds: [Sound]) -> Bool {
+pub spec fn could_be_alone(sounds: [Sound]) -> Bool {
   every a in sounds {
     every b in sounds {
       if a.kind is :rustle and b.kind is :rustle and b.beat == a.beat + 1 { a.bearing == b.bearing }
@@ -57,17 +57,22 @@ spec fn has_run(sounds: [Sound], count: Int, sweep: Sweep) -> Bool {
   count <= 0 or any last in 0..sounds.size { ends_run(sounds, last, count, sweep) }
 }
 
+// True if the guess has the deepest voice, the heaviest tread and the longest run of strides among
+// all of these sounds, however many there are.
+pub spec fn is_measure_of(opinion: Guess, sounds: [Sound]) -> Bool {
+  is_heaviest(opinion.voice, sounds, :voice, :chewing)
+    and is_heaviest(opinion.tread, sounds, :step, :rustle)
+    and every count: Int {
+      (count <= opinion.strides)
+        == (has_run(sounds, count, :clockwise) or has_run(sounds, count, :anticlockwise))
+    }
+}
+
 // Judges the sounds of one animal, which are in the order that they were heard.
 pub fn judge(sounds: [Sound]) -> Guess {
   claim if could_be_alone(sounds) { result.size() < Creature.bear.min_size }
 
-  // Every sound counts, however many there are.
-  claim is_heaviest(result.voice, sounds, :voice, :chewing)
-  claim is_heaviest(result.tread, sounds, :step, :rustle)
-  claim every count: Int {
-    (count <= result.strides)
-      == (has_run(sounds, count, :clockwise) or has_run(sounds, count, :anticlockwise))
-  }
+  claim is_measure_of(result, sounds)
 
   var voice: Weight = 0, tread: Weight = 0
   for at, sound in sounds {

@@ -33,3 +33,50 @@ pub spec fn names_its_makers(entry: Entry, facts: [Fact]) -> Bool {
       any heard in sounds { facts[heard.id].maker == name }
     }
 }
+
+pub spec fn is_rustle(fact: Fact, maker: Str, beat: Int) -> Bool {
+  fact.maker == maker and fact.noise.beat == beat and fact.noise.source.kind is :rustle
+}
+
+// True if a hedgehog at this spot is still where it rustled on that beat, or has been sent home.
+pub spec fn has_stayed(facts: [Fact], name: Str, spot: Spot, beat: Int) -> Bool {
+  spot == ground.burrow or every fact in facts {
+    if is_rustle(fact, name, beat) { fact.noise.spot == spot }
+  }
+}
+
+pub spec fn has_been_quiet(facts: [Fact], name: Str, beat: Int) -> Bool {
+  every fact in facts { fact.maker != name or fact.noise.beat != beat }
+}
+
+// True if nobody has rustled in one place and then in another a beat later, unless at the burrow.
+pub spec fn nobody_strides_alone(facts: [Fact]) -> Bool {
+  every first in facts {
+    every next in facts {
+      if first.noise.source.kind is :rustle and is_rustle(next, first.maker, first.noise.beat + 1) {
+        next.noise.spot == first.noise.spot
+          or (next.noise.spot == ground.burrow and next.noise.source is :grass_rustle)
+      }
+    }
+  }
+}
+
+// A sound that arrived came from the noise that has its id.
+pub proof fn has_a_source(facts: [Fact], person: Person, tent: Spot, heard: Sound) {
+  require every id, fact in facts { fact.noise.id == id }
+  require times_arrived(facts, person, tent, heard) > 0
+  claim heard.id < facts.size and sound.is_heard_as(facts[heard.id].noise, tent, heard)
+}
+
+// If a tent hears one hedgehog rustle on two beats running, it's from one direction.
+pub proof fn is_no_stride(facts: [Fact], tent: Spot, first: Sound, next: Sound) {
+  require nobody_strides_alone(facts), ground.distance(ground.burrow, tent) >= 7
+  require first.id < facts.size and sound.is_heard_as(facts[first.id].noise, tent, first)
+  require next.id < facts.size and sound.is_heard_as(facts[next.id].noise, tent, next)
+  require facts[first.id].maker == facts[next.id].maker
+  claim if first.kind is :rustle and next.kind is :rustle and next.beat == first.beat + 1 {
+    first.bearing == next.bearing
+  }
+
+  prove ground.between(ground.burrow, tent).sum(spot => spot.terrain().muffling) >= 0
+}
