@@ -7,6 +7,10 @@ pub type Command = order(Order) | say(Text) | look | who | log(Person?) | help |
 
 // Everyone sees a name, so it's only letters, and can't pass for a message or for another name.
 pub fn parse_name(line: [u8]) -> Text {
+  claim if succeeds {
+    1 <= result.size <= 16 and every byte in result.bytes { 'a' <= byte <= 'z' }
+  }
+
   name = printable(line).trim().lower_ascii()
   if not (1 <= name.size <= 16 and name.bytes.all(byte => byte is 'a'..='z')) {
     fail Mistake { advice: "A name is 1 to 16 letters, from a to z." }
@@ -16,6 +20,11 @@ pub fn parse_name(line: [u8]) -> Text {
 }
 
 pub fn parse(line: [u8]) -> Command {
+  // A message has no ASCII control character, so it can't end its line and begin another.
+  claim if succeeds and result is :say(message) {
+    every byte in message.bytes { byte >= ' ' and byte != 127 }
+  }
+
   text = printable(line)
   (verb, rest) = text.trim().cut(' ')
   argument = (rest else "").trim()
@@ -41,9 +50,27 @@ pub fn parse(line: [u8]) -> Command {
 
 // A control character could rewrite another player's screen, and so forge a line.
 fn printable(line: [u8]) -> Text {
+  claim if succeeds {
+    every byte in result.bytes { byte >= ' ' and byte != 127 }
+  }
+
   if line.utf8() is some(text) and not text.char_list().any(char => char.is_unsafe_to_print()) {
+    prove every at in 0..text.size { text[at] >= ' ' and text[at] != 127 } by {
+      ascii_is_a_char(text, at)
+    }
+
     return text
   }
 
   fail Mistake { advice: "Plain text only, please." }
+}
+
+proof fn ascii_is_a_char(text: [u8], at: Int) {
+  require is_utf8(text), 0 <= at < text.size
+  claim if text[at] < 128 { utf8_chars(text).has(text[at]) }
+
+  if text[at] < 128 {
+    utf8_chars_cut(text, at)
+    prove utf8_chars(text[at..]).size > 0 and utf8_chars(text[at..])[0] == text[at]
+  }
 }

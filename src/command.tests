@@ -9,7 +9,9 @@ test "a message keeps its case and its commas" {
 }
 
 test "text that could forge a line is refused" {
-  expect parse(each("say a\rb", "say \u{1b}[2J", "say \u{202e}olleh")) fails Mistake { .. }
+  expect parse(
+    each("say a\rb", "say \u{1b}[2J", "say \u{202e}olleh", "say a\u{85}b", "say a\u{2028}b")
+  ) fails Mistake { .. }
   expect parse(concat(["say ", [u8(0xff)]])) fails Mistake { .. }
 }
 

@@ -173,6 +173,41 @@ test "a flood of chat can't disconnect a slow reader, or drown out the game" wit
   })
 }
 
+test "the night keeps time, whatever other players do to their connections" with scenarios {
+  with_server(() => {
+    for name in ["ann", "deaf", "flood", "half"] { join(name) }
+    _ = send("nameless", "")
+    _ = send("half", "say I'll finish this lat")
+    _ = send("flood", "say {"a".repeat(390)}\n".repeat(100))
+    _ = send("deaf", "help\n".repeat(100))
+    start = Clock.monotonic()
+    before = beats_to_dawn("ann")
+    for _ in 0..40 {
+      wait(1s)
+      _ = receive("ann")
+    }
+
+    passed = before - beats_to_dawn("ann")
+    expect (passed - (Clock.monotonic() - start).seconds()).abs() <= 1
+  })
+}
+
+fn beats_to_dawn(name: Str) -> Int {
+  rest = send(name, "look\n").cut_text("Dawn is in ").1 else panic("it isn't night")
+  rest.cut(' ').0.to_int() else panic("not a number")
+}
+
+test "a player's orders move no other hedgehog, and only that player is told" with scenarios {
+  with_server(() => {
+    for name in ["ann", "bo"] { join(name) }
+    _ = receive("ann")
+    _ = send("bo", "e, snuffle\n")
+    wait(3s)
+    expect receive("bo") == "You snuffle. Snf, snf.\n"
+    expect send("ann", "who\n") == "ann is at m8.\nbo is at n8.\n"
+  })
+}
+
 test "a shutdown says goodbye, and doesn't wait for an idle player" with scenarios {
   with_server(() => {
     join("ann")

@@ -32,6 +32,10 @@ fn leave(name: Str) {
 }
 
 pub fn handle_connection(edit connection: Connection) {
+  // A connection only speaks or gives orders in a name that it was granted.
+  claim before state.State.say(_, _, speaker, _) { state.State.join(name: speaker) returned true }
+  claim before state.State.obey(_, _, actor, _) { state.State.join(name: actor) returned true }
+
   var pace = Bucket.full(typing_pace, Clock.monotonic())
   connection.send(greeting)
   player = sign_in(edit connection, edit pace)
