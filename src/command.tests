@@ -4,6 +4,15 @@ test "a name is folded to lower case, and is only letters" {
   expect parse_name(each("", "ann b", "ann:", "änn", "abcdefghijklmnopq")) fails Mistake { .. }
 }
 
+test parse {
+  "stop"                     => :order(:stop)
+  "curl"                     => :order(:curl)
+  "cue"                      => :order(:cue)
+  "sleep"                    => :order(:sleep)
+  "ready wait, rustle"       => :order(:ready([:wait, :rustle]))
+  "snuffle, wear, drop, eat" => :order(:add_to_plan([:snuffle, :wear, :drop, :eat]))
+}
+
 test "a message keeps its case and its commas" {
   expect parse("SAY  Ready, Bo? ") == :say("Ready, Bo?")
 }

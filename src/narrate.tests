@@ -1,4 +1,4 @@
-import ./helpers { camp_with, play, run }
+import ./helpers { camp_with, place, play, run }
 
 test "everyone hears of a scare, and only those who made it hear of a shrug" {
   var game = camp_with(["ann", "bo"])
@@ -33,4 +33,28 @@ test "a meal is told when it starts and when it stops, and not bite by bite" {
       "You tuck into Priya's marshmallows. Munch, munch, munch...",
       "Priya has a hand on the hamper, with 6 left. You need a scare.",
     ]
+}
+
+fn told_to_all(events: [Event]) -> List<Text> {
+  events.filter_map(notice).filter(told => told.audience is :everyone).map(told => told.text)
+}
+
+test "everyone is told where a flashlight points, whom it finds, and when it's off" {
+  var game = camp_with(["ann"])
+  place(edit game, "ann", "go h4")
+  _ = play(edit game, "ann", "rustle, wait 2")
+  expect told_to_all(run(edit game, 8)) == [
+    "* Priya's flashlight sweeps the east.",
+    "* \"Oh, it's only a hedgehog. Shoo!\" Priya sends ann back to the burrow.",
+    "* Priya clicks off the flashlight.",
+  ]
+}
+
+test "everyone is told who has the last snack, and when its owner is back" {
+  var game = camp_with(["ann"])
+  _ = play(edit game, "ann", "go k5, wear, go h4, snuffle, rustle, go priya, wait 2")
+  expect told_to_all(play(edit game, "ann", "eat") + run(edit game, 20)) == [
+    "* ann eats the last of Priya's marshmallows!",
+    "* Priya creeps back from the car, and listens.",
+  ]
 }

@@ -20,3 +20,24 @@ test "the hint for newcomers gets them fed, whichever pitch Priya has" {
   _ = run(edit game, 70)
   expect game.campers[0].snacks_left() == 0
 }
+
+test "a look tells how long a scare lasts, how you'd sound, and where the buckets are" {
+  var game = camp_with(["ann"])
+  _ = play(edit game, "ann", "go k5, wear, go j4, drop, go h4, rustle, snuffle, w, wait 4")
+  screen = look(game, "ann")
+  expect screen.contains("""
+    Priya is hiding for 12 beats, with 20/20 marshmallows. Hides at size 4, flees at 6.
+          From here (bearing 90), a rustle is tread 1 and a bucket is voice 3.
+    Gus   is listening, with 20/20 sausages. Hides at size 6, flees at 8.
+    Marge is listening
+    """)
+  expect screen.contains(" 4 . . . P $ . @ % % U . Y ")
+  expect screen.contains(" 5 . . . . . . . % % . . . ")
+}
+
+test "a look in the morning tells how long it is until night" {
+  var game = camp_with(["ann"])
+  _ = game.obey("ann", :sleep)
+  _ = run(edit game, 6)
+  expect look(game, "ann") == "It's morning, and you're in the burrow. Night falls in 15 beats.\n"
+}
