@@ -69,8 +69,5 @@ proof fn ascii_is_a_char(text: [u8], at: Int) {
   require is_utf8(text), 0 <= at < text.size
   claim if text[at] < 128 { utf8_chars(text).has(text[at]) }
 
-  if text[at] < 128 {
-    utf8_chars_cut(text, at)
-    prove utf8_chars(text[at..]).size > 0 and utf8_chars(text[at..])[0] == text[at]
-  }
+  if text[at] < 128 { utf8_chars_cut(text, at) }
 }

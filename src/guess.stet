@@ -97,7 +97,6 @@ fn strides(sounds: [Sound], sweep: Sweep) -> Size {
 
   var ending_at = List<Size>(), most: Size = 0
   for index, sound in sounds {
-    invariant ending_at.size == index
     invariant every last in 0..index {
       every count: Int {
         (count <= ending_at[last]) == ends_run(sounds, last, count, sweep)

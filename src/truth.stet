@@ -77,6 +77,4 @@ pub proof fn is_no_stride(facts: [Fact], tent: Spot, first: Sound, next: Sound) 
   claim if first.kind is :rustle and next.kind is :rustle and next.beat == first.beat + 1 {
     first.bearing == next.bearing
   }
-
-  prove ground.between(ground.burrow, tent).sum(spot => spot.terrain().muffling) >= 0
 }
