@@ -43,7 +43,9 @@ pub type Camp {
   makers: Map<Size, Maker> = Map(),               // of recent noises, by id
   facts: ProofOnly<List<Fact>> = proof_only([]),  // every noise since dusk
 }
+  // Each person has one place in the list, and one of the four pitches.
   claim @campers.size == 4 and every index, listener in @campers { Int(listener.person) == index }
+  claim every listener in @campers { ground.pitches.has(listener.pitch) }
   // No two noises have the same id.
   claim @facts.size == @next_noise and every id, fact in @facts { fact.noise.id == id }
   // What a camper has guessed at, or is still imagining, is just what reached the tent, once each.
@@ -65,7 +67,6 @@ pub type Camp {
   claim truth.nobody_strides_alone(@facts)
   claim every name, hedgehog in @hedgehogs { truth.has_stayed(@facts, name, hedgehog.spot, @beat) }
   claim every fact in @facts { fact.noise.beat <= @beat }
-  claim every listener in @campers { ground.pitches.has(listener.pitch) }
   // The next noise is new to every camper.
   claim every listener in @campers { listener.mind.next_id <= @next_noise }
 
@@ -77,6 +78,7 @@ spec fn Camp.has_turn(self, name: Str) -> Bool {
     }
 }
 
+// True if this hedgehog's action has left each of the others its own turn.
 spec fn keeps_other_turns(before: Camp, after: Camp, name: Str) -> Bool {
   every other: Text {
     if other != name and before.has_turn(other) { after.has_turn(other) }
@@ -94,6 +96,7 @@ pub proof fn a_bear_takes_two(game: Camp, index: Int) {
     }
   }
 
+  // Each sound came from a real noise, and one hedgehog's noises never make a stride.
   tent = game.campers[Int(entry.person)].pitch.tent
   sounds = entry.verdict.animal.sounds
   prove every heard in sounds {
@@ -468,6 +471,14 @@ fn Camp.make_noise(edit self, name: Str, source: Source) {
   }
 
   claim keeps_other_turns(old self, self, name)
+
+  // What the camp's claims go by is this noise, made here and now by this hedgehog.
+  claim @facts.size == (old @facts).size + 1 and (old @facts).is_prefix_of(@facts)
+  claim @facts.last() is some(fact)
+    and @hedgehogs.get(name) is some(hedgehog)
+    and (fact.maker, fact.noise.source, fact.noise.beat, fact.noise.spot)
+      == (name, source, @beat, hedgehog.spot)
+    and fact.moods == @campers.map(listener => listener.mood)
 
   noise = Noise { id: @next_noise, beat: @beat, source, spot: @hedgehog(name).spot }
   @next_noise += 1
