@@ -39,17 +39,25 @@ An animal's size is its deepest voice (up to 3, from a bucket), plus its heavies
 You can `eat` at a camper's hamper while they hide or have fled. If a flashlight comes out, `curl` up or get clear, or you'll be shooed back to the burrow. [NOTES.md](NOTES.md) has the fine print.
 
 ## What's proved, and what's tested
-Proved:
-- A noise that distance and obstacles have used up leaves no trace on a camper. One that arrives never seems larger than it was, and a faint one seems small. Measuring the distance and finding the obstacles are only tested.
-- Any two sounds of one imagined animal are within 45 degrees and fall within eight beats, and there's at most one silent beat from each to the next. Working out a direction is only tested.
-- Each sound that a camper takes in goes into exactly one imagined animal. That no noise is played to a camper twice is checked at run time.
-- A camper loses snacks only while hiding or fled, never more than there were, and each is put down to one thief.
-- Sounds can't add up to a bear without rustles from two directions on consecutive beats. That a lone hedgehog can't make those is only tested.
+The numbers are those of the rules in NOTES.md. Each proof is about calls that finish, and none rules out a crash.
 
-Only tested: that sounds which agree do merge, the sizes and the campers' reactions, walking, buckets, flashlights, cues, the morning log, and everything about connections. The tests include whole nights of random play, players acting at once, and 200 players on real sockets.
+| Rule | Proved | Only tested |
+|-|-|-|
+| 1. What a camper hears | A camper who hasn't fled takes in just the noises that reach the tent, each once, weakened by distance and obstacles. Each comes from the direction of the spot where it was made. | Which noise each action makes, and the tables of volumes and obstacles. Working out a direction and finding the squares in the way, which are tested for every two spots on the map. |
+| | A guess has the deepest voice, the heaviest tread and the longest run of strides among all of its animal's sounds. A calm camper hides or flees exactly when a guess is large enough. | Adding those up to a size, naming the creature, each camper's nerve, when a flashlight comes out, and how long a scare lasts. |
+| 2. Merging | Any two sounds of one imagined animal are within 45 degrees and fall within eight beats, and there's at most one silent beat from each to the next. | That sounds which agree do merge, and join the older animal. |
+| 3. One animal for each sound | Over a whole night, each sound that a camper takes in goes into exactly one imagined animal. No noise is played to a camper twice. | |
+| 4. Snacks | A camper loses snacks only while hiding or fled, never more than there were, and each is put down to one thief. | That the thief is at the hamper, and takes one snack a beat. |
+| 5. The morning log | The report that the log is written from has every sound that reached each camper, once, and no other. It lists the hedgehogs who really made each animal, and each camper's own lost snacks. The log picks out all of a camper's animals, in order of time, and its line for a camper's losses has that camper's count. | The rest of the text: times, directions, descriptions, reactions, counts of creatures, shares, totals, and the choice of the three largest. |
+| 6. No lone bear | An animal of size 8 or more was made by at least two hedgehogs, on any pitch and any night. | That it takes size 8 to be called a bear. |
+| 7. Other players | A connection only chats or gives orders in a name that it was granted. A name is 1 to 16 letters, and a message has no ASCII control character, such as a line ending. | That a name has one holder at a time, that Unicode's other controls are refused, and that no player can hold up the night. |
+
+Walking, buckets, flashlights, cues, the passing of nights and the limits on connections are only tested too. The tests play whole nights at random, with 1 to 12 hedgehogs and on every pitch, beside a plain model that works out the noises for itself. The news of each guess and the whole log have to match the model's word for word. There are also tests of players acting at once, and of 200 players on real sockets.
 
 ## The code
 - `ground`, `sound`, `mind`, `guess`, `camper` and `flashlight` follow a noise from where it's made to what a camper does about it.
 - `camp` plays the beats, following each hedgehog's `plan`, and reports each `event`.
 - `narrate`, `view`, `morning` and `words` write what players read, and `command` parses what they type.
+- `truth` has the terms in which `camp`'s claims compare the log with what really happened.
+- `model_camper.tests` and `model_camp.tests` are the plain model, and `nights.tests` plays it beside the real camp.
 - `main`, `talk` and `state` are the server.
