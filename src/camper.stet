@@ -51,6 +51,8 @@ pub type Camper {
   claim every method {
     @eaten_by == old @eaten_by or (old @mood) is :hiding(_) | :fled(_)
   }
+  // Nothing but a guess scares a camper.
+  claim every method except [think] { @mood == old @mood or @mood is :listening }
 
 pub fn Camper.new(person: Person, pitch: Pitch) -> Camper { Camper { person, pitch } }
 
