@@ -173,6 +173,31 @@ test "a flood of chat can't disconnect a slow reader, or drown out the game" wit
   })
 }
 
+test "players who keep reconnecting can't cost a slow reader the morning log" with scenarios {
+  with_server(() => {
+    for name in ["slow", "awake"] { join(name) }
+    _ = send("slow", "sleep\n")
+    pests = "abcdefghijklmnopqrstuvwxyz".bytes.map(letter => "pestpestpestpes{Char(letter)}")
+    for pest in pests {
+      _ = send(pest, "{pest}\n{"say {"a".repeat(390)}\n".repeat(18)}quit\n")
+    }
+
+    _ = tasks.map(pests, pest => {
+      for _ in 0..25 {
+        close(pest)
+        _ = send(pest, "{pest}\nquit\n")
+      }
+    })
+
+    close("awake")
+    wait(2s)
+    var heard = ""
+    for _ in 0..5 { heard.add(receive("slow")) }
+    expect heard.contains("(You missed some of the commotion.)\n")
+    expect heard.contains("=== THE MORNING LOG, NIGHT 1 ===\n")
+  })
+}
+
 test "the night keeps time, whatever other players do to their connections" with scenarios {
   with_server(() => {
     for name in ["ann", "deaf", "flood", "half"] { join(name) }
