@@ -48,3 +48,37 @@ test "a shrug is told to all who made the noise, and to nobody else" {
   run(12)
   expect names.map(name => read_news(name).count("Priya hears snuffling")) == [1, 1, 0]
 }
+
+// All that a connection can do to what the players share.
+type Antic = reconnect | chat | order(Order)
+
+fn play_antic(name: Str, antic: Antic) {
+  match antic {
+    :reconnect => {
+      shared_state.change(Shared, (world, tx) => world.leave(edit tx, name))
+      join(name)
+    }
+    :chat => shared_state.change(Shared, (world, tx) => world.say(edit tx, name, "a".repeat(396)))
+    :order(order) => give(name, order)
+  }
+}
+
+test "whatever another player does, one who is behind gets all of the night's own news" (
+  antics: [Antic; 3],
+) {
+  for name in ["ann", "slow", "pest"] { join(name) }
+  give("slow", :sleep)
+  give("ann", :add_to_plan(plan.parse("go h4, snuffle, rustle")))
+  for _ in 0..250 { play_antic("pest", :chat) }
+  for _ in 0..1000 {
+    for antic in antics { play_antic("pest", antic) }
+  }
+
+  give("pest", :sleep)
+  run(20)
+  give("ann", :sleep)
+  run(1)
+  backlog = read_news("slow")
+  expect backlog.contains("Priya hides in the sleeping bag!")
+  expect backlog.contains("=== THE MORNING LOG, NIGHT 1 ===")
+}
