@@ -46,5 +46,5 @@ Nights
 Connections
 - There's room for 200. A name is 1 to 16 letters, is shown in lower case, and is free again once its player leaves.
 - A line is at most 400 bytes of printable UTF-8. After a burst of 20, lines are taken at 5 a second.
-- A player who falls far behind misses chat first and then other news, and is told so.
+- A player who falls far behind misses lines, and is told so. The first to go are other players' chat, comings and goings, and calls of `ready`, `cue` and `sleep`, which never take the room that's kept for what happens on a beat.
 - A client is disconnected after sending nothing for 30 minutes, or after its socket has been blocked for a minute.

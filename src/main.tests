@@ -163,12 +163,12 @@ test "a flood of chat can't disconnect a slow reader, or drown out the game" wit
     pests = "abcdefghijklmnopqrstuvwxyz".bytes.map(letter => "pest{Char(letter)}")
     for pest in pests { join(pest) }
     for pest in pests { _ = send(pest, "say {"a".repeat(390)}\n".repeat(20)) }
-    _ = send("pesta", "sleep\n")
-    wait(1s)
+    _ = send("pesta", "go h4, snuffle, rustle\n")
+    wait(15s)
     var heard = ""
     for _ in 0..5 { heard.add(receive("slow")) }
     expect heard.contains("(You missed some of the commotion.)\n")
-    expect heard.contains("pesta dozes off")
+    expect heard.contains("Priya hides in the sleeping bag!")
     expect send("slow", "say still here\n").ends_with("<slow> still here\n")
   })
 }

@@ -6,14 +6,18 @@ import ./camp { Camp, Order }
 import ./event { Event }
 import ./narrate
 
-// A player who falls further behind than this misses lines. Chat goes first, so that other players
-// can't drown out the game. Its room holds the longest line from everyone at once.
-const room_for_chat = 96 << 10
+// A player who falls further behind than this misses lines. Chatter, which is whatever another
+// player brings about between two beats, goes first, so that other players can't drown out the
+// game. Its room holds the longest line from everyone at once.
+const room_for_chatter = 96 << 10
 const room_for_news = 128 << 10
 
 const output_added = tasks.Notify.new()
 
 pub shared port Shared = SharedState<State>
+
+// What brought a line about.
+type Cause = beat | player(Str)
 
 // What a player has yet to be sent. `has_gap` is set if a line didn't fit.
 type Outbox { lines: Queue<Text> = Queue(), size: Size = 0, has_gap: Bool = false }
@@ -35,7 +39,7 @@ pub fn new() -> SharedState<State> { shared_state.new(State {}, State.visit_tabl
 // Returns false if the name is taken.
 pub fn State.join(edit self, edit tx: Tx, name: Str) -> Bool {
   if @outboxes.has(name) { return false }
-  @tell_everyone(edit tx, "{name} trundles out of the burrow.")
+  @tell_everyone(edit tx, "{name} trundles out of the burrow.", :player(name))
   @outboxes.put(name, Outbox {})
   @game.edit_value(game => game.join(name))
   true
@@ -44,28 +48,30 @@ pub fn State.join(edit self, edit tx: Tx, name: Str) -> Bool {
 pub fn State.leave(edit self, edit tx: Tx, name: Str) {
   @outboxes.remove(name)
   @game.edit_value(game => game.leave(name))
-  @tell_everyone(edit tx, "{name} wanders off into the night.")
+  @tell_everyone(edit tx, "{name} wanders off into the night.", :player(name))
 }
 
 pub fn State.say(edit self, edit tx: Tx, name: Str, message: Str) {
-  @tell_everyone(edit tx, "<{name}> {message}", room_for_chat)
+  @tell_everyone(edit tx, "<{name}> {message}", :player(name))
 }
 
 pub fn State.obey(edit self, edit tx: Tx, name: Str, order: Order) {
-  @announce(edit tx, @game.edit_value(game => game.obey(name, order)))
+  @announce(edit tx, @game.edit_value(game => game.obey(name, order)), :player(name))
 }
 
 // Time stands still while nobody is playing.
 pub fn State.tick(edit self, edit tx: Tx) {
-  if not @outboxes.is_empty() { @announce(edit tx, @game.edit_value(game => game.tick())) }
+  if not @outboxes.is_empty() {
+    @announce(edit tx, @game.edit_value(game => game.tick()), :beat)
+  }
 }
 
-fn State.announce(edit self, edit tx: Tx, events: [Event]) {
+fn State.announce(edit self, edit tx: Tx, events: [Event], cause: Cause) {
   for event in events {
     notice = narrate.notice(event) else continue
     match notice.audience {
-      :everyone => @tell_everyone(edit tx, notice.text)
-      :only(names) => for name in names { @tell(edit tx, name, notice.text) }
+      :everyone => @tell_everyone(edit tx, notice.text, cause)
+      :only(names) => for name in names { @tell(edit tx, name, notice.text, cause) }
     }
   }
 }
@@ -83,8 +89,9 @@ pub fn State.take_outbox(edit self, name: Str) -> Text {
   text
 }
 
-fn State.tell(edit self, edit tx: Tx, name: Str, line: Str, room: Size = room_for_news) {
+fn State.tell(edit self, edit tx: Tx, name: Str, line: Str, cause: Cause) {
   outbox = @outboxes.get(name) else return  // A noise can outlast its maker's visit.
+  room = if cause is :player(other) and other != name { room_for_chatter } else { room_for_news }
   if outbox.size + line.size < room {
     edit growing = @outboxes.at_to_edit(name)
     growing.lines.push_back(line)
@@ -95,6 +102,6 @@ fn State.tell(edit self, edit tx: Tx, name: Str, line: Str, room: Size = room_fo
   }
 }
 
-fn State.tell_everyone(edit self, edit tx: Tx, line: Str, room: Size = room_for_news) {
-  for name in @outboxes.keys() { @tell(edit tx, name, line, room) }
+fn State.tell_everyone(edit self, edit tx: Tx, line: Str, cause: Cause) {
+  for name in @outboxes.keys() { @tell(edit tx, name, line, cause) }
 }

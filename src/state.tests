@@ -30,10 +30,18 @@ test "a player who never reads misses news, is told so, and holds up nobody" {
   run(7)
   expect shared_state.read(Shared, world => world.game.beat) == 7
   backlog = read_news("deaf")
-  expect 127 << 10 < backlog.size < 129 << 10
+  expect 95 << 10 < backlog.size < 97 << 10
   expect backlog.ends_with("cue.\n(You missed some of the commotion.)\n")
   give("ann", :cue)
   expect read_news("deaf") == "* ann gives the cue to ann.\n"
+}
+
+test "the answers to a player's own orders have more room than chatter, but not without end" {
+  join("deaf")
+  for _ in 0..5000 { give("deaf", :ready([:wait])) }
+  backlog = read_news("deaf")
+  expect 127 << 10 < backlog.size < 129 << 10
+  expect backlog.ends_with("cue.\n(You missed some of the commotion.)\n")
 }
 
 test "a shrug is told to all who made the noise, and to nobody else" {
