@@ -138,6 +138,13 @@ test "a flood of lines is slowed down, and none is lost" with scenarios {
   })
 }
 
+test "lines that are too long wait their turn too" with scenarios {
+  with_server(() => {
+    join("ann")
+    expect 19 <= send("ann", "{"a".repeat(401)}\n".repeat(40)).count("That's too long") <= 21
+  })
+}
+
 test "a client that stops reading is dropped, and delays nobody" with scenarios {
   with_server(() => {
     join("ann")
