@@ -145,6 +145,36 @@ test "lines that are too long wait their turn too" with scenarios {
   })
 }
 
+type Line = blank | nonsense | unprintable | too_long | chat | screen | order
+
+fn Line.typed(self) -> Text {
+  match self {
+    :blank => "\n"
+    :nonsense => "fly 2\n"
+    :unprintable => "a\tb\n"
+    :too_long => "{"a".repeat(401)}\n"
+    :chat => "say hi\n"
+    :screen => "who\n"
+    :order => "stop\n"
+  }
+}
+
+test "every line after the first 20 takes a fifth of a second, whatever is in it" (
+  lines: [Line; 4],
+  is_name_refused: Bool,
+) with scenarios {
+  with_server(() => {
+    refused = if is_name_refused { 10 } else { 0 }
+    flood = lines.map(line => line.typed()).join("").repeat(10)
+    start = Clock.monotonic()
+    typed = "{"no good\n".repeat(refused)}ann\n{flood}say done\n"
+    reply = scenarios.write_bytes_until("ann", typed, 10s, so_far => so_far.contains("<ann> done"))
+    expect reply.bytes().ends_with("<ann> done\n")
+    due = 200ms * (refused + 42 - 20)
+    expect due <= Clock.monotonic() - start <= due + 1s
+  })
+}
+
 test "a client that stops reading is dropped, and delays nobody" with scenarios {
   with_server(() => {
     join("ann")
