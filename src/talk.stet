@@ -50,6 +50,7 @@ pub fn handle_connection(edit connection: Connection) {
       () => shared_state.read(Shared, world => world.has_output(player.name)),
     ) catch :too_long {
       connection.skip_line()
+      wait_for_turn(edit connection, edit pace)
       connection.send("That's too long for a hedgehog to remember.\n")
       continue
     }
