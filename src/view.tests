@@ -41,3 +41,14 @@ test "a look in the morning tells how long it is until night" {
   _ = run(edit game, 6)
   expect look(game, "ann") == "It's morning, and you're in the burrow. Night falls in 15 beats.\n"
 }
+
+test "a hint that's given in the morning is for the coming night" {
+  var game = camp_with(["ann"])
+  _ = game.obey("ann", :sleep)
+  _ = run(edit game, 1)
+  plan = hint(game).cut_text("Try: ").1 else panic("a hint has a plan")
+  _ = run(edit game, 20)
+  give(edit game, "ann", plan)
+  _ = run(edit game, 70)
+  expect game.campers[0].snacks_left() == 0
+}
