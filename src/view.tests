@@ -1,4 +1,4 @@
-import ./helpers { camp_with, give, play, run }
+import ./helpers { camp_with, give, place, play, run }
 
 test "the map shows you, the others and the burrow" {
   var game = camp_with(["ann", "bo"])
@@ -51,4 +51,40 @@ test "a hint that's given in the morning is for the coming night" {
   give(edit game, "ann", plan)
   _ = run(edit game, 70)
   expect game.campers[0].snacks_left() == 0
+}
+
+// What earlier players have done by the time that a newcomer joins.
+type Past = nothing | ate_priyas_snacks | wore_every_bucket
+
+test "a newcomer is given a raid just when Priya will have snacks, and it gets them fed" {
+  (night, past, is_morning) = (each(1..=4), each(Past.all), each(false, true))
+  earlier = ["ann", "bo", "cy"]
+  var game = camp_with(earlier)
+  while game.night < night { sleep_until_dusk(edit game) }
+  match past {
+    :nothing => {}
+    :ate_priyas_snacks => place(edit game, "ann", raid(game) else panic("there are snacks"))
+    :wore_every_bucket => for name in earlier { place(edit game, name, "go bucket, wear") }
+  }
+
+  if is_morning { sleep_until_dawn(edit game) }
+  game.join("new")
+  suggested = raid(game)
+  while game.phase is :morning(_) { _ = game.tick() }
+  expect (suggested is not none) == (game.campers[0].snacks_left() > 0)
+  give(edit game, "new", suggested else return)
+  _ = run(edit game, 70)
+  expect game.campers[0].eaten_by.has("new")
+}
+
+fn raid(game: Camp) -> Text? { copy (try hint(game).cut_text("Try: ").1) }
+
+fn sleep_until_dawn(edit game: Camp) {
+  for name in game.hedgehogs.keys() { _ = game.obey(name, :sleep) }
+  _ = game.tick()
+}
+
+fn sleep_until_dusk(edit game: Camp) {
+  sleep_until_dawn(edit game)
+  while game.phase is :morning(_) { _ = game.tick() }
 }
