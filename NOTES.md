@@ -40,6 +40,7 @@ Hedgehogs
 Nights
 - Morning comes early if every snack is gone or every player has typed `sleep`. Any other order wakes a sleeper.
 - Morning lasts 20 beats. Then the hampers are full, the buckets are back, and each camper has moved on by one pitch.
+- A newcomer is given a raid on Priya to try, unless her snacks are gone. In the morning it's for the coming night.
 - Time stands still while nobody is playing.
 - The log at dawn counts all that each camper heard, and spells out the three largest animals. `log gus` has them all, until the next dawn.
 

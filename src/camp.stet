@@ -126,7 +126,7 @@ pub proof fn a_bear_takes_two(game: Camp, index: Int) {
 pub fn Camp.new() -> Camp { Camp { campers: pitch_tents(1) } }
 
 // The campers move on by one pitch each night, so that each needs a new approach.
-fn pitch_tents(night: Size) -> List<Camper> {
+pub fn pitch_tents(night: Size) -> List<Camper> {
   Person.all.map(
     person => Camper.new(person, ground.pitches[(Int(person) + night - 1).floor_mod(4)])
   )

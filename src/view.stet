@@ -58,12 +58,22 @@ pub fn look(game: Camp, name: Str) -> Text {
   "{clock}{map(game, here)}{campers}You're at {here.label()}, {narrate.footing(here.terrain())}{hat}.\n"
 }
 
-// A first raid that works alone from the burrow, on the most timid camper, wherever she is tonight.
+// A first raid that works alone from the burrow, on the most timid camper. In the morning it's for
+// the coming night.
 pub fn hint(game: Camp) -> Text {
-  tent = game.campers[Int(Person.priya)].pitch.tent
-  stage = ground.covered_by(:leaves).max_by(spot => sound.loudness(:leaf_rustle, spot, tent))
+  is_morning = game.phase is :morning(_)
+  campers = if is_morning { camp.pitch_tents(game.night + 1) } else { game.campers }
+  priya = campers[Int(Person.priya)]
+  if priya.snacks_left() == 0 {
+    return "Priya's snacks are gone, and the others are braver. See help for how to be a bear.\n"
+  }
+
+  stage = ground.covered_by(:leaves)
+      .max_by(spot => sound.loudness(:leaf_rustle, spot, priya.pitch.tent))
     else panic("there are leaves")
-  "Priya scares easily. Try: go bucket, wear, go {stage.label()}, snuffle, rustle, go priya, eat\n"
+  wait = if is_morning { ", once night falls" } else { "" }
+  bucket = if game.buckets.is_empty() { "" } else { "go bucket, wear, " }
+  "Priya scares easily{wait}. Try: {bucket}go {stage.label()}, snuffle, rustle, go priya, eat\n"
 }
 
 fn beats(count: Int) -> Text { count.with_noun("beat", "beats") }
