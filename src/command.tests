@@ -7,6 +7,7 @@ test "a name is folded to lower case, and is only letters" {
 test parse {
   "stop"                     => :order(:stop)
   "curl"                     => :order(:curl)
+  "CURL UP"                  => :order(:curl)
   "cue"                      => :order(:cue)
   "sleep"                    => :order(:sleep)
   "ready wait, rustle"       => :order(:ready([:wait, :rustle]))
