@@ -14,6 +14,29 @@ test parse {
   "snuffle, wear, drop, eat" => :order(:add_to_plan([:snuffle, :wear, :drop, :eat]))
 }
 
+test "a command means the same in capitals" {
+  line = each(
+    "look",
+    "l",
+    "map",
+    "who",
+    "log",
+    "log gus",
+    "help",
+    "quit",
+    "stop",
+    "cue",
+    "sleep",
+    "curl",
+    "curl up",
+    "ready wait 2, rustle",
+    "n, southwest 2, go east",
+    "snuffle, wear, drop, eat",
+    "go h4, go dot, go bucket, go leaves, go bush, go burrow",
+  )
+  expect parse(line.upper_ascii()) == parse(line)
+}
+
 test "a message keeps its case and its commas" {
   expect parse("SAY  Ready, Bo? ") == :say("Ready, Bo?")
 }
