@@ -28,13 +28,13 @@ pub fn parse(line: [u8]) -> Command {
   text = printable(line)
   (verb, rest) = text.trim().cut(' ')
   argument = (rest else "").trim()
-  match (verb.lower_ascii()[..], argument) {
+  match (verb.lower_ascii()[..], argument.lower_ascii()[..]) {
     ("say", "") => fail Mistake { advice: "Say what? Try: say meet me by the bucket" }
     ("say", _) => :say(argument)
     ("look" | "l" | "map", "") => :look
     ("who", "") => :who
     ("log", "") => :log(none)
-    ("log", _) => :log(Person.from_name(argument.lower_ascii())
+    ("log", camper) => :log(Person.from_name(camper)
       else fail Mistake { advice: "The campers are Priya, Gus, Marge and Dot." })
     ("help" | "?", "") => :help
     ("quit", "") => :quit
