@@ -6,10 +6,17 @@ import ./plan { Mistake }
 pub type Command = order(Order) | say(Text) | look | who | log(Person?) | help | quit
 
 // Everyone sees a name, so it's only letters, and can't pass for a message or for another name.
+pub spec fn is_name(text: Str) -> Bool {
+  1 <= text.size <= 16 and every byte in text.bytes { 'a' <= byte <= 'z' }
+}
+
+// With no ASCII control character, a message can't end its line and begin another.
+pub spec fn is_one_line(text: Str) -> Bool {
+  every byte in text.bytes { byte >= ' ' and byte != 127 }
+}
+
 pub fn parse_name(line: [u8]) -> Text {
-  claim if succeeds {
-    1 <= result.size <= 16 and every byte in result.bytes { 'a' <= byte <= 'z' }
-  }
+  claim if succeeds { is_name(result) }
 
   name = printable(line).trim().lower_ascii()
   if not (1 <= name.size <= 16 and name.bytes.all(byte => byte is 'a'..='z')) {
@@ -20,10 +27,7 @@ pub fn parse_name(line: [u8]) -> Text {
 }
 
 pub fn parse(line: [u8]) -> Command {
-  // A message has no ASCII control character, so it can't end its line and begin another.
-  claim if succeeds and result is :say(message) {
-    every byte in message.bytes { byte >= ' ' and byte != 127 }
-  }
+  claim if succeeds and result is :say(message) { is_one_line(message) }
 
   text = printable(line)
   (verb, rest) = text.trim().cut(' ')
@@ -50,9 +54,7 @@ pub fn parse(line: [u8]) -> Command {
 
 // A control character could rewrite another player's screen, and so forge a line.
 fn printable(line: [u8]) -> Text {
-  claim if succeeds {
-    every byte in result.bytes { byte >= ' ' and byte != 127 }
-  }
+  claim if succeeds { is_one_line(result) }
 
   if line.utf8() is some(text) and not text.char_list().any(char => char.is_unsafe_to_print()) {
     prove every at in 0..text.size { text[at] >= ' ' and text[at] != 127 } by {

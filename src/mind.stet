@@ -6,9 +6,10 @@ pub const max_angle = 45      // between any two sounds of one animal, in degree
 pub const max_gap = 2         // from one sound of an animal to its next, in beats
 pub const attention_span = 8  // A listener decides on an animal after this many beats.
 
+// The claims give the numbers of NOTES.md outright, so that they check the constants above.
 spec fn agree(a: Sound, b: Sound) -> Bool {
   apart = (a.bearing - b.bearing).abs()
-  (apart <= max_angle or 360 - apart <= max_angle) and (a.beat - b.beat).abs() < attention_span
+  (apart <= 45 or 360 - apart <= 45) and (a.beat - b.beat).abs() < 8
 }
 
 // Sounds that a listener takes to come from one creature, in the order that they were heard.
@@ -18,7 +19,7 @@ pub type Animal { pub readonly sounds: List<Sound> }
   claim every a in @sounds {
     every b in @sounds { agree(a, b) }
   }
-  claim every i in 1..@sounds.size { 0 <= @sounds[i].beat - @sounds[i - 1].beat <= max_gap }
+  claim every i in 1..@sounds.size { 0 <= @sounds[i].beat - @sounds[i - 1].beat <= 2 }
 
 pub fn Animal.first(self) -> Sound { @sounds[0] }
 

@@ -36,6 +36,10 @@ pub fn handle_connection(edit connection: Connection) {
   claim before state.State.say(_, _, speaker, _) { state.State.join(name: speaker) returned true }
   claim before state.State.obey(_, _, actor, _) { state.State.join(name: actor) returned true }
 
+  // It passes on no name or message that could forge a line.
+  claim before state.State.join(_, _, name) { command.is_name(name) }
+  claim before state.State.say(_, _, _, message) { command.is_one_line(message) }
+
   var pace = Bucket.full(typing_pace, Clock.monotonic())
   connection.send(greeting)
   player = sign_in(edit connection, edit pace)
