@@ -2,7 +2,9 @@
 
 ## Open questions
 - SPEC.md doesn't say when timing and direction "agree". Here, sounds agree if none is more than 45 degrees from any other, no silence between them is longer than one beat, and they all fall within eight beats.
-- SPEC.md doesn't say whether anything outlasts the server. Here nothing is saved, and there are no accounts.
+- SPEC.md doesn't say whether anything outlasts the server. Here nothing is saved, and there are no accounts. So anyone can take the name of a player who has dropped out, and the morning log counts the two as one. A name could instead be held until dawn, with a password to take it back.
+- SPEC.md doesn't say how much of the server one person may take. Here the pace is for each connection, so a client that keeps reconnecting can flood the chat, which makes a slow reader's news late. A client on a local or private address can hold all 200 places, even without giving a name. A limit for each address would stop both, but friends who share an address would share the limit.
+- SPEC.md doesn't say how chat is shown. Here a message keeps its spaces, so one that's padded to wrap on a terminal can look like a line from someone else. Runs of spaces could instead be cut to one.
 
 ## Rules that must always hold
 1. A camper judges only from sounds that reach the tent, after distance and obstacles have weakened them.

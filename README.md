@@ -50,7 +50,7 @@ The numbers are those of the rules in NOTES.md. Each proof is about calls that f
 | 4. Snacks | A camper loses snacks only while hiding or fled, never more than there were, and each is put down to one thief. | That the thief is at the hamper, and takes one snack a beat. |
 | 5. The morning log | The report that the log is written from has every sound that reached each camper, once, and no other. It lists the hedgehogs who really made each animal, and each camper's own lost snacks. The log picks out all of a camper's animals, in order of time, and its line for a camper's losses has that camper's count. | The rest of the text: times, directions, descriptions, reactions, counts of creatures, shares, totals, the choice of the three largest, and putting the lines together. |
 | 6. No lone bear | An animal of size 8 or more was made by at least two hedgehogs, on any pitch and any night. | That it takes size 8 to be called a bear. |
-| 7. Other players | A connection only chats or gives orders in a name that it was granted. A name is 1 to 16 letters, and a message has no ASCII control character, such as a line ending. | That a name has one holder at a time, that a message is shown under its name, that Unicode's other controls are refused, and that no player can hold up the night. |
+| 7. Other players | A connection only chats or gives orders in a name that it was granted. A name is 1 to 16 letters, and a message has no ASCII control character, such as a line ending. | That a name has one holder at a time, that a message is shown under its name, that Unicode's other controls are refused, and that no player can hold up the night or crowd its news out of another's outbox. |
 
 Walking, buckets, flashlights, cues, the passing of nights and the limits on connections are only tested too. The tests play whole nights at random, with 1 to 12 hedgehogs and on every pitch, beside a plain model that works out the noises for itself. The news of each guess and the whole log have to match the model's word for word. There are also tests of players acting at once, and of 200 players on real sockets.
 
