@@ -1,9 +1,6 @@
 # Notes
 
 ## Open questions
-- SPEC.md doesn't say when timing and direction "agree". Here, sounds agree if none is more than 45 degrees from any other, no silence between them is longer than one beat, and they all fall within eight beats.
-- SPEC.md doesn't say whether anything outlasts the server. Here nothing is saved, and there are no accounts. So anyone can take the name of a player who has dropped out, and the morning log counts the two as one. A name could instead be held until dawn, with a password to take it back.
-- SPEC.md doesn't say how much of the server one person may take. Here the pace is for each connection, so a client that keeps reconnecting can flood the chat, which makes a slow reader's news late. A client on a local or private address can hold all 200 places, even without giving a name. A limit for each address would stop both, but friends who share an address would share the limit.
 - SPEC.md doesn't say how chat is shown. Here a message keeps its spaces, so one that's padded to wrap on a terminal can look like a line from someone else. Runs of spaces could instead be cut to one.
 
 ## Rules that must always hold
@@ -20,6 +17,7 @@ Sound
 - A noise loses 1 volume for each square of distance, 1 for each square of bush or tent in the way, 2 for a tree and 8 for a wall. Water takes nothing.
 - Volumes are 3 for a step on grass, 5 for chewing, 6 for a snuffle, 7 for a step in leaves or a rustle on grass, 11 for a rustle in leaves and 12 for a snuffle in a bucket.
 - A step in leaves counts as tread 2. A sound needs 3 volume left to count as 2, and 5 to count as 3.
+- Sounds agree if none is more than 45 degrees from any other, no silence between them is longer than one beat, and they all fall within eight beats.
 - A sound that agrees with two imagined animals joins the older one.
 - Several strides add up only if they follow one another the same way round the tent.
 
@@ -47,7 +45,9 @@ Nights
 - The log at dawn counts all that each camper heard, and spells out the three largest animals. `log gus` has them all, until the next dawn.
 
 Connections
-- There's room for 200. A name is 1 to 16 letters, is shown in lower case, and is free again once its player leaves.
+- There's room for 200. A name is 1 to 16 letters, and is shown in lower case.
+- Nothing is saved, and there are no accounts. A name is free once its player leaves, and the morning log counts its holders as one.
 - A line is at most 400 bytes of printable UTF-8. After a burst of 20, lines are taken at 5 a second.
+- Limits are for each connection, and there's none for an address. A line that never ends is skipped for as long as it goes on.
 - A player who falls far behind misses lines, and is told so. The first to go are other players' chat, comings and goings, and calls of `ready`, `cue` and `sleep`, which never take the room that's kept for what happens on a beat.
 - A client is disconnected after sending nothing for 30 minutes, or after its socket has been blocked for a minute.

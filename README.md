@@ -7,6 +7,8 @@ A campground at night, where hedgehogs combine small noises into the sound of so
 
 Connect with any line client, such as `nc 127.0.0.1 4000`, and type a name. `look` shows the map and `help` lists the commands. Each action takes one beat, which is a second unless you pass something like `--beat 2s`. A night is 360 beats, and ends with the morning log.
 
+The server is meant for friends, since one determined client can fill it or flood its chat.
+
 ## Playing
 On the first night, this gets you all of Priya's marshmallows:
 
