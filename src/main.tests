@@ -68,6 +68,43 @@ test "two players who give the cue at once make one bear" with scenarios {
   })
 }
 
+test "two hedgehogs who share a hamper both get home" with scenarios {
+  with_server(() => {
+    for name in ["ann", "bo", "pest"] { join(name) }
+    _ = send("ann", "go k5, wear, go h4\n")
+    _ = send("bo", "go h5\n")
+    scenarios.wait_for(30s, () => send("pest", "who\n").contains("ann is at h4.\nbo is at h5.\n"))
+    wait(10s)
+    _ = send("ann", "ready snuffle, rustle, wait 3, go priya, eat, go burrow\n")
+    _ = send("bo", "ready wait 2, rustle, wait 2, go priya, eat, go burrow\n")
+    _ = send("ann", "cue\n")
+    wait(40s)
+    (nothing, home) = ("There's nothing to eat here.\n", "You're at m8, on soft grass.\n")
+    last_snack = "* bo eats the last of Priya's marshmallows!\n"
+    (to_ann, to_bo) = (receive("ann"), receive("bo"))
+    expect to_ann.contains("Priya bolts for the car!")
+    expect to_ann.count(nothing) == 1 and to_ann.ends_with(last_snack + nothing + home)
+    expect to_bo.count(nothing) == 0 and to_bo.ends_with(last_snack + home)
+
+    // One who comes later gets home too, and keeps its bucket on.
+    _ = send("ann", "go r7, wear, go priya, eat, go burrow\n")
+    wait(60s)
+    later = receive("ann")
+    expect later.count(nothing) == 1 and later.contains(home)
+    expect send("ann", "look\n").ends_with("You're at m8, on soft grass, wearing a bucket.\n")
+
+    // Where there's no hamper at all, the plan ends.
+    _ = receive("bo")
+    _ = send("bo", "eat, n\n")
+    wait(3s)
+    expect send("bo", "who\n").ends_with("{nothing}ann is at m8.\nbo is at m8.\npest is at m8.\n")
+
+    for name in ["ann", "bo", "pest"] { _ = send(name, "sleep\n") }
+    wait(2s)
+    expect receive("ann").contains("Priya is missing 20 of 20 marshmallows (ann 10, bo 10).\n")
+  })
+}
+
 test "time stands still while nobody is playing" with scenarios {
   with_server(() => {
     wait(100s)
