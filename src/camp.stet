@@ -418,6 +418,10 @@ fn Camp.raid(edit self, name: Str, action: Action, edit events: List<Event>) -> 
   proved require @has_turn(name)
   claim keeps_other_turns(old self, self, name)
 
+  // Eating ends a plan just where there's no hamper, whatever the others have done.
+  claim (old @hedgehogs).get(name) is some(eater)
+    and succeeds == (old @campers).any(owner => owner.pitch.hamper == eater.spot)
+
   here = @hedgehog(name).spot
   index = @campers.find_where(owner => owner.pitch.hamper == here) else fail Snag.no_snacks_here
   owner = @campers[index].person

@@ -148,6 +148,48 @@ test "three hedgehogs share one hamper, and the last snack goes to only one" {
   expect events.has(:snagged("cy", :no_snacks_here))
 }
 
+fn times_told_of_nothing(events: [Event], name: Str) -> Int {
+  events.filter_map(narrate.notice).count(
+    told => told == narrate.Notice { audience: :only([name]), text: "There's nothing to eat here." }
+  )
+}
+
+// In a crowd of more than 20, the last are still lying in wait when the snacks run out.
+test "however many share a hamper, all of them get home" {
+  crowd = List.filled_by(each(1..=23), number => "hog{number}")
+  var game = camp_with(["ann"])
+  place(edit game, "ann", "go k5, wear, go h4")
+  for name in crowd {
+    game.join(name)
+    game.hedgehog(name).spot = at("e4")
+    give(edit game, name, "eat")
+  }
+
+  expect guesses(play(edit game, "ann", "rustle, snuffle, wait 2"), :priya) == [(:boar, :flee)]
+  for name in crowd { give(edit game, name, "go burrow") }
+  events = run(edit game, 35)
+  expect crowd.sum(name => bites(events, name)) == 20
+  for name in crowd {
+    expect events.has(:finished(name, ground.burrow))
+    expect times_told_of_nothing(events, name) == Int(not events.has(:ate(name, :priya, 0)))
+  }
+}
+
+test "at an empty hamper, eating takes one silent beat, whether or not its owner is back" {
+  var game = camp_with(["ann"])
+  _ = play(edit game, "ann", "go k5, wear, go h4, snuffle, rustle, go priya, wait 2, eat, wear")
+  is_back = each(false, true)
+  if is_back { _ = run(edit game, 40) }
+  expect (game.campers[0].mood is :listening) == is_back
+
+  give(edit game, "ann", "eat, e")
+  noises = game.next_noise
+  expect times_told_of_nothing(game.tick(), "ann") == 1
+  expect game.next_noise == noises and game.campers[0].eaten_by.size == 20
+  expect game.hedgehog("ann")
+    == Hedgehog { spot: at("e4"), plan: [:step(:east)], wears_bucket: true }
+}
+
 test "a camper who is hiding hears every bite" {
   var game = camp_with(["ann", "bo"])
   place(edit game, "bo", "go h4")

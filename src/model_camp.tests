@@ -131,7 +131,7 @@ fn Model.act(edit self, name: Str, action: Action) -> Outcome {
     :eat | :lurk | :keep_eating => {
       person = Person.all.first_where(owner => pitch_of(owner, @night).hamper == me.spot)
         else return :impossible
-      if @campers[Int(person)].eaters.size == 20 { return :impossible }
+      if @campers[Int(person)].eaters.size == 20 { return :done }
       if @campers[Int(person)].mood is not :hiding(_) | :fled(_) {
         return if me.plan.size == 1 { :again } else { :done }
       }
