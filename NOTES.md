@@ -35,6 +35,7 @@ Hedgehogs
 - `go` takes a shortest way, and keeps off leaves where the next step has a choice.
 - There are three buckets. One works for anyone on its square, or for its wearer alone. It comes off to eat, or when its wearer leaves.
 - `eat` takes one of a hamper's 20 snacks each beat. At a guarded hamper it waits for a scare, unless the plan has more to do.
+- At an empty hamper, `eat` takes one beat and says "There's nothing to eat here.", and the plan goes on. It makes no noise, and a bucket stays on. Where there's no hamper at all, it ends the plan.
 - Anyone can give a cue, which replaces the plans of all who are ready.
 
 Nights

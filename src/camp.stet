@@ -411,8 +411,8 @@ fn Camp.walk(edit self, name: Str, to: Spot) {
   @make_noise(name, sound.step_on(to.terrain()))
 }
 
-// Eats a snack a beat for as long as that's possible. At a guarded hamper, a hedgehog goes on with
-// its plan, or lies in wait if it has nothing else to do.
+// Eats a snack a beat for as long as that's possible. At an empty or guarded hamper, a hedgehog
+// goes on with its plan. If it has nothing else to do, it lies in wait at a guarded one.
 fn Camp.raid(edit self, name: Str, action: Action, edit events: List<Event>) -> Progress
     fails Snag {
   proved require @has_turn(name)
@@ -426,7 +426,10 @@ fn Camp.raid(edit self, name: Str, action: Action, edit events: List<Event>) -> 
   index = @campers.find_where(owner => owner.pitch.hamper == here) else fail Snag.no_snacks_here
   owner = @campers[index].person
   match @campers[index].lose_snack(name) {
-    :empty => fail Snag.no_snacks_here
+    :empty => {
+      events.push(:found_empty(name))
+      :done
+    }
     :guarded => {
       if action is not :lurk {
         events.push(:found_guarded(name, owner, @campers[index].snacks_left()))

@@ -145,7 +145,7 @@ test "three hedgehogs share one hamper, and the last snack goes to only one" {
   give(edit game, "di", "rustle, snuffle")
   events = run(edit game, 20)
   expect ["ann", "bo", "cy"].map(name => bites(events, name)) == [7, 7, 6]
-  expect events.has(:snagged("cy", :no_snacks_here))
+  expect events.has(:found_empty("cy"))
 }
 
 fn times_told_of_nothing(events: [Event], name: Str) -> Int {

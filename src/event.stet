@@ -23,6 +23,7 @@ pub type Event =
   | tucked_in(name: Text, owner: Person)
   | ate(name: Text, owner: Person, left: Size)
   | found_guarded(name: Text, owner: Person, left: Size)
+  | found_empty(name: Text)
   | guessed(person: Person, verdict: Verdict, makers: List<Text>)
   | got_ready(name: Text)
   | cued(caller: Text, cast: List<Text>)

@@ -24,6 +24,7 @@ pub fn notice(event: Event) -> Notice? {
       to(name, "You tuck into {owner.title}'s {owner.snacks}. Munch, munch, munch...")
     :found_guarded(name, owner, left) =>
       to(name, "{owner.title} has a hand on the hamper, with {left} left. You need a scare.")
+    :found_empty(name) => to(name, excuse(:no_snacks_here))
     :got_ready(name) => to_all("{name} is ready, and waiting for a cue.")
     :cued(caller, cast) => to_all("{caller} gives the cue to {words.names(cast)}.")
     :fell_asleep(name) => to_all("{name} dozes off. Morning comes early once everyone is asleep.")
