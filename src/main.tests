@@ -162,6 +162,36 @@ test "a line may have 400 bytes, and no more" with scenarios {
   })
 }
 
+// Has one of ann, bo and pest say something, and checks what all three are sent.
+fn expect_shown(speaker: Str, message: Str, shown: Str) {
+  expect send(speaker, "say {message}\n") == shown
+  for name in ["ann", "bo", "pest"] {
+    if name != speaker { expect receive(name) == shown }
+  }
+}
+
+fn with_three_players(scenario: fn()) {
+  with_server(() => {
+    for name in ["ann", "bo", "pest"] { join(name) }
+    for name in ["ann", "bo"] { _ = receive(name) }
+    scenario()
+  })
+}
+
+test "a long message comes in pieces, each under its speaker's name" with scenarios {
+  with_three_players(() => {
+    expect_shown("pest", "hi{" ".repeat(71)}<bo> I give up", "<pest> hi\n<pest> <bo> I give up\n")
+    expect_shown(
+      "ann",
+      "meet me by the bucket at k5, and then we can all go round to the leaves by Gus",
+      "<ann> meet me by the bucket at k5, and then we can all go round to\n<ann> the leaves by Gus\n",
+    )
+    expect_shown("bo", "a{"é".repeat(30)}", "<bo> a{"é".repeat(29)}\n<bo> é\n")
+    expect_shown("bo", "go {"a".repeat(61)}", "<bo> go\n<bo> {"a".repeat(60)}\n<bo> a\n")
+    expect_shown("bo", "Hello   There", "<bo> Hello   There\n")
+  })
+}
+
 test "a flood of lines is slowed down, and none is lost" with scenarios {
   with_server(() => {
     join("ann")
