@@ -1,6 +1,7 @@
 // These tests run the real main on a simulated network and clock.
 import tasks
 import server/scenarios { checkpoint, close, send_sigterm, wait, write_bytes }
+import ./model_chat
 
 fn with_server(scenario: fn()) {
   scenarios.run(main, settings: ["--listen", "127.0.0.1:8090"], scenario)
@@ -189,6 +190,58 @@ test "a long message comes in pieces, each under its speaker's name" with scenar
     expect_shown("bo", "a{"é".repeat(30)}", "<bo> a{"é".repeat(29)}\n<bo> é\n")
     expect_shown("bo", "go {"a".repeat(61)}", "<bo> go\n<bo> {"a".repeat(60)}\n<bo> a\n")
     expect_shown("bo", "Hello   There", "<bo> Hello   There\n")
+  })
+}
+
+// Characters of each size, and blanks other than the plain space.
+table Filler     | typed: Str {
+  space          | " "
+  letter         | "a"
+  word           | "to "
+  accent         | "é"
+  no_break_space | "\u{a0}"
+  wide_space     | "\u{3000}"
+  hedgehog       | "🦔"
+  forgery        | "<bo> "
+}
+
+type RunLength = Int where 1 <= it <= 80
+
+test "whatever is said, each line fits a terminal and has its speaker's name" (
+  runs: [(Filler, RunLength); 8],
+) with scenarios {
+  with_server(() => {
+    speaker = "pestpestpestpest"
+    for name in [speaker, "ann"] { join(name) }
+    typed = runs.map(((filler, length)) => filler.typed.repeat(length)).join("")
+    for shift in 1..=4 {
+      padded = "{"x".repeat(shift)}{typed}"
+      message = padded.first_bytes(396).trim()
+      _ = send(speaker, "say {message}\n")
+      shown = receive("ann")
+      expect shown.lines().all(line => line.starts_with("<{speaker}> ") and line.size <= 79)
+      expect shown == model_chat.pieces(message).map(piece => "<{speaker}> {piece}\n").join("")
+    }
+  })
+}
+
+test "a message in many pieces counts as one line against the pace" with scenarios {
+  with_server(() => {
+    join("ann")
+    shown = send("ann", "say {"a".repeat(360)}\n".repeat(19))
+    expect shown == "<ann> {"a".repeat(60)}\n".repeat(6 * 19)
+  })
+}
+
+test "the pieces of a message stay together when several speak at once" with scenarios {
+  with_three_players(() => {
+    speakers = ["bo", "pest"]
+    message = "{"a".repeat(60)}{"b".repeat(60)}c"
+    _ = simulate(only: [], () => tasks.map(speakers, name => send(name, "say {message}\n")))
+    blocks =
+      speakers.map(name => "<{name}> {"a".repeat(60)}\n<{name}> {"b".repeat(60)}\n<{name}> c\n")
+    shown = receive("ann")
+    expect shown == blocks[0] + blocks[1] or shown == blocks[1] + blocks[0]
   })
 }
 
