@@ -1,8 +1,5 @@
 # Notes
 
-## Open questions
-- SPEC.md doesn't say how chat is shown. Here a message keeps its spaces, so one that's padded to wrap on a terminal can look like a line from someone else. Runs of spaces could instead be cut to one.
-
 ## Rules that must always hold
 1. A camper judges only from sounds that reach the tent, after distance and obstacles have weakened them.
 2. Noises merge into one imagined animal only when their timing and direction agree.
@@ -11,6 +8,7 @@
 5. The morning log tells the truth about what each camper heard and how much food disappeared.
 6. It takes more than one hedgehog to sound like a bear.
 7. No player can freeze the night for the others, or speak in another's name.
+8. Every line of chat begins with its real speaker's name, is at most 79 bytes without its line ending, and splits no character. Chat can't crowd out the night's news.
 
 ## Other rules that a player would notice
 Sound
@@ -44,6 +42,12 @@ Nights
 - A newcomer is given a raid on Priya to try, unless her snacks are gone. In the morning it's for the coming night.
 - Time stands still while nobody is playing.
 - The log at dawn counts all that each camper heard, and spells out the three largest animals. `log gus` has them all, until the next dawn.
+
+Chat
+- A message is shown in pieces of at most 60 bytes, each on its own line that begins with the speaker's `<name> `.
+- Each piece is the longest that fits and is followed by a space or by the end of the message. If there's no such piece, it's as many whole characters as fit.
+- Only the plain space counts as a space. Spaces at a break are dropped, and those inside a piece stay.
+- The pieces of one message come together and in order, and count as one line against the speaker's pace. A player who is far behind misses all of them or none.
 
 Connections
 - There's room for 200. A name is 1 to 16 letters, and is shown in lower case.

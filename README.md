@@ -40,6 +40,8 @@ An animal's size is its deepest voice (up to 3, from a bucket), plus its heavies
 
 You can `eat` at a camper's hamper while they hide or have fled. If a flashlight comes out, `curl` up or get clear, or you'll be shooed back to the burrow. [NOTES.md](NOTES.md) has the fine print.
 
+`say` talks to everyone. A long message comes in pieces of at most 60 bytes, each under its speaker's name, so that it can't wrap and pass for someone else's. This protects terminals of 80 columns or more.
+
 ## What's proved, and what's tested
 The numbers are those of the rules in NOTES.md. Each proof is about calls that finish, and none rules out a crash.
 
@@ -52,14 +54,15 @@ The numbers are those of the rules in NOTES.md. Each proof is about calls that f
 | 4. Snacks | A camper loses snacks only while hiding or fled, never more than there were, and each is put down to one thief. | That the thief is at the hamper, and takes one snack a beat. |
 | 5. The morning log | The report that the log is written from has every sound that reached each camper, once, and no other. It lists the hedgehogs who really made each animal, and each camper's own lost snacks. The log picks out all of a camper's animals, in order of time, and its line for a camper's losses has that camper's count. | The rest of the text: times, directions, descriptions, reactions, counts of creatures, shares, totals, the choice of the three largest, and putting the lines together. |
 | 6. No lone bear | An animal of size 8 or more was made by at least two hedgehogs, on any pitch and any night. | That it takes size 8 to be called a bear. |
-| 7. Other players | A connection only chats or gives orders in a name that it was granted. A name is 1 to 16 letters, and a message has no ASCII control character, such as a line ending. | That a name has one holder at a time, that a message is shown under its name, that Unicode's other controls are refused, and that no player can hold up the night or crowd its news out of another's outbox. |
+| 7. Other players | A connection only chats or gives orders in a name that it was granted. A name is 1 to 16 letters, and a message has no ASCII control character, such as a line ending. | That a name has one holder at a time, that Unicode's other controls are refused, and that no player can hold up the night or crowd its news out of another's outbox. |
+| 8. Chat | Each line that a message is laid out in begins with the speaker's `<name> `, and is at most 79 bytes. Cutting a message into pieces loses nothing but spaces. No piece splits a character, which is checked on every call. | Where the breaks fall, that every piece gets a line, and that players are sent just those lines, together and in order. |
 
 Walking, buckets, flashlights, cues, the passing of nights and the limits on connections are only tested too. The tests play whole nights at random, with 1 to 12 hedgehogs and on every pitch, beside a plain model that works out the noises for itself. The news of each guess and the whole log have to match the model's word for word. There are also tests of players acting at once, and of 200 players on real sockets.
 
 ## The code
 - `ground`, `sound`, `mind`, `guess`, `camper` and `flashlight` follow a noise from where it's made to what a camper does about it.
 - `camp` plays the beats, following each hedgehog's `plan`, and reports each `event`.
-- `narrate`, `view`, `morning` and `words` write what players read, and `command` parses what they type.
+- `narrate`, `view`, `morning`, `chat` and `words` write what players read, and `command` parses what they type.
 - `truth` has the terms in which `camp`'s claims compare the log with what really happened.
-- `model_camper.tests` and `model_camp.tests` are the plain model, and `nights.tests` plays it beside the real camp.
+- `model_camper.tests` and `model_camp.tests` are the plain model, and `nights.tests` plays it beside the real camp. `model_chat.tests` is a plain way to cut up a message.
 - `main`, `talk` and `state` are the server.

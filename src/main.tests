@@ -158,7 +158,8 @@ test "a bad line gets advice, and the game goes on" with scenarios {
 test "a line may have 400 bytes, and no more" with scenarios {
   with_server(() => {
     join("ann")
-    expect send("ann", "say {"a".repeat(396)}\n") == "<ann> {"a".repeat(396)}\n"
+    expect send("ann", "say {"a".repeat(396)}\n")
+      == "<ann> {"a".repeat(60)}\n".repeat(6) + "<ann> {"a".repeat(36)}\n"
     expect send("ann", "say {"a".repeat(397)}\n").starts_with("That's too long")
   })
 }
@@ -309,7 +310,8 @@ test "a client that stops reading is dropped, and delays nobody" with scenarios 
 
     wait(60s)
     heard.add(receive("ann"))
-    expect heard.count("<ann> {message}\n") == 500
+    shown = "<ann> {"a".repeat(60)}\n".repeat(6) + "<ann> {"a".repeat(30)}\n"
+    expect heard.count(shown) == 500
     expect heard.contains("deaf wanders off")
   })
 }

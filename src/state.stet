@@ -3,6 +3,7 @@
 import shared_state { Queue, SharedState, Table, Tx, Visitor }
 import tasks
 import ./camp { Camp, Order }
+import ./chat
 import ./event { Event }
 import ./narrate
 
@@ -51,8 +52,9 @@ pub fn State.leave(edit self, edit tx: Tx, name: Str) {
   @tell_everyone(edit tx, "{name} wanders off into the night.", :player(name))
 }
 
+// A message's lines are queued as one, so that a player gets all of them together, or none.
 pub fn State.say(edit self, edit tx: Tx, name: Str, message: Str) {
-  @tell_everyone(edit tx, "<{name}> {message}", :player(name))
+  @tell_everyone(edit tx, chat.lines(name, message).join("\n"), :player(name))
 }
 
 pub fn State.obey(edit self, edit tx: Tx, name: Str, order: Order) {

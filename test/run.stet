@@ -59,7 +59,7 @@ fn main() {
     panic("Priya kept some snacks: {logs[0]}")
   }
 
-  if nights.any(night => night.count("> zzz") != crowd_size) { panic("a message was lost") }
+  if nights.any(night => night.count("> zzz") != 7 * crowd_size) { panic("a piece was lost") }
 
   clients[0].add("log priya\nquit\n".bytes)
   if not read_until(clients[0], "Good night").contains("Took it for") { panic("the log is empty") }

@@ -1,0 +1,42 @@
+// Lays out a message so that a terminal of 80 columns never wraps it. The part that wrapped could
+// pass for another player's line, or for the camp's news.
+import ./command
+
+const max_piece_size = 60
+
+pub fn lines(name: Str, message: Str) -> List<Text> {
+  // Every line begins with its speaker's name, and leaves the 80th column free.
+  claim every line in result { line.starts_with("<{name}> ") }
+  claim if command.is_name(name) {
+    every line in result { line.size <= 79 }
+  }
+
+  pieces(message).map(piece => "<{name}> {piece}")
+}
+
+fn pieces(message: Str) -> List<Str> {
+  claim every piece in result { piece.size <= 60 }
+
+  // Nothing but spaces is lost, and the rest stays in order.
+  claim result.flat_map(piece => without_spaces(piece)) == without_spaces(message)
+
+  var found = List<Str>(), rest = message
+  while not rest.is_empty() {
+    invariant found.flat_map(piece => without_spaces(piece)) + without_spaces(rest)
+      == without_spaces(message)
+
+    end = next_break(rest)
+    found.push(rest[..end].trim_end_chars(" "))
+    rest = rest[end..].trim_start_chars(" ")
+  }
+
+  found
+}
+
+spec fn without_spaces(text: [u8]) -> [u8] { text.filter(byte => byte != ' ') }
+
+// The last space that's in reach, or else the end of the last whole character that fits.
+fn next_break(text: Str) -> Size {
+  if text.size <= max_piece_size { return text.size }
+  text.bytes[..max_piece_size + 1].find_last(' ') else text.first_bytes(max_piece_size).size
+}
