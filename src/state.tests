@@ -10,6 +10,10 @@ fn give(name: Str, order: Order) {
   shared_state.change(Shared, (world, tx) => world.obey(edit tx, name, order))
 }
 
+fn say(name: Str, message: Str) {
+  shared_state.change(Shared, (world, tx) => world.say(edit tx, name, message))
+}
+
 fn run(beats: Int) {
   for _ in 0..beats {
     shared_state.change(Shared, (world, tx) => world.tick(edit tx))
@@ -30,7 +34,7 @@ test "a player who never reads misses news, is told so, and holds up nobody" {
   run(7)
   expect shared_state.read(Shared, world => world.game.beat) == 7
   backlog = read_news("deaf")
-  expect 95 << 10 < backlog.size < 97 << 10
+  expect 127 << 10 < backlog.size < 129 << 10
   expect backlog.ends_with("cue.\n(You missed some of the commotion.)\n")
   give("ann", :cue)
   expect read_news("deaf") == "* ann gives the cue to ann.\n"
@@ -40,8 +44,27 @@ test "the answers to a player's own orders have more room than chatter, but not 
   join("deaf")
   for _ in 0..5000 { give("deaf", :ready([:wait])) }
   backlog = read_news("deaf")
-  expect 127 << 10 < backlog.size < 129 << 10
+  expect 159 << 10 < backlog.size < 161 << 10
   expect backlog.ends_with("cue.\n(You missed some of the commotion.)\n")
+}
+
+test "everyone can say the longest message at once, and none is missed" {
+  names = List.filled_by(200, number => "{number}".pad_start(16, 'a'))
+  for name in names { join(name) }
+  _ = read_news(names[0])
+
+  // Short and long words by turns make the most pieces.
+  message = "a {"b".repeat(59)} ".repeat(7).first_bytes(396)
+  for name in names { say(name, message) }
+  expect read_news(names[0]).lines().map(line => copy line[1..17])
+    == names.flat_map(name => List<Text>.filled(13, name))
+}
+
+test "a player who is far behind misses whole messages, and never a part of one" {
+  for name in ["ann", "deaf"] { join(name) }
+  for _ in 0..500 { say("ann", "{"a".repeat(360)}b") }
+  whole = "<ann> {"a".repeat(60)}\n".repeat(6) + "<ann> b\n"
+  expect read_news("deaf").replace(whole, "") == "(You missed some of the commotion.)\n"
 }
 
 test "a shrug is told to all who made the noise, and to nobody else" {
@@ -66,7 +89,7 @@ fn play_antic(name: Str, antic: Antic) {
       shared_state.change(Shared, (world, tx) => world.leave(edit tx, name))
       join(name)
     }
-    :chat => shared_state.change(Shared, (world, tx) => world.say(edit tx, name, "a".repeat(396)))
+    :chat => say(name, "a".repeat(396))
     :order(order) => give(name, order)
   }
 }
@@ -77,7 +100,7 @@ test "whatever another player does, one who is behind gets all of the night's ow
   for name in ["ann", "slow", "pest"] { join(name) }
   give("slow", :sleep)
   give("ann", :add_to_plan(plan.parse("go h4, snuffle, rustle")))
-  for _ in 0..250 { play_antic("pest", :chat) }
+  for _ in 0..300 { play_antic("pest", :chat) }
   for _ in 0..1000 {
     for antic in antics { play_antic("pest", antic) }
   }
