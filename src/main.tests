@@ -139,6 +139,15 @@ test "a name is taken until its connection drops" with scenarios {
   })
 }
 
+test "a short name is taken too, until its player quits" with scenarios {
+  with_three_players(() => {
+    expect send("other", "BO\n")
+      .ends_with("Someone here already has that name.\nWhat's your name?\n")
+    expect send("bo", "quit\n") == "Good night.\n"
+    expect send("other", "BO\n").starts_with("Welcome, bo.")
+  })
+}
+
 test "of several who ask for a name at once, one gets it" with scenarios {
   with_server(() => {
     replies = simulate(only: [], () => tasks.map_index(3, i => send("client-{i}", "ann\n")))
