@@ -9,6 +9,7 @@
 6. It takes more than one hedgehog to sound like a bear.
 7. No player can freeze the night for the others, or speak in another's name.
 8. Every line of chat begins with its real speaker's name, is at most 79 bytes without its line ending, and splits no character. Chat can't crowd out the night's news.
+9. A name has one holder at a time.
 
 ## Other rules that a player would notice
 Sound

@@ -51,11 +51,12 @@ The numbers are those of the rules in NOTES.md. Each proof is about calls that f
 | | A guess has the deepest voice, the heaviest tread and the longest run of strides among all of its animal's sounds. A calm camper hides or flees exactly when a guess is large enough. | Adding those up to a size, naming the creature, each camper's nerve, when a flashlight comes out, and how long a scare lasts. |
 | 2. Merging | Any two sounds of one imagined animal are within 45 degrees and fall within eight beats, and there's at most one silent beat from each to the next. | That sounds which agree do merge, and join the older animal. |
 | 3. One animal for each sound | Over a whole night, each sound that a camper takes in goes into exactly one imagined animal. No noise is played to a camper twice. | |
-| 4. Snacks | A camper loses snacks only while hiding or fled, never more than there were, and each is put down to one thief. | That the thief is at the hamper, and takes one snack a beat. |
+| 4. Snacks | A camper loses snacks only while hiding or fled, never more than there were, and each is put down to one thief. `eat` is refused just where there's no hamper. | That the thief is at that camper's hamper, and takes one snack a beat. What `eat` does at an empty hamper, and that the plan goes on. |
 | 5. The morning log | The report that the log is written from has every sound that reached each camper, once, and no other. It lists the hedgehogs who really made each animal, and each camper's own lost snacks. The log picks out all of a camper's animals, in order of time, and its line for a camper's losses has that camper's count. | The rest of the text: times, directions, descriptions, reactions, counts of creatures, shares, totals, the choice of the three largest, and putting the lines together. |
 | 6. No lone bear | An animal of size 8 or more was made by at least two hedgehogs, on any pitch and any night. | That it takes size 8 to be called a bear. |
-| 7. Other players | A connection only chats or gives orders in a name that it was granted. A name is 1 to 16 letters, and a message has no ASCII control character, such as a line ending. | That a name has one holder at a time, that Unicode's other controls are refused, and that no player can hold up the night or crowd its news out of another's outbox. |
+| 7. Other players | A connection only chats or gives orders in a name that it was granted. A name is 1 to 16 letters, and a message has no ASCII control character, such as a line ending. | That Unicode's other controls are refused, and that no player can hold up the night or crowd its news out of another's outbox. |
 | 8. Chat | Each line that a message is laid out in begins with the speaker's `<name> `, and is at most 79 bytes. Cutting a message into pieces loses nothing but spaces. No piece splits a character, which is checked on every call. | Where the breaks fall, that every piece gets a line, and that players are sent just those lines, together and in order. |
+| 9. Names | A name is granted just when it isn't held, and is then held until it's freed. A connection only signs in under a name that it was granted, frees no other, and neither chats nor gives orders once it has freed it. | That a name is freed once, however its connection ends, and the words of the welcome and the refusal. |
 
 Walking, buckets, flashlights, cues, the passing of nights and the limits on connections are only tested too. The tests play whole nights at random, with 1 to 12 hedgehogs and on every pitch, beside a plain model that works out the noises for itself. The news of each guess and the whole log have to match the model's word for word. There are also tests of players acting at once, and of 200 players on real sockets.
 

@@ -8,6 +8,9 @@ import server/listener
 import ./state { Shared }
 import ./talk
 
+// Nothing but a player's own connection frees a name.
+claim never uses state.State.leave except [talk.handle_connection]
+
 type BeatLength = Duration where 10ms <= it <= 1m
 
 data Options is cli.Cli {

@@ -36,6 +36,15 @@ pub fn handle_connection(edit connection: Connection) {
   claim before state.State.say(_, _, speaker, _) { state.State.join(name: speaker) returned true }
   claim before state.State.obey(_, _, actor, _) { state.State.join(name: actor) returned true }
 
+  // It frees only that name, and then has no more use of it.
+  claim every name: Text {
+    not state.State.leave(name: name) called or state.State.join(name: name) returned true
+  }
+
+  claim if succeeds { leave.calls.size == 1 }
+  claim before state.State.say(_, _, _, _) { not state.State.leave called }
+  claim before state.State.obey(_, _, _, _) { not state.State.leave called }
+
   // It passes on no name or message that could forge a line.
   claim before state.State.join(_, _, name) { command.is_name(name) }
   claim before state.State.say(_, _, _, message) { command.is_one_line(message) }
@@ -73,6 +82,11 @@ pub fn handle_connection(edit connection: Connection) {
 }
 
 fn sign_in(edit connection: Connection, edit pace: Bucket) -> Player {
+  // Nobody is welcomed under a name that wasn't granted, and asking for one frees none.
+  claim if succeeds {
+    state.State.join(name: result.name) returned true and state.State.leave never called
+  }
+
   loop {
     connection.send("What's your name?\n")
     connection.mark_idle()
