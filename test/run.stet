@@ -10,7 +10,7 @@ const stages: List<Text> = ["h4", "w7", "i13", "s13"]  // dry leaves near each t
 const campers: List<Text> = ["priya", "gus", "marge", "dot"]
 
 fn name_of(number: Int) -> Text {
-  "hog{Char(u8(97 + number / 26))}{Char(u8(97 + number % 26))}"
+  "longesthogname{Char(u8(97 + number / 26))}{Char(u8(97 + number % 26))}"
 }
 
 // Reads until `wanted` has arrived, and returns all that was read.
@@ -23,7 +23,8 @@ fn read_until(client: net.Conn, wanted: Str) -> Text {
   }
 }
 
-// Everyone says the longest line there is, and gives a long plan. The last few go for the snacks.
+// Everyone says the longest line there is, in the most pieces, and gives a long plan. The last few
+// go for the snacks.
 fn play(client: net.Conn, number: Int) -> Text {
   plan = if number < crowd_size - 4 {
     "go {stages[number % 4]}, {if number % 8 < 4 { "rustle" } else { "snuffle" }} 59"
@@ -31,7 +32,8 @@ fn play(client: net.Conn, number: Int) -> Text {
     "go {campers[number % 4]}, eat"
   }
 
-  client.add("stop\n{plan}\nlook\nwho\nsay {"z".repeat(396)}\n".bytes)
+  message = "zzz {"z".repeat(57)} ".repeat(7).first_bytes(396)
+  client.add("stop\n{plan}\nlook\nwho\nsay {message}\n".bytes)
   read_until(client, "try: log gus\n")
 }
 
@@ -59,7 +61,7 @@ fn main() {
     panic("Priya kept some snacks: {logs[0]}")
   }
 
-  if nights.any(night => night.count("> zzz") != 7 * crowd_size) { panic("a piece was lost") }
+  if nights.any(night => night.count("> zzz") != 13 * crowd_size) { panic("a piece was lost") }
 
   clients[0].add("log priya\nquit\n".bytes)
   if not read_until(clients[0], "Good night").contains("Took it for") { panic("the log is empty") }
