@@ -256,6 +256,7 @@ type RunLength = Int where 1 <= it <= 80
 test "whatever is said, each line fits a terminal and has its speaker's name" (
   runs: [(Filler, RunLength); 8],
 ) with scenarios {
+  set_time_limit(120s)
   with_server(() => {
     speaker = "pestpestpestpest"
     for name in [speaker, "ann"] { join(name) }
