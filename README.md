@@ -51,7 +51,7 @@ The numbers are those of the rules in NOTES.md. Each proof is about calls that f
 | | A guess has the deepest voice, the heaviest tread and the longest run of strides among all of its animal's sounds. A calm camper hides or flees exactly when a guess is large enough. | Adding those up to a size, naming the creature, each camper's nerve, when a flashlight comes out, and how long a scare lasts. |
 | 2. Merging | Any two sounds of one imagined animal are within 45 degrees and fall within eight beats, and there's at most one silent beat from each to the next. | That sounds which agree do merge, and join the older animal. |
 | 3. One animal for each sound | Over a whole night, each sound that a camper takes in goes into exactly one imagined animal. No noise is played to a camper twice. | |
-| 4. Snacks | A camper loses snacks only while hiding or fled, never more than there were, and each is put down to one thief. `eat` is refused just where there's no hamper. | That the thief is at that camper's hamper, and takes one snack a beat. What `eat` does at an empty hamper, and that the plan goes on. |
+| 4. Snacks | A camper loses snacks only while hiding or fled, never more than there were, and each is put down to one thief. When its beat comes, `eat` counts as an action that can't be done just where there's no hamper. | That the thief is at that camper's hamper, and takes one snack a beat. What `eat` does at an empty hamper, and that the plan goes on. |
 | 5. The morning log | The report that the log is written from has every sound that reached each camper, once, and no other. It lists the hedgehogs who really made each animal, and each camper's own lost snacks. The log picks out all of a camper's animals, in order of time, and its line for a camper's losses has that camper's count. | The rest of the text: times, directions, descriptions, reactions, counts of creatures, shares, totals, the choice of the three largest, and putting the lines together. |
 | 6. No lone bear | An animal of size 8 or more was made by at least two hedgehogs, on any pitch and any night. | That it takes size 8 to be called a bear. |
 | 7. Other players | A connection only chats or gives orders in a name that it was granted. A name is 1 to 16 letters, and a message has no ASCII control character, such as a line ending. | That Unicode's other controls are refused, and that no player can hold up the night or crowd its news out of another's outbox. |
