@@ -1,5 +1,8 @@
 # Notes
 
+## Open questions
+- Should `Bear of the stay` spell out a tie of six or more? It's to name all who are first, "as the log lists makers", and the log cuts such a list short. For now it does as the log does: `a, b, c, d and 8 others`.
+
 ## Rules that must always hold
 1. A camper judges only from sounds that reach the tent, after distance and obstacles have weakened them.
 2. Noises merge into one imagined animal only when their timing and direction agree.
@@ -10,6 +13,9 @@
 7. No player can freeze the night for the others, or speak in another's name.
 8. Every line of chat begins with its real speaker's name, is at most 79 bytes without its line ending, and splits no character. Chat can't crowd out the night's news.
 9. A name has one holder at a time.
+10. No old trick ever scares a camper. What a camper learns comes only from sounds that reached that tent, never from who made them.
+11. Every point is for a snack or a scare of this stay that the name really had a part in, and each is counted just once.
+12. A camper's first animal of a night that's large enough to hide from is always a scare.
 
 ## Other rules that a player would notice
 Sound
@@ -21,9 +27,13 @@ Sound
 - Several strides add up only if they follow one another the same way round the tent.
 
 Campers
-- A camper decides on an animal after two silent beats, or on its eighth beat.
+- A camper decides on an animal after two silent beats, or on its eighth beat. Animals decided on one beat are judged oldest first.
+- A scare is a guess that makes a camper hide, start hiding again, or flee, even at dawn. Until dawn, the camper remembers its size and the bearing of its last sound.
+- An animal large enough to hide from is an old trick if one remembered scare was both at least as large and within 45 degrees of this animal's last sound. For a camper who is in the car, nothing is an old trick.
+- An old trick is no scare, and isn't remembered. A listening camper brings the flashlight, and one who is hiding or searching carries on, with no added time. The remark is "Not that again.", and the log adds "again".
+- After a flight, a camper flees only from a larger size than that one, for the rest of the stay. The sizes for flashlights and hiding never change.
 - Hiding lasts 15 beats, and another scare starts it again. Fleeing lasts 40, and a camper hears nothing from the car.
-- Everyone is told of a search, a hiding or a flight. Only those who made the noise are told of a shrug.
+- Everyone is told of a search, a hiding or a flight. Only those who made the noise are told of a shrug, or of an old trick that a camper carries on through.
 - A flashlight comes on 4 beats after the warning, and stays on for 4. It reaches 8 squares, 30 degrees to each side of the last sound.
 - A bush, or anything solid in the way, hides a hedgehog. Curling up does too, except right beside the tent. Any action but `wait` uncurls it.
 - A hedgehog who is seen goes back to the burrow, and loses its plan, its part and its bucket.
@@ -40,9 +50,17 @@ Hedgehogs
 Nights
 - Morning comes early if every snack is gone or every player has typed `sleep`. Any other order wakes a sleeper.
 - Morning lasts 20 beats. Then the hampers are full, the buckets are back, and each camper has moved on by one pitch.
-- A newcomer is given a raid on Priya to try, unless her snacks are gone. In the morning it's for the coming night.
+- A stay is four nights: 1 to 4, 5 to 8, and so on. At the dusk that begins one, scores and nerve are as on night 1. The nights' numbers and the pitches go on.
+- A newcomer is given a raid on Priya to try, unless her snacks are gone or she has been scared tonight. In the morning it's for the coming night.
 - Time stands still while nobody is playing.
 - The log at dawn counts all that each camper heard, and spells out the three largest animals. `log gus` has them all, until the next dawn.
+
+The score
+- A snack earns its eater 1 point. Each hedgehog with a sound in a scare earns 3 if the camper hides, or 10 if the camper flees, once for each scare.
+- Points go to the name, even if its player has left, and last for the stay. Whoever takes that name next has them.
+- `score` answers at once, by night or morning, and wakes no sleeper. In the morning, its heading has the night that has just ended.
+- It lists names with points, highest first and then alphabetically. Equal points share a place, as in 1, 1, 3. It shows the first ten rows, and then the asker's own if that's further down.
+- At each dawn, everyone is sent those ten rows after the morning log, and `log` doesn't repeat them. A stay's last morning then names all who are first, or `nobody`, as the bear of the stay.
 
 Chat
 - A message is shown in pieces of at most 60 bytes, each on its own line that begins with the speaker's `<name> `.
