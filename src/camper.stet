@@ -11,6 +11,8 @@ pub const flight_time = 40
 
 pub const stock = 20  // snacks in each hamper at dusk
 
+const familiar_angle = 45  // in degrees, to each side of a remembered scare
+
 // Each creature here is the smallest that brings out that reaction.
 pub table Person | title: Str | snacks: Str | searches_for: Creature | hides_from: Creature
     | flees_from: Creature {
@@ -29,10 +31,14 @@ pub type Mood =
 // `carry_on` is for a camper who is already doing something at least as drastic.
 pub type Reaction = shrug | search | hide | flee | carry_on
 
+// All that a camper remembers of a scare. The bearing is that of its last sound.
+pub data Scare { size: Size, bearing: Bearing }
+
 pub type Verdict {
   pub readonly animal: Animal,
   pub readonly guess: Guess,
   pub readonly reaction: Reaction,
+  pub readonly is_old_trick: Bool,
 }
   // A guess is made from all of its animal's sounds, and from nothing else.
   claim guess.is_measure_of(@guess, @animal.sounds)
@@ -44,6 +50,7 @@ pub type Camper {
   pub readonly mood: Mood = :listening,
   pub readonly eaten_by: List<Text> = [],  // a name for each snack that's gone
   pub readonly mind: Mind = Mind.new(),
+  pub readonly scares: List<Scare> = [],  // tonight's, oldest first
 }
   // No more snacks are eaten than there were.
   claim @eaten_by.size <= stock
@@ -131,13 +138,18 @@ pub fn Camper.think(edit self, beat: Size) -> List<Verdict> {
     (old @mind).animals.has(animal) and beat - animal.last().beat < mind.max_gap
   }
 
-  // A camper ends up scared only by an animal that seemed large enough, and always by one that did.
+  // A camper ends up scared only by an animal that seemed large enough and was no old trick, and
+  // always by such a one.
   claim (@mood is :hiding(_) | :fled(_))
     == ((old @mood) is :hiding(_) | :fled(_)
-      or result.any(verdict => verdict.guess.size() >= @person.hides_from.min_size))
+      or result.any(
+        verdict => verdict.guess.size() >= @person.hides_from.min_size and not verdict.is_old_trick
+      ))
   claim (@mood is :fled(_))
     == ((old @mood) is :fled(_)
-      or result.any(verdict => verdict.guess.size() >= @person.flees_from.min_size))
+      or result.any(
+        verdict => verdict.guess.size() >= @person.flees_from.min_size and not verdict.is_old_trick
+      ))
 
   var verdicts = List<Verdict>()
   animals = @mind.conclude(beat)
@@ -145,18 +157,30 @@ pub fn Camper.think(edit self, beat: Size) -> List<Verdict> {
     invariant verdicts.map(verdict => verdict.animal) == animals[..done]
 
     opinion = guess.judge(animal.sounds)
-    reaction = reaction_in(@mood, @person.urge(opinion.size()))
+    (size, bearing) = (opinion.size(), animal.last().bearing)
+    is_old_trick = @is_wise_to(size, bearing)
+    reaction = reaction_in(@mood, if is_old_trick { :search } else { @person.urge(size) })
     match reaction {
-      :search => @mood = :searching(animal.last().bearing, beat + search_time)
+      :search => @mood = :searching(bearing, beat + search_time)
       :hide => @mood = :hiding(beat + hiding_time)
       :flee => @mood = :fled(beat + flight_time)
       :shrug | :carry_on => {}
     }
 
-    verdicts.push(Verdict { animal, guess: opinion, reaction })
+    if reaction is :hide | :flee { @scares.push(Scare { size, bearing }) }
+    verdicts.push(Verdict { animal, guess: opinion, reaction, is_old_trick })
   }
 
   verdicts
+}
+
+// True if an animal of this size, last heard at this bearing, is an old trick.
+fn Camper.is_wise_to(self, size: Size, bearing: Bearing) -> Bool {
+  @mood is not :fled(_)
+    and size >= @person.hides_from.min_size
+    and @scares.any(
+      scare => scare.size >= size and ground.turn(scare.bearing, bearing).abs() <= familiar_angle
+    )
 }
 
 // What this person would do about an animal of this size, if they were lying calmly in the tent.

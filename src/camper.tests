@@ -5,10 +5,10 @@ import ./morning { Entry, Report }
 import ./narrate
 import ./sound { Source }
 
-// Makes noises together at h4, which is four squares east of the tent, and waits for the verdict.
-fn Camper.startle(edit self, beat: Size, sources: [Source]) -> List<Reaction> {
+// Makes noises together, and waits for the verdict. h4 is four squares east of the tent.
+fn Camper.startle(edit self, beat: Size, sources: [Source], spot: Str = "h4") -> List<Reaction> {
   for source in sources {
-    @listen(Noise { id: @mind.next_id, beat, source, spot: at("h4") })
+    @listen(Noise { id: @mind.next_id, beat, source, spot: at(spot) })
   }
 
   expect @think(beat).is_empty() and @think(beat + 1).is_empty()
@@ -39,13 +39,71 @@ test "a larger animal turns a search into hiding, and a smaller one changes noth
   expect gus.mood == :listening
 }
 
+// A lone hedgehog's best: size 6, or size 4 with no bucket. Both have to be made nearby.
+const boar: List<Source> = [:leaf_rustle, :bucket_snuffle]
+const badger: List<Source> = [:leaf_rustle, :snuffle]
+
 test "another scare keeps a camper hiding for longer" {
   var gus = Camper.new(:gus, ground.pitches[0])
-  for beat in [0, 10] {
-    expect gus.startle(beat, [:leaf_rustle, :bucket_snuffle]) == [:hide]
+  expect gus.startle(0, boar) == [:hide]
+  expect gus.startle(10, boar, "d7") == [:hide]
+  expect gus.mood == :hiding(27)
+}
+
+test "an old trick brings a listening camper's flashlight, and adds no time to anything" {
+  var gus = Camper.new(:gus, ground.pitches[0])
+  expect gus.startle(0, boar) == [:hide]
+  expect gus.startle(10, boar) == [:carry_on]
+  expect gus.settle(17) == :hiding(17)
+  expect gus.startle(20, boar) == [:search]
+  expect gus.startle(23, boar, "h5") == [:carry_on]
+  expect gus.mood == :searching(90, 30)
+  expect gus.scares == [Scare { size: 6, bearing: 90 }]
+}
+
+test "a trick is old up to 45 degrees from a scare, even across north" {
+  (first, next, is_old) = each(
+    ("h4", "f6", true),   // 90 and 135
+    ("h4", "f2", true),   // 90 and 45
+    ("h5", "f2", false),  // 104 and 45
+    ("c2", "d2", true),   // 333 and 0
+    ("c2", "e2", false),  // 333 and 27
+  )
+  var gus = Camper.new(:gus, ground.pitches[0])
+  expect gus.startle(0, boar, first) == [:hide]
+  expect gus.startle(5, boar, next) == [if is_old { :carry_on } else { :hide }]
+}
+
+test "it takes one scare that was both as large and as near to make a trick old" {
+  var priya = Camper.new(:priya, ground.pitches[0])
+  expect priya.startle(0, badger) == [:hide]
+  expect priya.startle(5, boar, "d7") == [:flee]
+  _ = priya.settle(50)
+  expect priya.startle(50, badger, "d7") == [:search]
+  expect priya.startle(55, [:leaf_step, :bucket_snuffle], "g4") == [:hide]
+  expect priya.scares.map(scare => (scare.size, scare.bearing)) == [(4, 90), (6, 180), (5, 90)]
+}
+
+// Two animals that are decided on one beat. The older begins at bearing 45 and ends at 90, and the
+// younger is at 135.
+fn Camper.hear_two(edit self) -> List<(Reaction, Bool)> {
+  for (source, spot) in [
+    (Source.leaf_rustle, "f2"),
+    (:leaf_rustle, "f6"),
+    (:bucket_snuffle, "f6"),
+    (:bucket_snuffle, "h4"),
+  ] {
+    @listen(Noise { id: @mind.next_id, beat: 0, source, spot: at(spot) })
   }
 
-  expect gus.mood == :hiding(27)
+  @think(2).map(verdict => (verdict.reaction, verdict.is_old_trick))
+}
+
+test "a scare makes an old trick of a younger animal on the same beat, unless the camper fled" {
+  var gus = Camper.new(:gus, ground.pitches[0]), priya = Camper.new(:priya, ground.pitches[0])
+  expect gus.hear_two() == [(:hide, false), (:carry_on, true)]
+  expect priya.hear_two() == [(:flee, false), (:carry_on, false)]
+  expect gus.scares == [Scare { size: 6, bearing: 90 }] and priya.scares == gus.scares
 }
 
 test "a camper who has fled hears nothing" {

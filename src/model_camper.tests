@@ -7,7 +7,15 @@ import ./sound { Kind, Source }
 
 data Heard { beat: Int, kind: Kind, heft: Int, bearing: Bearing, maker: Text }
 type Deed = shrug | search | hide | flee | nothing
-data Judged { sounds: List<Heard>, voice: Int, tread: Int, strides: Int, deed: Deed }
+
+data Judged {
+  sounds: List<Heard>,
+  voice: Int,
+  tread: Int,
+  strides: Int,
+  deed: Deed = :nothing,
+  is_old: Bool = false,
+}
 
 pub data Listener {
   person: Person,
@@ -84,10 +92,10 @@ pub fn Listener.think(edit self, beat: Int) -> List<Notice> {
       voice: max(heaviest(sounds, :voice), heaviest(sounds, :chewing)),
       tread: max(heaviest(sounds, :step), heaviest(sounds, :rustle)),
       strides: max(strides(sounds, 1), strides(sounds, -1)),
-      deed: :nothing,
     }
 
-    animal.deed = @react(beat, animal.size(), animal.bearing())
+    animal.is_old = @has_met(animal)
+    animal.deed = @react(beat, animal.size(), animal.bearing(), animal.is_old)
     if animal.news(@person) is some(told) { news.push(told) }
     @judged.push(animal)
   }
@@ -95,10 +103,18 @@ pub fn Listener.think(edit self, beat: Int) -> List<Notice> {
   news
 }
 
-fn Listener.react(edit self, beat: Int, size: Int, bearing: Bearing) -> Deed {
+fn Listener.scares(self) -> List<Judged> { @judged.filter(animal => animal.deed is :hide | :flee) }
+
+fn Listener.has_met(self, animal: Judged) -> Bool {
+  if @mood is :fled(_) or animal.size() < nerve(@person).1 { return false }
+  as_large = @scares().filter(scare => scare.size() >= animal.size())
+  as_large.any(scare => angle_between(scare.bearing(), animal.bearing()) <= 45)
+}
+
+fn Listener.react(edit self, beat: Int, size: Int, bearing: Bearing, is_old: Bool) -> Deed {
   (searches_at, hides_at, flees_at) = nerve(@person)
   if @mood is :fled(_) { return :nothing }
-  if size >= hides_at {
+  if size >= hides_at and not is_old {
     @mood = if size >= flees_at { :fled(beat + 40) } else { :hiding(beat + 15) }
     return if size >= flees_at { :flee } else { :hide }
   }
@@ -151,7 +167,7 @@ table wording(deed: Deed) -> (Str, Str) {
   :search  => ("gropes for the flashlight! Curl up or get clear.", ", and brought a flashlight")
   :hide    => ("hides in the sleeping bag!", ", and hid")
   :flee    => ("bolts for the car!", ", and fled")
-  :nothing => ("", "")
+  :nothing => ("has other worries.", "")
 }
 
 fn listed(items: [Text]) -> Text {
@@ -182,12 +198,13 @@ fn Judged.description(self) -> Text {
 }
 
 fn Judged.news(self, person: Person) -> Notice? {
-  if @deed is :nothing { return none }
+  if @deed is :nothing and not @is_old { return none }
   extra = if @strides == 0 { "" } else { " + strides {2 * @strides}" }
   sum = "size {@size()}: voice {@voice} + tread {@tread}{extra}"
-  response = "\"{creature(@size()).2}\" {person.title} {wording(@deed).0}"
+  remark = if @is_old { "Not that again." } else { creature(@size()).2 }
+  response = "\"{remark}\" {person.title} {wording(@deed).0}"
   Notice {
-    audience: if @deed is :shrug { :only(@makers()) } else { :everyone },
+    audience: if @deed is :shrug | :nothing { :only(@makers()) } else { :everyone },
     text: "* {person.title} hears {@description()}. [{sum}]\n  {response}",
   }
 }
@@ -196,8 +213,9 @@ fn Judged.log_line(self) -> Text {
   minutes = (23 * 60 + @sounds[0].beat) % (24 * 60)
   makers = @makers()
   named = if makers.size > 5 { makers[..4] + ["{makers.size - 4} others"] } else { makers }
+  taken_for = "{creature(@size()).0}{if @is_old { " again" } else { "" }}"
   "  {(minutes / 60).zero_pad(2)}:{(minutes % 60).zero_pad(2)} {@description()}.\n"
-    + "        Took it for {creature(@size()).0}{wording(@deed).1}. It was {listed(named)}.\n"
+    + "        Took it for {taken_for}{wording(@deed).1}. It was {listed(named)}.\n"
 }
 
 pub fn shares(eaters: [Text]) -> Text {

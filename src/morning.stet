@@ -83,9 +83,10 @@ fn census(heard: [Frozen<Entry>]) -> Text {
 }
 
 fn line(entry: Entry) -> Text {
-  Verdict { animal, guess, reaction } = entry.verdict
+  Verdict { animal, guess, reaction, is_old_trick } = entry.verdict
   heard = "{words.noises(animal.sounds, guess)} to the {words.direction(animal.last().bearing)}"
-  thought = "Took it for {guess.creature().title}{deed(reaction)}"
+  again = if is_old_trick { " again" } else { "" }
+  thought = "Took it for {guess.creature().title}{again}{deed(reaction)}"
   "  {words.time(animal.first().beat)} {heard}.\n        {thought}. It was {words.names(entry.makers)}.\n"
 }
 

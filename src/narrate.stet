@@ -40,6 +40,7 @@ pub fn notice(event: Event) -> Notice? {
       audience: match verdict.reaction {
         :search | :hide | :flee => :everyone
         :shrug => :only(makers)
+        :carry_on if verdict.is_old_trick => :only(makers)
         :carry_on => return none
       },
       text: "* {hearing(person, verdict)}\n  {response(person, verdict)}",
@@ -104,7 +105,8 @@ fn response(person: Person, verdict: Verdict) -> Text {
     :carry_on => "has other worries."
   }
 
-  "\"{remark(verdict.guess.creature())}\" {person.title} {deed}"
+  said = if verdict.is_old_trick { "Not that again." } else { remark(verdict.guess.creature()) }
+  "\"{said}\" {person.title} {deed}"
 }
 
 table remark(creature: Creature) -> Str {

@@ -58,3 +58,18 @@ test "everyone is told who has the last snack, and when its owner is back" {
     "* Priya creeps back from the car, and listens.",
   ]
 }
+
+test "everyone hears of an old trick's flashlight, and only its makers hear of other worries" {
+  var game = camp_with(["ann", "bo"])
+  _ = play(edit game, "ann", "go h4, wait 20, snuffle, rustle, wait 2")
+  heard = "* Priya hears a great crashing and snuffling to the east. [size 4: voice 1 + tread 3]"
+  expect play(edit game, "ann", "snuffle, rustle, wait 2").filter_map(notice).has(Notice {
+    audience: :only(["ann"]),
+    text: "{heard}\n  \"Not that again.\" Priya has other worries.",
+  })
+
+  expect play(edit game, "ann", "wait 15, snuffle, rustle, wait 2").filter_map(notice).has(Notice {
+    audience: :everyone,
+    text: "{heard}\n  \"Not that again.\" Priya gropes for the flashlight! Curl up or get clear.",
+  })
+}

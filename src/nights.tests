@@ -136,7 +136,7 @@ test "a crowd's night has every kind of line for the model to check" {
   log = play_night(1, each(1..=4), 12)
   for phrase in [
     "a mouse", "a bear", "enormous", "strides", "chewing", "others.", "rolled over", "a flashlight",
-    "and hid", "and fled", "mouse. It was",
+    "and hid", "and fled", "mouse. It was", "again, and brought", "again. It was",
   ] {
     expect log.contains(phrase)
   }
