@@ -53,7 +53,9 @@ pub fn look(game: Camp, name: Str) -> Text {
 
   here = game.hedgehog(name).spot
   clock = "Night {game.night}, {words.time(game.beat)}. Dawn is in {beats(camp.night_length - game.beat)}.\n"
-  campers = game.campers.map(camper => status(camper, game.beat) + earshot(camper, here)).join("")
+  campers = game.campers
+    .map(camper => status(camper, game.beat) + earshot(camper, here) + memory(camper))
+    .join("")
   hat = if game.hedgehog(name).wears_bucket { ", wearing a bucket" } else { "" }
   "{clock}{map(game, here)}{campers}You're at {here.label()}, {narrate.footing(here.terrain())}{hat}.\n"
 }
@@ -66,6 +68,10 @@ pub fn hint(game: Camp) -> Text {
   priya = campers[Int(Person.priya)]
   if priya.snacks_left() == 0 {
     return "Priya's snacks are gone, and the others are braver. See help for how to be a bear.\n"
+  }
+
+  if not priya.scares.is_empty() {
+    return "Priya has had a scare tonight, so try something new. See look.\n"
   }
 
   stage = ground.covered_by(:leaves)
@@ -97,6 +103,12 @@ fn earshot(camper: Camper, here: Spot) -> Text {
   voice = sound.heft_at(:bucket_snuffle, here, tent) else return ""
   tread = sound.heft_at(sound.rustle_on(here.terrain()), here, tent) else 0
   "      From here (bearing {ground.bearing(tent, here)}), a rustle is tread {tread} and a bucket is voice {voice}.\n"
+}
+
+fn memory(camper: Camper) -> Text {
+  if camper.scares.is_empty() { return "" }
+  scares = camper.scares.map(scare => "size {scare.size} at bearing {scare.bearing}")
+  "      Wise to: {scares.join(", ")}.\n"
 }
 
 fn map(game: Camp, here: Spot) -> Text {

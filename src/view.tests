@@ -28,11 +28,31 @@ test "a look tells how long a scare lasts, how you'd sound, and where the bucket
   expect screen.contains("""
     Priya is hiding for 12 beats, with 20/20 marshmallows. Hides at size 4, flees at 6.
           From here (bearing 90), a rustle is tread 1 and a bucket is voice 3.
+          Wise to: size 4 at bearing 90.
     Gus   is listening, with 20/20 sausages. Hides at size 6, flees at 8.
     Marge is listening
     """)
   expect screen.contains(" 4 . . . P $ . @ % % U . Y ")
   expect screen.contains(" 5 . . . . . . . % % . . . ")
+}
+
+test "a look lists a camper's scares, oldest first, even out of earshot and only until dawn" {
+  var game = camp_with(["ann"])
+  _ = play(edit game, "ann", "go h5, wait 9, snuffle, rustle, wait 2")
+  _ = play(edit game, "ann", "go k5, wear, go h4, wait 9, snuffle, rustle, wait 2, go r7")
+  expect look(game, "ann")
+    .contains(".\n      Wise to: size 4 at bearing 104, size 6 at bearing 90.\nGus ")
+  expect look(game, "ann").count("Wise to") == 1
+  sleep_until_dusk(edit game)
+  expect not look(game, "ann").contains("Wise to")
+}
+
+test "a newcomer is told of Priya's scare, unless her snacks are gone" {
+  var game = camp_with(["ann"])
+  _ = play(edit game, "ann", "go k5, wear, go h4, snuffle, rustle, go priya, wait 2")
+  expect hint(game) == "Priya has had a scare tonight, so try something new. See look.\n"
+  _ = play(edit game, "ann", "eat")
+  expect hint(game).starts_with("Priya's snacks are gone")
 }
 
 test "a look in the morning tells how long it is until night" {
@@ -54,15 +74,17 @@ test "a hint that's given in the morning is for the coming night" {
 }
 
 // What earlier players have done by the time that a newcomer joins.
-type Past = nothing | ate_priyas_snacks | wore_every_bucket
+type Past = nothing | scared_priya | ate_priyas_snacks | wore_every_bucket
 
-test "a newcomer is given a raid just when Priya will have snacks, and it gets them fed" {
+test "a newcomer is given a raid just when Priya will have snacks and no scare, and it gets them fed" {
   (night, past, is_morning) = (each(1..=4), each(Past.all), each(false, true))
   earlier = ["ann", "bo", "cy"]
   var game = camp_with(earlier)
   while game.night < night { sleep_until_dusk(edit game) }
   match past {
     :nothing => {}
+    :scared_priya =>
+      place(edit game, "ann", (raid(game) else panic("there are snacks")).cut_text(", go priya").0)
     :ate_priyas_snacks => place(edit game, "ann", raid(game) else panic("there are snacks"))
     :wore_every_bucket => for name in earlier { place(edit game, name, "go bucket, wear") }
   }
@@ -71,7 +93,7 @@ test "a newcomer is given a raid just when Priya will have snacks, and it gets t
   game.join("new")
   suggested = raid(game)
   while game.phase is :morning(_) { _ = game.tick() }
-  expect (suggested is not none) == (game.campers[0].snacks_left() > 0)
+  expect (suggested is not none) == (is_morning or past is :nothing | :wore_every_bucket)
   give(edit game, "new", suggested else return)
   _ = run(edit game, 70)
   expect game.campers[0].eaten_by.has("new")
