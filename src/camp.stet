@@ -3,11 +3,12 @@
 import ./camper { Camper, Mood, Person }
 import ./event { Event, Snag }
 import ./flashlight
-import ./ground { Spot }
+import ./ground { Pitch, Spot }
 import ./mind { Animal }
 import ./morning { Entry, Report }
 import ./plan { Action, Goal }
 import ./sound { Noise, Sound, Source }
+import ./stay
 import ./truth { Fact }
 
 pub const night_length = 360  // in beats, each of which is a minute to the campers
@@ -125,11 +126,13 @@ pub proof fn a_bear_takes_two(game: Camp, index: Int) {
 
 pub fn Camp.new() -> Camp { Camp { campers: pitch_tents(1) } }
 
-// The campers move on by one pitch each night, so that each needs a new approach.
 pub fn pitch_tents(night: Size) -> List<Camper> {
-  Person.all.map(
-    person => Camper.new(person, ground.pitches[(Int(person) + night - 1).floor_mod(4)])
-  )
+  Person.all.map(person => Camper.new(person, pitch_of(person, night)))
+}
+
+// The campers move on by one pitch each night, so that each needs a new approach.
+fn pitch_of(person: Person, night: Size) -> Pitch {
+  ground.pitches[(Int(person) + night - 1).floor_mod(4)]
 }
 
 pub fn Camp.join(edit self, name: Str) { @hedgehogs[name] = Hedgehog {} }
@@ -259,7 +262,11 @@ fn Camp.begin_night(edit self, edit events: List<Event>) {
   self = Camp {
     night,
     hedgehogs: @hedgehogs,
-    campers: pitch_tents(night),
+    campers: if stay.ends_after(@night) {
+      pitch_tents(night)
+    } else {
+      @campers.map(guest => guest.moved_to(pitch_of(guest.person, night)))
+    },
     last_report: @last_report,
   }
 

@@ -320,6 +320,7 @@ test "three hedgehogs can rout every camper on every pitch, which ends the night
     _ = run(edit game, 21)
   }
 
+  var routed = Set<Person>()
   for person in Person.all {
     stage = stages[ground.pitches.find(game.campers[Int(person)].pitch) else panic("no pitch")]
     give(edit game, "ann", "go bucket, wear")
@@ -328,11 +329,16 @@ test "three hedgehogs can rout every camper on every pitch, which ends the night
     give(edit game, "ann", "rustle, snuffle")
     give(edit game, "bo", "wait, rustle")
     give(edit game, "cy", "wait 2, rustle")
-    expect guesses(run(edit game, 5), person) == [(:enormous, :flee)]
+    events = run(edit game, 5)
+
+    // The act by w3 routs the camper at w13 too, who then only hides from another of that size.
+    expect guesses(events, person) == [(:enormous, if routed.has(person) { :hide } else { :flee })]
+    routed.extend(Person.all.filter(other => guesses(events, other).has((:enormous, :flee))))
     for name in cast { give(edit game, name, "go {person.name}, eat") }
     _ = run(edit game, 16)
   }
 
+  expect routed.size == 4
   expect game.phase is :morning(_) and game.beat < night_length
 }
 

@@ -13,7 +13,7 @@ pub const stock = 20  // snacks in each hamper at dusk
 
 const familiar_angle = 45  // in degrees, to each side of a remembered scare
 
-// Each creature here is the smallest that brings out that reaction.
+// Each creature here is the smallest that brings out that reaction at the start of a stay.
 pub table Person | title: Str | snacks: Str | searches_for: Creature | hides_from: Creature
     | flees_from: Creature {
   priya | "Priya" | "marshmallows" | :raccoon  | :badger | :boar
@@ -47,6 +47,7 @@ pub type Verdict {
 pub type Camper {
   pub readonly person: Person,
   pub readonly pitch: Pitch,
+  pub readonly flees_at: Size,  // the smallest size, which grows with each flight
   pub readonly mood: Mood = :listening,
   pub readonly eaten_by: List<Text> = [],  // a name for each snack that's gone
   pub readonly mind: Mind = Mind.new(),
@@ -61,7 +62,14 @@ pub type Camper {
   // Nothing but a guess scares a camper.
   claim every method except [think] { @mood == old @mood or @mood is :listening }
 
-pub fn Camper.new(person: Person, pitch: Pitch) -> Camper { Camper { person, pitch } }
+pub fn Camper.new(person: Person, pitch: Pitch) -> Camper {
+  Camper { person, pitch, flees_at: person.flees_from.min_size }
+}
+
+// The same camper on the next night of a stay. Nothing but nerve carries over.
+pub fn Camper.moved_to(self, pitch: Pitch) -> Camper {
+  Camper { person: @person, pitch, flees_at: @flees_at }
+}
 
 pub fn Camper.snacks_left(self) -> Size { stock - @eaten_by.size }
 
@@ -147,9 +155,7 @@ pub fn Camper.think(edit self, beat: Size) -> List<Verdict> {
       ))
   claim (@mood is :fled(_))
     == ((old @mood) is :fled(_)
-      or result.any(
-        verdict => verdict.guess.size() >= @person.flees_from.min_size and not verdict.is_old_trick
-      ))
+      or result.any(verdict => verdict.guess.size() >= old @flees_at and not verdict.is_old_trick))
 
   var verdicts = List<Verdict>()
   animals = @mind.conclude(beat)
@@ -159,11 +165,14 @@ pub fn Camper.think(edit self, beat: Size) -> List<Verdict> {
     opinion = guess.judge(animal.sounds)
     (size, bearing) = (opinion.size(), animal.last().bearing)
     is_old_trick = @is_wise_to(size, bearing)
-    reaction = reaction_in(@mood, if is_old_trick { :search } else { @person.urge(size) })
+    reaction = reaction_in(@mood, if is_old_trick { :search } else { @urge(size) })
     match reaction {
       :search => @mood = :searching(bearing, beat + search_time)
       :hide => @mood = :hiding(beat + hiding_time)
-      :flee => @mood = :fled(beat + flight_time)
+      :flee => {
+        @mood = :fled(beat + flight_time)
+        @flees_at = size + 1
+      }
       :shrug | :carry_on => {}
     }
 
@@ -183,11 +192,11 @@ fn Camper.is_wise_to(self, size: Size, bearing: Bearing) -> Bool {
     )
 }
 
-// What this person would do about an animal of this size, if they were lying calmly in the tent.
-fn Person.urge(self, size: Size) -> Reaction {
-  if size >= @flees_from.min_size { return :flee }
-  if size >= @hides_from.min_size { return :hide }
-  if size >= @searches_for.min_size { :search } else { :shrug }
+// What this camper would do about a new animal of this size, if lying calmly in the tent.
+fn Camper.urge(self, size: Size) -> Reaction {
+  if size >= @flees_at { return :flee }
+  if size >= @person.hides_from.min_size { return :hide }
+  if size >= @person.searches_for.min_size { :search } else { :shrug }
 }
 
 fn reaction_in(mood: Mood, urge: Reaction) -> Reaction {

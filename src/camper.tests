@@ -16,8 +16,9 @@ fn Camper.startle(edit self, beat: Size, sources: [Source], spot: Str = "h4") ->
 }
 
 test "each camper has their own nerve" {
-  initials =
-    Person.all.map(person => List.filled_by(11, size => person.urge(size).name[..2]).join(" "))
+  initials = Person.all
+    .map(person => Camper.new(person, ground.pitches[0]))
+    .map(guest => List.filled_by(11, size => guest.urge(size).name[..2]).join(" "))
   expect initials == [
     "sh sh sh se hi hi fl fl fl fl fl",
     "sh sh se se se se hi hi fl fl fl",
@@ -111,6 +112,15 @@ test "a camper who has fled hears nothing" {
   expect priya.startle(0, [:leaf_rustle, :bucket_snuffle]) == [:flee]
   expect priya.startle(5, [:leaf_rustle, :bucket_snuffle]) == []
   expect priya.mood == :fled(42)
+}
+
+test "after a flight it takes a larger size to flee, even from a new side or on a new night" {
+  var priya = Camper.new(:priya, ground.pitches[0])
+  expect priya.startle(0, boar) == [:flee]
+  if each(false, true) { priya = priya.moved_to(ground.pitches[0]) } else { _ = priya.settle(50) }
+  expect priya.startle(50, boar, "d7") == [:hide]
+  expect List.filled_by(9, size => priya.urge(size).name[..2]).join(" ")
+    == "sh sh sh se hi hi hi fl fl"
 }
 
 test "a beast behind the washhouse goes unheard" {

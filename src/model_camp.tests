@@ -63,7 +63,7 @@ pub fn Model.obey(edit self, name: Str, order: Order) {
 pub fn Model.tick(edit self) -> List<Notice> {
   if @morning_left > 0 {
     @morning_left -= 1
-    if @morning_left == 0 { self = Model { ..dusk(@night + 1), hedgehogs: @hedgehogs } }
+    if @morning_left == 0 { @next_night() }
     return []
   }
 
@@ -95,6 +95,15 @@ pub fn Model.tick(edit self) -> List<Notice> {
   }
 
   news
+}
+
+fn Model.next_night(edit self) {
+  var next = Model { ..dusk(@night + 1), hedgehogs: @hedgehogs }
+  if @night % 4 != 0 {
+    for index in 0..4 { next.campers[index].fled_from = @campers[index].fled_from }
+  }
+
+  self = next
 }
 
 type Outcome = done | again | impossible

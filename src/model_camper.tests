@@ -24,6 +24,7 @@ pub data Listener {
   imagined: List<List<Heard>> = [],
   judged: List<Judged> = [],
   eaters: List<Text> = [],
+  fled_from: List<Int> = [],  // sizes, in this stay
 }
 
 // The kind, the volume and the heft.
@@ -115,8 +116,10 @@ fn Listener.react(edit self, beat: Int, size: Int, bearing: Bearing, is_old: Boo
   (searches_at, hides_at, flees_at) = nerve(@person)
   if @mood is :fled(_) { return :nothing }
   if size >= hides_at and not is_old {
-    @mood = if size >= flees_at { :fled(beat + 40) } else { :hiding(beat + 15) }
-    return if size >= flees_at { :flee } else { :hide }
+    is_flight = size >= flees_at and @fled_from.all(earlier => size > earlier)
+    if is_flight { @fled_from.push(size) }
+    @mood = if is_flight { :fled(beat + 40) } else { :hiding(beat + 15) }
+    return if is_flight { :flee } else { :hide }
   }
 
   if @mood is not :listening { return :nothing }
@@ -222,6 +225,18 @@ pub fn shares(eaters: [Text]) -> Text {
   ranked = Set.of(eaters).keys().sorted_by(name => -eaters.count(eater => eater == name))
   counts = ranked.map(name => "{name} {eaters.count(eater => eater == name)}")
   if eaters.is_empty() { "" } else { " ({counts.join(", ")})" }
+}
+
+// What `look` says of this camper's nerve.
+pub fn Listener.nerve_line(self) -> Text {
+  (_, hides_at, flees_at) = nerve(@person)
+  "Hides at size {hides_at}, flees at {@fled_from.map(size => size + 1).max() else flees_at}.\n"
+}
+
+// The line that `look` has for this camper's scares, if there were any.
+pub fn Listener.wise_line(self) -> Text? {
+  scares = @scares().map(scare => "size {scare.size()} at bearing {scare.bearing()}")
+  if scares.is_empty() { none } else { "      Wise to: {scares.join(", ")}." }
 }
 
 // This camper's part of the morning log, which in brief spells out only the three largest animals.

@@ -48,6 +48,15 @@ fn Twins.tick(edit self) {
   }
 }
 
+fn Twins.check_look(self, name: Str) {
+  if @plain.morning_left > 0 { return }
+  lines = view.look(@real, name).lines()
+  expect lines.filter_map(line => line.cut_text("Hides").1.map(rest => "Hides{rest}\n"))
+    == @plain.campers.map(listener => listener.nerve_line())
+  expect lines.filter(line => line.contains("Wise to")).map(line => "{line}")
+    == @plain.campers.filter_map(listener => listener.wise_line())
+}
+
 fn as_typed(me: Hedgehog) -> Hedgehog {
   Hedgehog {
     ..me,
@@ -81,6 +90,24 @@ fn whim(edit rng: Rng, game: Camp, target: Person) -> Text {
   }
 }
 
+fn Twins.play_beat(edit self, edit rng: Rng, cast: [Text], target: Person) {
+  for name in cast {
+    if rng.chance(0.003) {
+      @leave(name)
+      @join(name)
+    }
+
+    if rng.chance(if @real.hedgehog(name).plan.is_empty() { 0.6 } else { 0.04 }) {
+      line = whim(edit rng, @real, target)
+
+      // Otherwise a small cast's night would seldom last.
+      if line != "sleep" or cast.size > 2 or @real.beat > 300 { @type_in(name, line) }
+    }
+  }
+
+  @tick()
+}
+
 // Plays the given night from dusk to the next dusk, and returns all of its log.
 fn play_night(seed: u32, night: Int, cast_size: Size) -> Text {
   var twins = Twins {}, rng = random.new(seed)
@@ -93,22 +120,7 @@ fn play_night(seed: u32, night: Int, cast_size: Size) -> Text {
 
   first_target = rng.below(4)
   while twins.real.night == night {
-    target = Person.all[(first_target + twins.real.beat / 90) % 4]
-    for name in cast {
-      if rng.chance(0.003) {
-        twins.leave(name)
-        twins.join(name)
-      }
-
-      if rng.chance(if twins.real.hedgehog(name).plan.is_empty() { 0.6 } else { 0.04 }) {
-        line = whim(edit rng, twins.real, target)
-
-        // Otherwise a small cast's night would seldom last.
-        if line != "sleep" or cast_size > 2 or twins.real.beat > 300 { twins.type_in(name, line) }
-      }
-    }
-
-    twins.tick()
+    twins.play_beat(edit rng, cast, Person.all[(first_target + twins.real.beat / 90) % 4])
   }
 
   Person.all.map(person => view.log(twins.real, person)).join("")
@@ -126,6 +138,30 @@ test "however hedgehogs play, players read what a plain model says" (
   _ = play_night(seed, night, cast_size)
 }
 
+// Plays a stay and the first two nights of the next. Everyone goes to bed early, in mid-raid.
+fn play_stay(seed: u32, cast_size: Size) {
+  var twins = Twins {}, rng = random.new(seed)
+  cast = List.filled_by(cast_size, number => "hog{Char(u8(122 - number))}")
+  for name in cast { twins.join(name) }
+  for night in 1..=6 {
+    target = Person.all[rng.below(2)]
+    for _ in 0..rng.between(20, 60) { twins.play_beat(edit rng, cast, target) }
+    twins.check_look(cast[0])
+    while twins.real.night == night {
+      for name in cast { twins.type_in(name, "sleep") }
+      twins.tick()
+    }
+  }
+}
+
+test "from one night to the next, players read what a plain model says" (
+  seed: u32,
+  cast_size: CastSize,
+) {
+  set_time_limit(120s)
+  play_stay(seed, cast_size)
+}
+
 test "a lone hedgehog is never a bear, on any night" (seed: u32, night: Night) {
   set_time_limit(120s)
   log = play_night(seed, night, 1)
@@ -133,7 +169,7 @@ test "a lone hedgehog is never a bear, on any night" (seed: u32, night: Night) {
 }
 
 test "a crowd's night has every kind of line for the model to check" {
-  log = play_night(1, each(1..=4), 12)
+  log = play_night(3, each(1..=4), 12)
   for phrase in [
     "a mouse", "a bear", "enormous", "strides", "chewing", "others.", "rolled over", "a flashlight",
     "and hid", "and fled", "mouse. It was", "again, and brought", "again. It was",

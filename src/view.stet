@@ -93,7 +93,7 @@ fn status(camper: Camper, beat: Size) -> Text {
   }
 
   person = camper.person
-  nerve = "Hides at size {person.hides_from.min_size}, flees at {person.flees_from.min_size}."
+  nerve = "Hides at size {person.hides_from.min_size}, flees at {camper.flees_at}."
   "{person.title.pad_end(5)} {doing}, with {camper.snacks_left()}/{stock} {person.snacks}. {nerve}\n"
 }
 

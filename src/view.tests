@@ -21,6 +21,18 @@ test "the hint for newcomers gets them fed, whichever pitch Priya has" {
   expect game.campers[0].snacks_left() == 0
 }
 
+test "a flight raises a camper's nerve until the stay ends, and the hint still gets a newcomer fed" {
+  var game = camp_with(["ann"])
+  _ = play(edit game, "ann", "go k5, wear, go h4, snuffle, rustle, wait 4")
+  night = each(2..=5)
+  while game.night < night { sleep_until_dusk(edit game) }
+  expect look(game, "ann")
+    .contains("marshmallows. Hides at size 4, flees at {if night == 5 { 6 } else { 7 }}.\n")
+  give(edit game, "ann", raid(game) else panic("there are snacks"))
+  _ = run(edit game, 70)
+  expect game.campers[0].eaten_by.has("ann")
+}
+
 test "a look tells how long a scare lasts, how you'd sound, and where the buckets are" {
   var game = camp_with(["ann"])
   _ = play(edit game, "ann", "go k5, wear, go j4, drop, go h4, rustle, snuffle, w, wait 4")
