@@ -7,6 +7,7 @@ import ./ground { Pitch, Spot }
 import ./mind { Animal }
 import ./morning { Entry, Report }
 import ./plan { Action, Goal }
+import ./score { Scores }
 import ./sound { Noise, Sound, Source }
 import ./stay
 import ./truth { Fact }
@@ -39,7 +40,8 @@ pub type Camp {
   pub readonly campers: List<Camper>,                   // in the order of Person.all
   pub readonly buckets: List<Spot> = ground.buckets,    // those that nobody is wearing
   pub readonly last_report: Frozen<Report>? = none,
-  entries: List<Frozen<Entry>> = [],  // for the next report
+  pub readonly scores: Frozen<Scores> = Frozen.of(Scores.new()),  // for this stay
+  entries: List<Frozen<Entry>> = [],                              // for the next report
   next_noise: Size = 0,
   makers: Map<Size, Maker> = Map(),               // of recent noises, by id
   facts: ProofOnly<List<Fact>> = proof_only([]),  // every noise since dusk
@@ -259,15 +261,17 @@ fn Camp.end_night(edit self, edit events: List<Event>) {
 
 fn Camp.begin_night(edit self, edit events: List<Event>) {
   night = @night + 1
+  is_new_stay = stay.ends_after(@night)
   self = Camp {
     night,
     hedgehogs: @hedgehogs,
-    campers: if stay.ends_after(@night) {
+    campers: if is_new_stay {
       pitch_tents(night)
     } else {
       @campers.map(guest => guest.moved_to(pitch_of(guest.person, night)))
     },
     last_report: @last_report,
+    scores: if is_new_stay { Frozen.of(Scores.new()) } else { @scores },
   }
 
   events.push(:dusk(night))
@@ -312,6 +316,10 @@ fn Camp.let_camper_think(edit self, index: Size, edit events: List<Event>) {
     }
 
     makers = makers_of(verdict.animal, @makers)
+    if verdict.reaction.is_scare() {
+      @scores.edit_value(scores => scores.add_scare(verdict.reaction, makers))
+    }
+
     @entries.push(Frozen.of(Entry { person, verdict, makers }))
     events.push(:guessed(person, verdict, makers))
   }
@@ -445,6 +453,7 @@ fn Camp.raid(edit self, name: Str, action: Action, edit events: List<Event>) -> 
       if @hedgehog(name).plan.size > 1 { :done } else { :then(:lurk) }
     }
     :taken => {
+      @scores.edit_value(scores => scores.add_snack(name))
       if @drop_bucket(name) { events.push(:dropped_bucket(name)) }
       if action is not :keep_eating { events.push(:tucked_in(name, owner)) }
       @make_noise(name, :munch)

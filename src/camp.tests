@@ -293,6 +293,31 @@ test "a noise just before dawn still gets its guess" {
   expect guesses(game.tick(), :priya) == [(:mouse, :shrug)]
 }
 
+test "a scare at dawn earns its points, and a flight then makes its camper bolder" {
+  var game = camp_with(["ann"])
+  place(edit game, "ann", "go k5, wear, go h4")
+  _ = play(edit game, "ann", "snuffle, rustle")
+  _ = game.obey("ann", :sleep)
+  expect guesses(game.tick(), :priya) == [(:boar, :flee)]
+  _ = run(edit game, 20)
+  expect game.night == 2 and game.campers[0].flees_at == 7
+  expect game.scores.of("ann") == score.Tally { flights: 1 }
+}
+
+test "one who leaves and comes back within a scare, and leaves again, is paid for it once" {
+  var game = camp_with(["ann"])
+  for action in ["rustle", "snuffle"] {
+    game.hedgehog("ann").spot = at("h4")
+    _ = play(edit game, "ann", action)
+    game.leave("ann")
+    game.join("ann")
+  }
+
+  game.leave("ann")
+  expect guesses(run(edit game, 2), :priya) == [(:badger, :hide)]
+  expect game.scores.of("ann") == score.Tally { hidings: 1 }
+}
+
 // Three spots in the leaves near each pitch, in order round the tent.
 const stages: List<List<Text>> = [
   ["h3", "h4", "h5"],

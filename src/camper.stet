@@ -31,6 +31,8 @@ pub type Mood =
 // `carry_on` is for a camper who is already doing something at least as drastic.
 pub type Reaction = shrug | search | hide | flee | carry_on
 
+pub fn Reaction.is_scare(self) -> Bool { self is :hide | :flee }
+
 // All that a camper remembers of a scare. The bearing is that of its last sound.
 pub data Scare { size: Size, bearing: Bearing }
 
@@ -176,7 +178,7 @@ pub fn Camper.think(edit self, beat: Size) -> List<Verdict> {
       :shrug | :carry_on => {}
     }
 
-    if reaction is :hide | :flee { @scares.push(Scare { size, bearing }) }
+    if reaction.is_scare() { @scares.push(Scare { size, bearing }) }
     verdicts.push(Verdict { animal, guess: opinion, reaction, is_old_trick })
   }
 

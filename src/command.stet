@@ -3,7 +3,7 @@ import ./camp { Order }
 import ./camper { Person }
 import ./plan { Mistake }
 
-pub type Command = order(Order) | say(Text) | look | who | log(Person?) | help | quit
+pub type Command = order(Order) | say(Text) | look | who | score | log(Person?) | help | quit
 
 // Everyone sees a name, so it's only letters, and can't pass for a message or for another name.
 pub spec fn is_name(text: Str) -> Bool {
@@ -37,6 +37,7 @@ pub fn parse(line: [u8]) -> Command {
     ("say", _) => :say(argument)
     ("look" | "l" | "map", "") => :look
     ("who", "") => :who
+    ("score", "") => :score
     ("log", "") => :log(none)
     ("log", camper) => :log(Person.from_name(camper)
       else fail Mistake { advice: "The campers are Priya, Gus, Marge and Dot." })

@@ -20,6 +20,7 @@ test "a command means the same in capitals" {
     "l",
     "map",
     "who",
+    "score",
     "log",
     "log gus",
     "help",

@@ -106,6 +106,19 @@ test "two hedgehogs who share a hamper both get home" with scenarios {
   })
 }
 
+test "the score comes at once, by night or morning, and wakes no sleeper" with scenarios {
+  with_server(() => {
+    for name in ["ann", "bo"] { join(name) }
+    _ = send("ann", "sleep\n")
+    nobody = "Scores, night 1 of 4:\nNobody has scored.\n"
+    expect send("ann", "score\n") == nobody
+    _ = send("bo", "sleep\n")
+    wait(2s)
+    expect receive("ann").contains("THE MORNING LOG")
+    expect send("ann", "score\n") == nobody
+  })
+}
+
 test "time stands still while nobody is playing" with scenarios {
   with_server(() => {
     wait(100s)

@@ -3,7 +3,7 @@
 import ./camp { Hedgehog, Order }
 import ./camper { Person }
 import ./ground { Spot }
-import ./model_camper { Listener }
+import ./model_camper { Feat, Listener }
 import ./narrate { Notice }
 import ./plan { Action }
 import ./sound { Source }
@@ -15,6 +15,7 @@ pub data Model {
   hedgehogs: Map<Text, Hedgehog> = Map(),
   campers: List<Listener>,
   buckets: List<Spot> = ground.buckets,
+  earned: List<(Text, Feat)> = [],  // on the stay's earlier nights
 }
 
 pub fn dusk(night: Int) -> Model {
@@ -100,6 +101,7 @@ pub fn Model.tick(edit self) -> List<Notice> {
 fn Model.next_night(edit self) {
   var next = Model { ..dusk(@night + 1), hedgehogs: @hedgehogs }
   if @night % 4 != 0 {
+    next.earned = @earnings()
     for index in 0..4 { next.campers[index].fled_from = @campers[index].fled_from }
   }
 
@@ -188,4 +190,43 @@ pub fn Model.summary(self) -> Text {
     + @campers.map(listener => listener.log(is_brief: true)).join("")
     + "In all, {eaters.size} of 80 snacks disappeared{model_camper.shares(eaters)}.\n"
     + "For everything that one camper heard, try: log gus"
+}
+
+fn Model.earnings(self) -> List<(Text, Feat)> {
+  @earned + @campers.flat_map(listener => listener.earnings())
+}
+
+table worth(feat: Feat) -> Int {
+  :snack  => 1
+  :hiding => 3
+  :flight => 10
+}
+
+// Each name that has points, with its place and its row, from the top down.
+fn Model.ranking(self) -> List<(Text, Int, Text)> {
+  earnings = @earnings()
+  names = Set.of(earnings.map(earning => earning.0)).keys().sorted()
+  feats = names.map(
+    name => (name, earnings.filter(earning => earning.0 == name).map(earning => earning.1))
+  )
+  var rows = List<(Text, Int, Text)>(), place = 0, points_above = 0
+  for (name, own) in feats.sorted_by(pair => -pair.1.sum(worth)) {
+    if own.sum(worth) != points_above { place = rows.size + 1 }
+    points_above = own.sum(worth)
+    counts = Feat.all.map(feat => "{feat.name}s {own.count(done => done == feat)}")
+    rows.push((name, place, "{place}. {name} {own.sum(worth)} ({counts.join(", ")})"))
+  }
+
+  rows
+}
+
+// What `score` tells this player.
+pub fn Model.score(self, asker: Str) -> Text {
+  var text = "Scores, night {[4, 1, 2, 3][@night % 4]} of 4:\n"
+  rows = @ranking()
+  for index, (name, _, row) in rows {
+    if index < 10 or name == asker { text.add("{row}\n") }
+  }
+
+  if rows.is_empty() { text + "Nobody has scored.\n" } else { text }
 }

@@ -17,6 +17,8 @@ data Judged {
   is_old: Bool = false,
 }
 
+pub type Feat = snack | hiding | flight
+
 pub data Listener {
   person: Person,
   tent: Spot,
@@ -225,6 +227,14 @@ pub fn shares(eaters: [Text]) -> Text {
   ranked = Set.of(eaters).keys().sorted_by(name => -eaters.count(eater => eater == name))
   counts = ranked.map(name => "{name} {eaters.count(eater => eater == name)}")
   if eaters.is_empty() { "" } else { " ({counts.join(", ")})" }
+}
+
+// A name and what it's owed for, for each snack and each part in a scare tonight.
+pub fn Listener.earnings(self) -> List<(Text, Feat)> {
+  @eaters.map(name => (name, Feat.snack)) + @scares().flat_map(
+    scare => scare.makers()
+      .map(name => (name, if scare.deed is :hide { Feat.hiding } else { :flight }))
+  )
 }
 
 // What `look` says of this camper's nerve.

@@ -42,11 +42,14 @@ fn Twins.tick(edit self) {
   expect news.last() is some(told)
     and told.audience is :everyone
     and told.text.ends_with("\n{@plain.summary()}")
+  for name in @plain.hedgehogs.keys() { @check_score(name) }
   expect view.log(@real, none) == "{@plain.summary()}\n"
   for listener in @plain.campers {
     expect view.log(@real, listener.person) == listener.log(is_brief: false)
   }
 }
+
+fn Twins.check_score(self, name: Str) { expect view.score(@real, name) == @plain.score(name) }
 
 fn Twins.check_look(self, name: Str) {
   if @plain.morning_left > 0 { return }
@@ -147,6 +150,7 @@ fn play_stay(seed: u32, cast_size: Size) {
     target = Person.all[rng.below(2)]
     for _ in 0..rng.between(20, 60) { twins.play_beat(edit rng, cast, target) }
     twins.check_look(cast[0])
+    twins.check_score(cast[0])
     while twins.real.night == night {
       for name in cast { twins.type_in(name, "sleep") }
       twins.tick()

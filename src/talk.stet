@@ -118,6 +118,8 @@ fn run(edit connection: Connection, name: Str, request: Command) {
     :say(message) => shared_state.change(Shared, (world, tx) => world.say(edit tx, name, message))
     :look => connection.send(shared_state.read(Shared, world => view.look(world.game.value, name)))
     :who => connection.send(shared_state.read(Shared, world => view.who(world.game.value)))
+    :score =>
+      connection.send(shared_state.read(Shared, world => view.score(world.game.value, name)))
     :log(person) =>
       connection.send(shared_state.read(Shared, world => view.log(world.game.value, person)))
     :help => connection.send(view.help)

@@ -153,6 +153,8 @@ pub fn who(game: Camp) -> Text {
     .join("")
 }
 
+pub fn score(game: Camp, name: Str) -> Text { "{game.scores.standings(game.night, name)}\n" }
+
 pub fn log(game: Camp, camper: Person?) -> Text {
   report = game.last_report else return "There's no log until the first morning.\n"
   if camper is some(person) { report.in_full(person) } else { "{report.summary()}\n" }
