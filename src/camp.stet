@@ -231,8 +231,10 @@ fn Camp.end_night(edit self, edit events: List<Event>) {
   claim @last_report is some(report)
     and every owner in old @campers { report.eaten_by.get(Int(owner.person)) == owner.eaten_by }
 
-  // It's the report that players are given.
-  claim events.last() is some(:dawn(report)) and @last_report == report
+  // It's the report that players are given, with the scores as the night has left them.
+  claim events.last() is some(:dawn(report, scores))
+    and @last_report == report
+    and scores == @scores
 
   // A last silence lets the campers make up their minds about whatever they were still hearing.
   @beat += mind.max_gap
@@ -256,7 +258,7 @@ fn Camp.end_night(edit self, edit events: List<Event>) {
   })
 
   @last_report = report
-  events.push(:dawn(report))
+  events.push(:dawn(report, @scores))
 }
 
 fn Camp.begin_night(edit self, edit events: List<Event>) {

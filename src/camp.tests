@@ -256,8 +256,8 @@ test "a cue replaces the plans of those who are ready, once" {
 test "a night runs its length, and the next begins afresh with the tents swapped" {
   var game = camp_with(["ann"])
   _ = play(edit game, "ann", "go k5, wear, go h4, wait 3, snuffle, rustle, go priya, eat")
-  expect not run(edit game, 359 - game.beat).any(event => event is :dawn(_))
-  expect game.tick() is [:dawn(_)]
+  expect not run(edit game, 359 - game.beat).any(event => event is :dawn(_, _))
+  expect game.tick() is [:dawn(_, _)]
   expect game.obey("ann", :add_to_plan([:rustle])) == [:snagged("ann", :daylight)]
   expect run(edit game, 20) == [:dusk(2)]
   expect game.hedgehog("ann") == Hedgehog {} and game.buckets == ground.buckets
@@ -273,7 +273,7 @@ test "morning comes early only when everyone is asleep" {
   _ = game.obey("bo", :sleep)
   expect game.tick() == []
   _ = game.obey("ann", :sleep)
-  expect game.tick() is [:dawn(_)]
+  expect game.tick() is [:dawn(_, _)]
 }
 
 test "a sleeper who is shooed home still votes for morning" {
@@ -282,7 +282,7 @@ test "a sleeper who is shooed home still votes for morning" {
   _ = game.obey("ann", :sleep)
   expect play(edit game, "bo", "go h4, rustle, e 2, wait 12").has(:spotted("ann", :priya))
   _ = game.obey("bo", :sleep)
-  expect game.tick() is [:dawn(_)]
+  expect game.tick() is [:dawn(_, _)]
 }
 
 test "a noise just before dawn still gets its guess" {

@@ -2,6 +2,7 @@
 import ./camper { Mood, Person, Verdict }
 import ./ground { Bearing, Spot }
 import ./morning { Report }
+import ./score { Scores }
 import ./sound { Source }
 
 // Why a hedgehog gave up its plan.
@@ -28,7 +29,7 @@ pub type Event =
   | got_ready(name: Text)
   | cued(caller: Text, cast: List<Text>)
   | fell_asleep(name: Text)
-  | dawn(Frozen<Report>)
+  | dawn(report: Frozen<Report>, scores: Frozen<Scores>)
   | dusk(night: Int)
   | curled(name: Text)
   | lit_up(person: Person, toward: Bearing)

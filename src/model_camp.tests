@@ -230,3 +230,12 @@ pub fn Model.score(self, asker: Str) -> Text {
 
   if rows.is_empty() { text + "Nobody has scored.\n" } else { text }
 }
+
+// What everyone is sent after the log at dawn.
+pub fn Model.after_log(self) -> Text {
+  first_ten = @score("").trim()
+  if @night % 4 != 0 { return first_ten }
+  first = @ranking().filter(row => row.1 == 1).map(row => row.0)
+  bear = if first.is_empty() { "nobody" } else { model_camper.named(first) }
+  "{first_ten}\n* The campers pack up. Bear of the stay: {bear}."
+}

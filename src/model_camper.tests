@@ -185,6 +185,10 @@ fn listed(items: [Text]) -> Text {
   if text.is_empty() { "nothing" } else { text }
 }
 
+pub fn named(names: [Text]) -> Text {
+  listed(if names.size > 5 { names[..4] + ["{names.size - 4} others"] } else { names })
+}
+
 fn compass(bearing: Int) -> Text {
   points = "north northeast east southeast south southwest west northwest".words().list()
   points[(2 * bearing + 45) / 90 % 8]
@@ -216,11 +220,9 @@ fn Judged.news(self, person: Person) -> Notice? {
 
 fn Judged.log_line(self) -> Text {
   minutes = (23 * 60 + @sounds[0].beat) % (24 * 60)
-  makers = @makers()
-  named = if makers.size > 5 { makers[..4] + ["{makers.size - 4} others"] } else { makers }
   taken_for = "{creature(@size()).0}{if @is_old { " again" } else { "" }}"
   "  {(minutes / 60).zero_pad(2)}:{(minutes % 60).zero_pad(2)} {@description()}.\n"
-    + "        Took it for {taken_for}{wording(@deed).1}. It was {listed(named)}.\n"
+    + "        Took it for {taken_for}{wording(@deed).1}. It was {named(@makers())}.\n"
 }
 
 pub fn shares(eaters: [Text]) -> Text {

@@ -3,8 +3,11 @@ import ./camper { Mood, Person, Verdict }
 import ./event { Event, Snag }
 import ./ground { Terrain }
 import ./guess { Creature, Guess }
+import ./morning { Report }
 import ./plan
+import ./score { Scores }
 import ./sound { Source }
+import ./stay
 import ./words
 
 pub type Audience = everyone | only(List<Text>)
@@ -28,7 +31,7 @@ pub fn notice(event: Event) -> Notice? {
     :got_ready(name) => to_all("{name} is ready, and waiting for a cue.")
     :cued(caller, cast) => to_all("{caller} gives the cue to {words.names(cast)}.")
     :fell_asleep(name) => to_all("{name} dozes off. Morning comes early once everyone is asleep.")
-    :dawn(report) => to_all("The sky pales, and the hedgehogs trundle home.\n{report.summary()}")
+    :dawn(report, scores) => to_all(daybreak(report.value, scores.value))
     :dusk(night) =>
       to_all("Night {night} falls. The campers have swapped pitches and restocked. Try: look")
     :curled(name) => to(name, "You curl up and think pine cone thoughts.")
@@ -52,6 +55,18 @@ pub fn notice(event: Event) -> Notice? {
 fn to(name: Str, text: Str) -> Notice { Notice { audience: :only([name]), text } }
 
 fn to_all(text: Str) -> Notice { Notice { audience: :everyone, text: "* {text}" } }
+
+fn daybreak(report: Report, scores: Scores) -> Text {
+  var text = "The sky pales, and the hedgehogs trundle home.\n{report.summary()}"
+  text.add("\n{scores.standings(report.night)}")
+  if stay.ends_after(report.night) {
+    winners = scores.winners()
+    bear = if winners.is_empty() { "nobody" } else { words.names(winners) }
+    text.add("\n* The campers pack up. Bear of the stay: {bear}.")
+  }
+
+  text
+}
 
 pub fn footing(terrain: Terrain) -> Str {
   match terrain {

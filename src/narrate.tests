@@ -73,3 +73,13 @@ test "everyone hears of an old trick's flashlight, and only its makers hear of o
     text: "{heard}\n  \"Not that again.\" Priya gropes for the flashlight! Curl up or get clear.",
   })
 }
+
+test "a stay's last morning names its bears as the log names makers" {
+  (count, bear) = each((0, "nobody"), (5, "a, b, c, d and e"), (12, "a, b, c, d and 8 others"))
+  var scores = Scores.new()
+  scores.add_scare(:flee, List.filled_by(count, number => "{Char(u8(97 + number))}").reversed())
+  report = Report { night: 8, entries: [], eaten_by: [[], [], [], []] }
+  expect daybreak(report, scores).ends_with(
+    "try: log gus\n{scores.standings(8)}\n* The campers pack up. Bear of the stay: {bear}."
+  )
+}

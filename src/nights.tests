@@ -41,7 +41,7 @@ fn Twins.tick(edit self) {
   if @plain.morning_left != 20 { return }
   expect news.last() is some(told)
     and told.audience is :everyone
-    and told.text.ends_with("\n{@plain.summary()}")
+    and told.text.ends_with("\n{@plain.summary()}\n{@plain.after_log()}")
   for name in @plain.hedgehogs.keys() { @check_score(name) }
   expect view.log(@real, none) == "{@plain.summary()}\n"
   for listener in @plain.campers {

@@ -60,3 +60,10 @@ fn Scores.line(self, name: Str, rivals: [Row]) -> Text {
   place = 1 + rivals.count(rival => rival.points > tally.points())
   "{place}. {name} {tally.points()} (snacks {tally.snacks}, hidings {tally.hidings}, flights {tally.flights})"
 }
+
+// All who are in first place, alphabetically.
+pub fn Scores.winners(self) -> List<Text> {
+  rows = @rows()
+  most = rows.map(row => row.points).max() else return []
+  rows.filter(row => row.points == most).map(row => copy row.name).sorted()
+}

@@ -46,3 +46,8 @@ test "only an asker who is below the first ten gets a row more" {
   expect scores.standings(1, "l") == "{first_ten}\n11. l 2 (snacks 2, hidings 0, flights 0)"
   expect scores.standings(1, "m") == "{first_ten}\n13. m 1 (snacks 1, hidings 0, flights 0)"
 }
+
+test "the winners are all who have the most points" {
+  expect Scores.new().winners() == []
+  expect with_snacks([("cy", 2), ("bo", 1), ("ann", 2)]).winners() == ["ann", "cy"]
+}

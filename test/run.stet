@@ -24,17 +24,18 @@ fn read_until(client: net.Conn, wanted: Str) -> Text {
 }
 
 // Everyone says the longest line there is, in the most pieces, and gives a long plan. The last few
-// go for the snacks.
+// go for the snacks, three to a hamper, since the crowd's trick only works once.
 fn play(client: net.Conn, number: Int) -> Text {
-  plan = if number < crowd_size - 4 {
+  plan = if number < crowd_size - 12 {
     "go {stages[number % 4]}, {if number % 8 < 4 { "rustle" } else { "snuffle" }} 59"
   } else {
     "go {campers[number % 4]}, eat"
   }
 
   message = "zzz {"z".repeat(57)} ".repeat(7).first_bytes(396)
-  client.add("stop\n{plan}\nlook\nwho\nsay {message}\n".bytes)
-  read_until(client, "try: log gus\n")
+  client.add("stop\n{plan}\nlook\nwho\nscore\nsay {message}\n".bytes)
+  night = read_until(client, "* Night 2 falls.")
+  copy night.cut_text("* Night 2 falls.").0
 }
 
 fn main() {
@@ -60,6 +61,9 @@ fn main() {
   if not logs[0].contains("Priya is missing 20 of 20") {
     panic("Priya kept some snacks: {logs[0]}")
   }
+
+  standings = logs[0].cut_text("Scores, night 1 of 4:\n").1 else panic("no scores")
+  if standings.lines().size != 10 { panic("the table doesn't have ten rows: {standings}") }
 
   if nights.any(night => night.count("> zzz") != 13 * crowd_size) { panic("a piece was lost") }
 
