@@ -474,3 +474,176 @@ test "a client that sends nothing for 30 minutes is dropped, however much news i
     expect receive("ann").ends_with("You've been still for so long that you're hibernating.\n")
   })
 }
+
+// Gives a plan, and returns all that its player is told while it's played out.
+fn act(name: Str, plan: Str) -> Text {
+  told = send(name, "{plan}\n")
+  wait(70s)
+  told + receive(name)
+}
+
+// Has ann and bo take their places by Priya's first pitch, and then play their parts together.
+fn duet(approach: Str, anns_part: Str, bos_part: Str) -> Text {
+  _ = send("bo", "go h5\n")
+  _ = send("ann", "{approach}\n")
+  wait(30s)
+  _ = send("ann", "ready {anns_part}\n")
+  _ = send("bo", "ready {bos_part}\n")
+  act("ann", "cue")
+}
+
+// Returns what ann is told from now until the morning.
+fn sleep_until_morning() -> Text {
+  for name in ["ann", "bo"] { _ = receive(name) }
+  told = send("ann", "sleep\n")
+  _ = send("bo", "sleep\n")
+  wait(2s)
+  told + receive("ann")
+}
+
+fn wait_for_dusk() {
+  scenarios.wait_for(30s, () => receive("ann").contains(" falls. "))
+}
+
+fn expect_scores(night: Int, rows: [Str]) {
+  expect send("ann", "score\n") == "Scores, night {night} of 4:\n{rows.join("\n")}\n"
+}
+
+fn expect_of_priya(flees_at: Int, wise_to: Str?) {
+  screen = send("ann", "look\n")
+  priya = (screen.cut_text("\nPriya ").1 else panic("no Priya")).cut_text("\nGus ").0
+  expect priya.lines()[0].ends_with("Hides at size 4, flees at {flees_at}.")
+  if wise_to is some(scares) {
+    expect priya.ends_with("\n      Wise to: {scares}.")
+  } else {
+    expect not screen.contains("Wise to")
+  }
+}
+
+const old_trick = "\"Not that again.\" Priya gropes for the flashlight! Curl up or get clear.\n"
+const bos_row = "2. bo 20 (snacks 10, hidings 0, flights 1)"
+
+fn play_first_night() {
+  expect_scores(1, ["Nobody has scored."])
+  _ = send("bo", "go h5\n")
+  _ = send("ann", "go k5, wear, go h4, wait 10\n")
+  wait(30s)
+  first = act("ann", "snuffle, rustle")
+  expect first.contains("[size 6: ") and first.contains("Priya bolts for the car!")
+  expect_of_priya(7, "size 6 at bearing 90")
+  expect_scores(1, ["1. ann 10 (snacks 0, hidings 0, flights 1)"])
+  expect send("cy", "cy\n")
+    .ends_with("\nPriya has had a scare tonight, so try something new. See look.\n")
+  _ = send("cy", "quit\n")
+
+  for told in [act("ann", "snuffle, rustle"), receive("bo")] {
+    expect told.contains(old_trick)
+    expect told.contains("sends ann back") and told.contains("sends bo back")
+  }
+
+  expect_of_priya(7, "size 6 at bearing 90")
+  expect_scores(1, ["1. ann 10 (snacks 0, hidings 0, flights 1)"])
+
+  third = duet(
+    "go h4, wear",
+    "snuffle, rustle, wait 3, go priya, eat, go burrow",
+    "wait 2, rustle, wait 2, go priya, eat, go burrow",
+  )
+  expect third.contains("[size 8: ") and third.contains("Priya bolts for the car!")
+  expect_of_priya(9, "size 6 at bearing 90, size 8 at bearing 104")
+  morning = sleep_until_morning()
+  expect morning.contains("Took it for a wild boar again, and brought a flashlight. It was ann.\n")
+  expect morning.ends_with(
+    "try: log gus\nScores, night 1 of 4:\n1. ann 30 (snacks 10, hidings 0, flights 2)\n{bos_row}\n"
+  )
+  expect send("ann", "log\n").ends_with("try: log gus\n")
+}
+
+fn play_second_night() {
+  expect_of_priya(9, none)
+  _ = receive("bo")
+  _ = send("ann", "go r7, wear, go w7, wait 10, snuffle, rustle, wait 4, snuffle, rustle\n")
+  var to_ann = ""
+  while not to_ann.contains("Priya hides") { to_ann.add(receive("ann")) }
+  scared_at = Clock.monotonic()
+  expect to_ann.contains("Marge hides")
+  while not to_ann.contains("Priya peeks out") { to_ann.add(receive("ann")) }
+  expect to_ann.contains("Marge peeks out")
+  expect (Clock.monotonic() - scared_at + 500ms).seconds() == 15
+  for camper in ["Priya", "Marge"] {
+    expect to_ann.count("\"Not that again.\" {camper} has other worries.\n") == 1
+  }
+
+  expect not receive("bo").contains("Not that again")
+  expect_scores(2, ["1. ann 36 (snacks 10, hidings 2, flights 2)", bos_row])
+
+  expect act("ann", "go t5, wait 10, snuffle, rustle").contains("Priya hides")
+  expect_of_priya(9, "size 6 at bearing 180, size 4 at bearing 236")
+  expect act("ann", "go y5, wait 10, snuffle, rustle").contains(old_trick)
+  expect_scores(2, ["1. ann 39 (snacks 10, hidings 3, flights 2)", bos_row])
+}
+
+test "over a stay the campers learn and the score grows, and the next stay begins afresh"
+    with scenarios {
+  with_server(() => {
+    for name in ["ann", "bo"] { join(name) }
+    _ = receive("ann")
+    play_first_night()
+    wait_for_dusk()
+    play_second_night()
+
+    rows = ["1. ann 39 (snacks 10, hidings 3, flights 2)", bos_row]
+    _ = send("bo", "quit\n")
+    close("bo")
+    _ = receive("ann")
+    expect_scores(2, rows)
+    join("bo")
+    expect send("bo", "score\n").ends_with("{bos_row}\n")
+    for night in 2..=4 {
+      farewell = if night == 4 { "* The campers pack up. Bear of the stay: ann.\n" } else { "" }
+      expect sleep_until_morning()
+        .ends_with("try: log gus\nScores, night {night} of 4:\n{rows.join("\n")}\n{farewell}")
+      expect send("ann", "log marge\n").contains("Took it for a wild boar again. It was ann.\n")
+        == (night == 2)
+      expect_scores(night, rows)
+      wait_for_dusk()
+    }
+
+    expect_scores(1, ["Nobody has scored."])
+    expect_of_priya(6, none)
+    _ = duet("go k5, wear, go h4", "snuffle, rustle", "wait 2, rustle")
+    expect_scores(1, [
+      "1. ann 10 (snacks 0, hidings 0, flights 1)",
+      "1. bo 10 (snacks 0, hidings 0, flights 1)",
+    ])
+    for _ in 5..=7 {
+      expect not sleep_until_morning().contains("pack up")
+      wait_for_dusk()
+    }
+
+    last = sleep_until_morning()
+    expect last.contains("=== THE MORNING LOG, NIGHT 8 ===")
+    expect last.ends_with("\n* The campers pack up. Bear of the stay: ann and bo.\n")
+  })
+}
+
+test "of twelve who tie, ten are listed, and the others each see their own row" with scenarios {
+  with_server(() => {
+    names = "lkjihgfedcba".bytes.map(letter => "{Char(letter)}")
+    for name in names { join(name) }
+    for name in names {
+      _ = send(name, if name == "a" { "go k5, wear, go h4\n" } else { "go h4\n" })
+    }
+
+    wait(30s)
+    _ = tasks.map(names, name => send(name, "ready snuffle, rustle\n"))
+    told = act("a", "cue")
+    expect told.contains("[size 6: ") and told.contains("Priya bolts for the car!")
+
+    rows = names.reversed().map(name => "1. {name} 10 (snacks 0, hidings 0, flights 1)\n")
+    first_ten = "Scores, night 1 of 4:\n{rows[..10].join("")}"
+    for name in names { _ = receive(name) }
+    replies = tasks.map(names, name => send(name, "score\n"))
+    expect replies == [first_ten + rows[11], first_ten + rows[10]] + List.filled(10, first_ten)
+  })
+}
