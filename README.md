@@ -31,7 +31,7 @@ Once you're both in place, either of you types `cue`:
 
 An animal's size is its deepest voice (up to 3, from a bucket), plus its heaviest tread (up to 3, from a rustle in dry leaves), plus 2 for each stride. A stride is a rustle one beat after another, at least 8 degrees further round the tent. Distance and obstacles make everything seem smaller, and `look` says how you'd sound from where you are.
 
-| Camper | Brings a flashlight at | Hides at | Flees at |
+| Camper | Brings a flashlight at | Hides at | Flees at, to begin with |
 |-|-|-|-|
 | Priya | 3, a raccoon | 4, a badger | 6, a wild boar |
 | Gus | 2, a hedgehog | 6, a wild boar | 8, a bear |
@@ -40,6 +40,25 @@ An animal's size is its deepest voice (up to 3, from a bucket), plus its heavies
 
 You can `eat` at a camper's hamper while they hide or have fled. If a flashlight comes out, `curl` up or get clear, or you'll be shooed back to the burrow. [NOTES.md](NOTES.md) has the fine print.
 
+### Campers learn
+A *scare* is a guess that makes a camper hide, start hiding again, or flee. Until dawn, the camper remembers its size and the bearing of its last sound, and `look` lists them:
+
+    Wise to: size 6 at bearing 90, size 8 at bearing 104.
+
+An animal that's large enough to hide from is an *old trick* if one of those was at least as large, and within 45 degrees of its last sound. "Not that again." It scares nobody: a listening camper brings the flashlight, and one who is hiding or searching carries on. So be bigger, or come from another side.
+
+The campers come for a *stay* of four nights, and grow bolder as it goes on. After a flight, a camper flees only from a larger size than that one, and `look` shows the new number. The sizes for flashlights and hiding never change.
+
+### The score
+A snack earns 1 point. Each hedgehog with a sound in a scare earns 3 if the camper hides, or 10 if the camper flees. Points go to your name and last for the stay, even if you leave. `score` shows the first ten, and your own row if that's further down:
+
+    Scores, night 2 of 4:
+    1. ann 39 (snacks 10, hidings 3, flights 2)
+    2. bo 20 (snacks 10, hidings 0, flights 1)
+
+Everyone gets the table at dawn. After the fourth night, whoever is first is the bear of the stay, and at the next dusk the scores and the campers' nerve start afresh.
+
+### Chat
 `say` talks to everyone. A long message comes in pieces of at most 60 bytes, each under its speaker's name, so that it can't wrap and pass for someone else's. This protects terminals of 80 columns or more.
 
 ## What's proved, and what's tested
@@ -63,6 +82,7 @@ Walking, buckets, flashlights, cues, the passing of nights and the limits on con
 ## The code
 - `ground`, `sound`, `mind`, `guess`, `camper` and `flashlight` follow a noise from where it's made to what a camper does about it.
 - `camp` plays the beats, following each hedgehog's `plan`, and reports each `event`.
+- `score` keeps each name's points and lays out their table, and `stay` says which nights belong together.
 - `narrate`, `view`, `morning`, `chat` and `words` write what players read, and `command` parses what they type.
 - `truth` has the terms in which `camp`'s claims compare the log with what really happened.
 - `model_camper.tests` and `model_camp.tests` are the plain model, and `nights.tests` plays it beside the real camp. `model_chat.tests` is a plain way to cut up a message.

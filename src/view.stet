@@ -23,12 +23,22 @@ pub const help = """
     curl                  forget your plan, and pass for a pine cone in a flashlight's beam
     sleep                 vote for morning
     log, log CAMPER       read the last morning log, in brief or in full
+    score                 see who has the most points this stay
     look, who, say WORDS, help, quit
   How to be a bear:
     A camper takes noises for one animal if they come from about the same direction, close together.
     Its size is the deepest voice (up to 3), plus the heaviest tread (up to 3), plus 2 for each stride.
     A stride is a rustle one beat after another, a little further round the tent, so bring friends.
     Distance, trees, bushes and walls make everything seem smaller.
+  How campers learn:
+    A scare makes a camper hide or flee, and is remembered until dawn. Look shows what each is wise to.
+    An animal that's no larger than one of those, and ends within 45 degrees of it, is an old trick.
+    That scares nobody, and may bring a flashlight. So be bigger, or come from another side.
+    Campers stay for four nights. After a flight, it takes a larger size to make that camper flee again.
+  How to score:
+    A snack is 1 point. Everyone with a sound in a scare gets 3 if the camper hides, or 10 for a flight.
+    Points go to your name. Whoever has the most after the fourth night is the bear of the stay.
+    Then the scores and the campers' nerve start afresh.
 
   """
 

@@ -122,3 +122,9 @@ fn sleep_until_dusk(edit game: Camp) {
   sleep_until_dawn(edit game)
   while game.phase is :morning(_) { _ = game.tick() }
 }
+
+test "help teaches old tricks, bolder campers and the score" {
+  expect help.contains(
+    each("\n  score ", "old trick", "45 degrees", "four nights", "10 for a flight")
+  )
+}
