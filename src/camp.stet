@@ -59,6 +59,11 @@ pub type Camp {
         == truth.times_arrived(@facts, listener.person, listener.pitch.tent, heard)
     }
   }
+  // A camper remembers just the scares that are in tonight's log, which only has what reached the
+  // tent.
+  claim every listener in @campers {
+    listener.scares == camper.lessons(truth.verdicts_of(@entries, listener.person))
+  }
   // The log blames the right hedgehogs.
   claim every entry in @entries { truth.names_its_makers(entry.value, @facts) }
   claim every id, maker in @makers { id < @facts.size and @facts[id].maker == maker.name }
@@ -262,6 +267,16 @@ fn Camp.end_night(edit self, edit events: List<Event>) {
 }
 
 fn Camp.begin_night(edit self, edit events: List<Event>) {
+  // Nerve lasts for a stay, and no longer.
+  claim every index, guest in @campers {
+    guest.flees_at
+      == if (old @night) % 4 == 0 {
+        guest.person.flees_from.min_size
+      } else {
+        (old @campers)[index].flees_at
+      }
+  }
+
   night = @night + 1
   is_new_stay = stay.ends_after(@night)
   self = Camp {
@@ -315,6 +330,12 @@ fn Camp.let_camper_think(edit self, index: Size, edit events: List<Event>) {
               0
             }
       }
+    }
+
+    invariant every someone: Person {
+      truth.verdicts_of(@entries, someone)
+        == truth.verdicts_of(old @entries, someone)
+          + if someone == person { verdicts[..done] } else { [] }
     }
 
     makers = makers_of(verdict.animal, @makers)

@@ -36,6 +36,12 @@ pub fn Reaction.is_scare(self) -> Bool { self is :hide | :flee }
 // All that a camper remembers of a scare. The bearing is that of its last sound.
 pub data Scare { size: Size, bearing: Bearing }
 
+// True if the earlier one was at least as large, and within 45 degrees.
+spec fn covers(earlier: Scare, later: Scare) -> Bool {
+  apart = (earlier.bearing - later.bearing).abs()
+  earlier.size >= later.size and (apart <= 45 or 360 - apart <= 45)
+}
+
 pub type Verdict {
   pub readonly animal: Animal,
   pub readonly guess: Guess,
@@ -45,6 +51,17 @@ pub type Verdict {
   // A guess is made from all of its animal's sounds, and from nothing else.
   claim guess.is_measure_of(@guess, @animal.sounds)
   claim if guess.could_be_alone(@animal.sounds) { @guess.strides == 0 }
+  // No old trick ever scares a camper.
+  claim if @is_old_trick { @reaction is :search | :carry_on }
+
+// What there is to learn from an animal. It's made from the sounds alone.
+pub fn Verdict.lesson(self) -> Scare {
+  Scare { size: @guess.size(), bearing: @animal.last().bearing }
+}
+
+pub spec fn lessons(verdicts: [Verdict]) -> [Scare] {
+  verdicts.filter(verdict => verdict.reaction is :hide | :flee).map(verdict => verdict.lesson())
+}
 
 pub type Camper {
   pub readonly person: Person,
@@ -62,7 +79,15 @@ pub type Camper {
     @eaten_by == old @eaten_by or (old @mood) is :hiding(_) | :fled(_)
   }
   // Nothing but a guess scares a camper.
-  claim every method except [think] { @mood == old @mood or @mood is :listening }
+  claim every method except [think, react] { @mood == old @mood or @mood is :listening }
+  // Nothing else teaches or emboldens one either.
+  claim every method except [think, react] { @scares == old @scares and @flees_at == old @flees_at }
+  // No trick works twice in a night.
+  claim every later in 0..@scares.size {
+    every earlier in 0..later { not covers(@scares[earlier], @scares[later]) }
+  }
+  claim if @mood is :hiding(_) | :fled(_) { not @scares.is_empty() }
+  claim @flees_at >= @person.flees_from.min_size
 
 pub fn Camper.new(person: Person, pitch: Pitch) -> Camper {
   Camper { person, pitch, flees_at: person.flees_from.min_size }
@@ -143,6 +168,9 @@ pub fn Camper.think(edit self, beat: Size) -> List<Verdict> {
       == mind.times_heard((old @mind).animals, heard)
   }
 
+  // A camper learns the scares among these verdicts, in order, and nothing else.
+  claim @scares == old @scares + lessons(result)
+
   // No animal is kept waiting once it has fallen silent.
   claim every animal in @mind.animals {
     (old @mind).animals.has(animal) and beat - animal.last().beat < mind.max_gap
@@ -163,26 +191,56 @@ pub fn Camper.think(edit self, beat: Size) -> List<Verdict> {
   animals = @mind.conclude(beat)
   for done, animal in animals {
     invariant verdicts.map(verdict => verdict.animal) == animals[..done]
+    invariant @scares == old @scares + lessons(verdicts)
+    invariant @mood is :fled(_) or @flees_at == old @flees_at
 
-    opinion = guess.judge(animal.sounds)
-    (size, bearing) = (opinion.size(), animal.last().bearing)
-    is_old_trick = @is_wise_to(size, bearing)
-    reaction = reaction_in(@mood, if is_old_trick { :search } else { @urge(size) })
-    match reaction {
-      :search => @mood = :searching(bearing, beat + search_time)
-      :hide => @mood = :hiding(beat + hiding_time)
-      :flee => {
-        @mood = :fled(beat + flight_time)
-        @flees_at = size + 1
-      }
-      :shrug | :carry_on => {}
-    }
-
-    if reaction.is_scare() { @scares.push(Scare { size, bearing }) }
-    verdicts.push(Verdict { animal, guess: opinion, reaction, is_old_trick })
+    verdicts.push(@react(animal, beat))
   }
 
   verdicts
+}
+
+// Every verdict is made here. The claims give the numbers of NOTES.md outright.
+fn Camper.react(edit self, take animal: Animal, beat: Size) -> Verdict {
+  spec is_alarming =
+    (old @mood) is not :fled(_) and result.guess.size() >= (old @person).hides_from.min_size
+
+  // An animal to hide from is an old trick just when one scare covers it, and otherwise a scare.
+  claim result.is_old_trick
+    == (is_alarming and (old @scares).any(earlier => covers(earlier, result.lesson())))
+  claim (result.reaction is :hide | :flee) == (is_alarming and not result.is_old_trick)
+
+  // So the first one of a night always scares.
+  claim if (old @scares).is_empty() and result.guess.size() >= @person.hides_from.min_size {
+    result.reaction is :hide | :flee
+  }
+
+  // An old trick brings a listening camper's flashlight, and otherwise changes nothing.
+  claim if result.is_old_trick {
+    if (old @mood) is :listening { @mood is :searching(_, _) } else { identical(self, old self) }
+  }
+
+  // A flight takes a size that's large enough, and the next takes a larger one.
+  claim (result.reaction is :flee)
+    == (is_alarming and not result.is_old_trick and result.guess.size() >= old @flees_at)
+  claim @flees_at == if result.reaction is :flee { result.guess.size() + 1 } else { old @flees_at }
+
+  opinion = guess.judge(animal.sounds)
+  (size, bearing) = (opinion.size(), animal.last().bearing)
+  is_old_trick = @is_wise_to(size, bearing)
+  reaction = reaction_in(@mood, if is_old_trick { :search } else { @urge(size) })
+  match reaction {
+    :search => @mood = :searching(bearing, beat + search_time)
+    :hide => @mood = :hiding(beat + hiding_time)
+    :flee => {
+      @mood = :fled(beat + flight_time)
+      @flees_at = size + 1
+    }
+    :shrug | :carry_on => {}
+  }
+
+  if reaction.is_scare() { @scares.push(Scare { size, bearing }) }
+  Verdict { animal, guess: opinion, reaction, is_old_trick }
 }
 
 // True if an animal of this size, last heard at this bearing, is an old trick.

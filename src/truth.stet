@@ -1,5 +1,5 @@
 // What really happened in a night, in terms for the camp's claims. None of this runs.
-import ./camper { Mood, Person }
+import ./camper { Mood, Person, Verdict }
 import ./ground { Spot }
 import ./morning { Entry }
 import ./sound { Noise, Sound }
@@ -21,6 +21,10 @@ pub spec fn times_logged(entries: [Frozen<Entry>], person: Person, heard: Sound)
   } else {
     0
   })
+}
+
+pub spec fn verdicts_of(entries: [Frozen<Entry>], person: Person) -> [Verdict] {
+  entries.filter(entry => entry.person == person).map(entry => entry.verdict)
 }
 
 // True if the entry names those who really made its sounds, and nobody else.
