@@ -10,7 +10,7 @@ import ./plan { Action, Goal }
 import ./score { Scores }
 import ./sound { Noise, Sound, Source }
 import ./stay
-import ./truth { Fact }
+import ./truth { Fact, PastNight }
 
 pub const night_length = 360  // in beats, each of which is a minute to the campers
 const morning_length = 20
@@ -43,8 +43,9 @@ pub type Camp {
   pub readonly scores: Frozen<Scores> = Frozen.of(Scores.new()),  // for this stay
   entries: List<Frozen<Entry>> = [],                              // for the next report
   next_noise: Size = 0,
-  makers: Map<Size, Maker> = Map(),               // of recent noises, by id
-  facts: ProofOnly<List<Fact>> = proof_only([]),  // every noise since dusk
+  makers: Map<Size, Maker> = Map(),                      // of recent noises, by id
+  facts: ProofOnly<List<Fact>> = proof_only([]),         // every noise since dusk
+  earlier: ProofOnly<List<PastNight>> = proof_only([]),  // the nights of this stay before this one
 }
   // Each person has one place in the list, and one of the four pitches.
   claim @campers.size == 4 and every index, listener in @campers { Int(listener.person) == index }
@@ -67,6 +68,12 @@ pub type Camp {
   // The log blames the right hedgehogs.
   claim every entry in @entries { truth.names_its_makers(entry.value, @facts) }
   claim every id, maker in @makers { id < @facts.size and @facts[id].maker == maker.name }
+  // A name has been paid once for each of its snacks and scares of this stay, and for nothing else.
+  claim every name: Text {
+    truth.is_earned(@scores.of(name), name, @earlier, @campers, @entries)
+  }
+  claim @night >= 1 and @earlier.size == (@night - 1) % 4
+  claim every index, past in @earlier { past.number == @night - @earlier.size + index }
   // Nobody is imagining a sound from the future.
   claim every listener in @campers {
     every animal in listener.mind.animals { animal.last().beat <= @beat }
@@ -289,6 +296,13 @@ fn Camp.begin_night(edit self, edit events: List<Event>) {
     },
     last_report: @last_report,
     scores: if is_new_stay { Frozen.of(Scores.new()) } else { @scores },
+    earlier: proof_only(
+      if is_new_stay {
+        []
+      } else {
+        @earlier + [PastNight { number: @night, campers: @campers, entries: @entries }]
+      }
+    ),
   }
 
   events.push(:dusk(night))
@@ -371,6 +385,8 @@ fn makers_of(animal: Animal, makers: Map<Size, Maker>) -> List<Text> {
   claim every name in result {
     any heard in animal.sounds { makers.get(heard.id)?.name == name }
   }
+
+  claim every name in result { result.count(other => other == name) == 1 }
 
   var names = Set<Text>()
   for heard in animal.sounds {

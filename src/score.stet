@@ -17,16 +17,37 @@ pub fn Scores.new() -> Scores { Scores {} }
 pub fn Scores.of(self, name: Str) -> Tally { @tallies.get(name) else Tally {} }
 
 pub fn Scores.add_snack(edit self, eater: Str) {
+  claim every name: Text {
+    before = (old self).of(name)
+    after = @of(name)
+    after.snacks == before.snacks + (if name == eater { 1 } else { 0 })
+      and (after.hidings, after.flights) == (before.hidings, before.flights)
+  }
+
   @tallies.get_or_insert(eater, Tally {}).snacks += 1
 }
 
 pub fn Scores.add_scare(edit self, reaction: Reaction, makers: [Text]) {
   require reaction.is_scare()
+  claim every name: Text {
+    is_paid((old self).of(name), @of(name), reaction, makers.count(maker => maker == name))
+  }
 
-  for maker in makers {
+  for done, maker in makers {
+    invariant every name: Text {
+      is_paid((old self).of(name), @of(name), reaction, makers[..done].count(paid => paid == name))
+    }
+
     edit tally = @tallies.get_or_insert(maker, Tally {})
     if reaction is :flee { tally.flights += 1 } else { tally.hidings += 1 }
   }
+}
+
+// True if a tally has gained this many scares of this kind, and nothing else.
+spec fn is_paid(before: Tally, after: Tally, reaction: Reaction, times: Int) -> Bool {
+  after.snacks == before.snacks
+    and after.hidings == before.hidings + (if reaction is :hide { times } else { 0 })
+    and after.flights == before.flights + (if reaction is :flee { times } else { 0 })
 }
 
 data Row { name: Str, points: Int }

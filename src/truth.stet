@@ -1,7 +1,8 @@
 // What really happened in a night, in terms for the camp's claims. None of this runs.
-import ./camper { Mood, Person, Verdict }
+import ./camper { Camper, Mood, Person, Reaction, Verdict }
 import ./ground { Spot }
 import ./morning { Entry }
+import ./score { Tally }
 import ./sound { Noise, Sound }
 
 // A noise as it was really made, and what each camper was doing just then.
@@ -36,6 +37,36 @@ pub spec fn names_its_makers(entry: Entry, facts: [Fact]) -> Bool {
     and every name in entry.makers {
       any heard in sounds { facts[heard.id].maker == name }
     }
+}
+
+// A night as it ended.
+pub spec data PastNight { number: Int, campers: List<Camper>, entries: List<Frozen<Entry>> }
+
+pub spec fn snacks_eaten(campers: [Camper], name: Str) -> Int {
+  campers.sum(owner => owner.eaten_by.count(eater => eater == name))
+}
+
+// How many animals with this name among their makers got this reaction.
+pub spec fn parts_played(entries: [Frozen<Entry>], name: Str, reaction: Reaction) -> Int {
+  entries.count(entry => entry.verdict.reaction == reaction and entry.makers.has(name))
+}
+
+// True if the tally is for just what this name did on the earlier nights, and has done tonight.
+pub spec fn is_earned(
+  tally: Tally,
+  name: Str,
+  earlier: [PastNight],
+  campers: [Camper],
+  entries: [Frozen<Entry>],
+) -> Bool {
+  tally.snacks
+      == earlier.sum(night => snacks_eaten(night.campers, name)) + snacks_eaten(campers, name)
+    and tally.hidings
+      == earlier.sum(night => parts_played(night.entries, name, :hide))
+        + parts_played(entries, name, :hide)
+    and tally.flights
+      == earlier.sum(night => parts_played(night.entries, name, :flee))
+        + parts_played(entries, name, :flee)
 }
 
 pub spec fn is_rustle(fact: Fact, maker: Str, beat: Int) -> Bool {
