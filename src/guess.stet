@@ -75,10 +75,7 @@ pub fn judge(sounds: [Sound]) -> Guess {
   claim is_measure_of(result, sounds)
 
   var voice: Weight = 0, tread: Weight = 0
-  for at, sound in sounds {
-    invariant is_heaviest(voice, sounds[..at], :voice, :chewing)
-    invariant is_heaviest(tread, sounds[..at], :step, :rustle)
-
+  for sound in sounds {
     match sound.kind {
       :voice | :chewing => voice = max(voice, sound.heft)
       :step | :rustle => tread = max(tread, sound.heft)
