@@ -54,8 +54,8 @@ pub type Verdict {
   // No old trick ever scares a camper.
   claim if @is_old_trick { @reaction is :search | :carry_on }
 
-// What there is to learn from an animal. It's made from the sounds alone.
-pub fn Verdict.lesson(self) -> Scare {
+// What there is to learn from an animal, for claims. It's kept apart from `react`, which it checks.
+fn Verdict.lesson(self) -> Scare {
   Scare { size: @guess.size(), bearing: @animal.last().bearing }
 }
 
