@@ -1,7 +1,7 @@
 # Notes
 
 ## Open questions
-- Should `Bear of the stay` spell out a tie of six or more? It's to name all who are first, "as the log lists makers", and the log cuts such a list short. For now it does as the log does: `a, b, c, d and 8 others`.
+- Should one hedgehog be able to scurry its way to a bear? A scurry "can be part of a stride", so `snuffle, rustle, scurry s` in a bucket at h4 would be size 8, against rule 6. For now the rule wins: an animal that sounds like one hedgehog loses just the strides that would take it past size 7, so that act is size 6. Campers can't go by who made a sound (rules 1 and 10), so the same goes for friends whose act sounds like one hedgehog's, as it does if a friend at h4 does that snuffle.
 
 ## Rules that must always hold
 1. A camper judges only from sounds that reach the tent, after distance and obstacles have weakened them.
@@ -25,6 +25,8 @@ Sound
 - Sounds agree if none is more than 45 degrees from any other, no silence between them is longer than one beat, and they all fall within eight beats.
 - A sound that agrees with two imagined animals joins the older one.
 - Several strides add up only if they follow one another the same way round the tent.
+- A hedgehog on the move is heard to be: when it makes noises on two beats running, on different squares, the second runs on from the first. A camper can hear what sort of noise a sound runs on from (a step, a rustle, a voice or chewing), but not whose.
+- An animal sounds like one hedgehog unless two of its sounds fall on one beat, or one comes a beat after another, from a different bearing, without running on from that sort of noise. Such an animal counts only as many strides as keep it below size 8.
 
 Campers
 - A camper decides on an animal after two silent beats, or on its eighth beat. Animals decided on one beat are judged oldest first.
@@ -41,6 +43,7 @@ Campers
 Hedgehogs
 - A new line of actions goes on the end of the plan, which holds 60. An action that can't be done ends the whole plan.
 - Hedgehogs can share a square. They act in the order in which they joined, which settles who gets a bucket or the last snack.
+- `scurry` moves one square and rustles there, in one beat and with no footstep. It's blocked just where a step is, and then makes no noise.
 - `go` takes a shortest way, and keeps off leaves where the next step has a choice.
 - There are three buckets. One works for anyone on its square, or for its wearer alone. It comes off to eat, or when its wearer leaves.
 - `eat` takes one of a hamper's 20 snacks each beat. At a guarded hamper it waits for a scare, unless the plan has more to do.
@@ -60,7 +63,7 @@ The score
 - Points go to the name, even if its player has left, and last for the stay. Whoever takes that name next has them.
 - `score` answers at once, by night or morning, and wakes no sleeper. In the morning, its heading has the night that has just ended.
 - It lists names with points, highest first and then alphabetically. Equal points share a place, as in 1, 1, 3. It shows the first ten rows, and then the asker's own if that's further down.
-- At each dawn, everyone is sent those ten rows after the morning log, and `log` doesn't repeat them. A stay's last morning then names all who are first, or `nobody`, as the bear of the stay.
+- At each dawn, everyone is sent those ten rows after the morning log, and `log` doesn't repeat them. A stay's last morning then names all who are first, or `nobody`, as the bear of the stay. Six or more are shortened, as in `a, b, c, d and 8 others`.
 
 Chat
 - A message is shown in pieces of at most 60 bytes, each on its own line that begins with the speaker's `<name> `.
