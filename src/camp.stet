@@ -8,7 +8,7 @@ import ./mind { Animal }
 import ./morning { Entry, Report }
 import ./plan { Action, Goal }
 import ./score { Scores }
-import ./sound { Noise, Sound, Source }
+import ./sound { Kind, Noise, Sound, Source }
 import ./stay
 import ./truth { Fact, PastNight }
 
@@ -28,7 +28,7 @@ pub data Hedgehog {
 pub type Order = add_to_plan(List<Action>) | ready(List<Action>) | cue | stop | curl | sleep
 
 // Who really made a noise. The campers never see this.
-data Maker { name: Text, beat: Size }
+data Maker { name: Text, beat: Size, kind: Kind, spot: Spot }
 
 pub type Phase = night | morning(until: Int)
 
@@ -542,13 +542,23 @@ fn Camp.make_noise(edit self, name: Str, source: Source) {
       == (name, source, @beat, hedgehog.spot)
     and fact.moods == @campers.map(listener => listener.mood)
 
-  noise = Noise { id: @next_noise, beat: @beat, source, spot: @hedgehog(name).spot }
+  spot = @hedgehog(name).spot
+  noise = Noise { id: @next_noise, beat: @beat, source, spot, runs_on_from: @lead_in(name, spot) }
   @next_noise += 1
-  @makers[noise.id] = Maker { name, beat: @beat }
+  @makers[noise.id] = Maker { name, beat: @beat, kind: source.kind, spot }
   @facts = proof_only(
     @facts + [Fact { noise, maker: name, moods: @campers.map(listener => listener.mood) }]
   )
   for edit listener in @campers { listener.listen(noise) }
+}
+
+// The sort of noise that a hedgehog made on the last beat, if it has moved since.
+fn Camp.lead_in(self, name: Str, here: Spot) -> Kind? {
+  for _, maker in @makers {
+    if maker.beat == @beat - 1 and maker.spot != here and maker.name == name { return maker.kind }
+  }
+
+  none
 }
 
 fn Camp.spots_of(self, goal: Goal) -> List<Spot> {

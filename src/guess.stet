@@ -82,7 +82,22 @@ pub fn judge(sounds: [Sound]) -> Guess {
     }
   }
 
-  Guess { voice, tread, strides: max(strides(sounds, :clockwise), strides(sounds, :anticlockwise)) }
+  longest = max(strides(sounds, :clockwise), strides(sounds, :anticlockwise))
+
+  // It takes more than one hedgehog to sound like a bear.
+  most_alone = (Creature.bear.min_size - 1 - voice - tread) / 2
+  is_too_many = longest > most_alone and sounds_like_one(sounds)
+  Guess { voice, tread, strides: if is_too_many { most_alone } else { longest } }
+}
+
+fn sounds_like_one(sounds: [Sound]) -> Bool {
+  not sounds.any(first => sounds.any(next => takes_two(first, next)))
+}
+
+// One hedgehog can't make two noises at once, or change places between two without being heard to.
+fn takes_two(first: Sound, next: Sound) -> Bool {
+  if next.beat == first.beat { return next.id != first.id }
+  next.beat == first.beat + 1 and next.bearing != first.bearing and next.runs_on_from != first.kind
 }
 
 type Sweep = clockwise | anticlockwise

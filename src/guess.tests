@@ -36,3 +36,41 @@ test "strides are rustles a beat apart, each further round the same way" {
 test "a rustle out of turn doesn't spoil a stride" {
   expect strides_in([(0, 10), (1, 45), (1, 20), (2, 5), (2, 30)]) == 2
 }
+
+// Rustles from beat 1 on, each 9 degrees further round and running on from the last.
+fn dash(tread: Heft, rustles: Size) -> List<Sound> {
+  List.filled_by(rustles, index => Sound {
+    ..heard(:rustle, tread, index + 1, 9 * index),
+    id: index + 1,
+    runs_on_from: if index > 0 { :rustle } else { none },
+  })
+}
+
+fn size_alone(voice: Weight, tread: Heft, rustles: Size) -> Size {
+  var sounds = dash(tread, rustles)
+  if voice > 0 { sounds.insert(0, heard(:voice, voice)) }
+  judge(sounds).size()
+}
+
+// What sounds like one hedgehog loses just the strides that would make it a bear.
+test size_alone {
+  0, 3, 2 => 5
+  0, 3, 3 => 7
+  0, 3, 4 => 7
+  0, 1, 4 => 7
+  0, 1, 6 => 7
+  1, 3, 2 => 6
+  1, 3, 3 => 6
+  3, 2, 2 => 7
+  3, 3, 2 => 6
+}
+
+test "every stride counts once there's a sound that the same hedgehog couldn't have made" {
+  at_once = heard(:voice, 3, 3, 18)
+  from_elsewhere = heard(:voice, 3, 4, 17)
+  expect judge(dash(3, 3) + [each(at_once, from_elsewhere)]).size() == 10
+
+  from_its_last_square = heard(:voice, 3, 4, 18)
+  after_time_to_move = heard(:voice, 3, 5, 27)
+  expect judge(dash(3, 3) + [each(from_its_last_square, after_time_to_move)]).size() == 6
+}

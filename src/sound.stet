@@ -25,11 +25,19 @@ pub fn rustle_on(terrain: Terrain) -> Source {
   if terrain is :leaves { :leaf_rustle } else { :grass_rustle }
 }
 
-// What really happened. A later noise has a greater id.
-pub data Noise { id: Size, beat: Size, source: Source, spot: Spot }
+// What really happened. A later noise has a greater id. A noise that's made on the move runs on
+// from the one that was made a beat before it, on another square.
+pub data Noise { id: Size, beat: Size, source: Source, spot: Spot, runs_on_from: Kind? = none }
 
 // All that a listener has to go on. It doesn't say who made the noise, or where they stood.
-pub data Sound { id: Size, beat: Size, kind: Kind, heft: Heft, bearing: Bearing }
+pub data Sound {
+  id: Size,
+  beat: Size,
+  kind: Kind,
+  heft: Heft,
+  bearing: Bearing,
+  runs_on_from: Kind? = none,
+}
 
 // A noise loses one unit of volume for each square, and more for each obstacle on the way.
 pub fn loudness(source: Source, from: Spot, ear: Spot) -> Size {
@@ -54,6 +62,7 @@ pub spec fn is_heard_as(noise: Noise, ear: Spot, sound: Sound) -> Bool {
     and sound.heft == min(noise.source.heft, if left >= 5 { 3 } else if left >= 3 { 2 } else { 1 })
     and sound.bearing == ground.bearing(ear, noise.spot)
     and (sound.id, sound.beat, sound.kind) == (noise.id, noise.beat, noise.source.kind)
+    and sound.runs_on_from == noise.runs_on_from
 }
 
 pub fn hear(noise: Noise, ear: Spot) -> Sound? {
@@ -81,5 +90,6 @@ pub fn hear(noise: Noise, ear: Spot) -> Sound? {
     kind: noise.source.kind,
     heft: try heft_at(noise.source, noise.spot, ear),
     bearing: ground.bearing(ear, noise.spot),
+    runs_on_from: noise.runs_on_from,
   }
 }
