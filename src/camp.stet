@@ -413,7 +413,7 @@ fn Camp.follow_plan(edit self, name: Str, edit events: List<Event>) {
     :then(next) => hedgehog.plan[0] = next
   }
 
-  if hedgehog.plan.is_empty() and action is :step(_) | :go(_) | :wait {
+  if hedgehog.plan.is_empty() and action is :step(_) | :scurry(_) | :go(_) | :wait {
     events.push(:finished(name, hedgehog.spot))
   }
 }
@@ -427,6 +427,7 @@ fn Camp.act(edit self, name: Str, action: Action, edit events: List<Event>) -> P
   here = @hedgehog(name).spot
   match action {
     :step(heading) => @walk(name, here.step(heading) else fail Snag.blocked)
+    :scurry(heading) => @scurry(name, here.step(heading) else fail Snag.blocked, edit events)
     :go(goal) => {
       goals = @spots_of(goal)
       if goal is :bucket and @hedgehog(name).wears_bucket { return :done }
@@ -463,6 +464,12 @@ fn Camp.walk(edit self, name: Str, to: Spot) {
 
   @hedgehog(name).spot = to
   @make_noise(name, sound.step_on(to.terrain()))
+}
+
+// The rustle takes the place of the footstep.
+fn Camp.scurry(edit self, name: Str, to: Spot, edit events: List<Event>) {
+  @hedgehog(name).spot = to
+  @perform(name, sound.rustle_on(to.terrain()), edit events)
 }
 
 // Eats a snack a beat for as long as that's possible. At an empty or guarded hamper, a hedgehog

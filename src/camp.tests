@@ -66,6 +66,26 @@ test "three hedgehogs who rustle in turn are a long stride, and all at once are 
   expect guesses(events, each(Person.gus, Person.dot)) == []
 }
 
+test "from every square, a scurry goes where a step would, and makes the noise of a rustle there" {
+  heading = each(Heading.all)
+  for from in ground.spots().filter(spot => spot.terrain().is_walkable) {
+    var game = camp_with(["ann"])
+    game.hedgehog("ann") = Hedgehog { spot: from, wears_bucket: true, is_curled: true }
+    var stepped = copy game, rustled = copy game
+    told = play(edit game, "ann", "scurry {heading.short}")
+    told_of_step = play(edit stepped, "ann", heading.short)
+    expect game.hedgehog("ann") == stepped.hedgehog("ann")
+    expect game.hedgehog("ann").wears_bucket and not game.hedgehog("ann").is_curled
+    if told_of_step == [:snagged("ann", :blocked)] {
+      expect told == told_of_step and game.next_noise == 0
+    } else {
+      rustled.hedgehog("ann").spot = stepped.hedgehog("ann").spot
+      expect told == play(edit rustled, "ann", "rustle") + told_of_step
+      expect game.next_noise == 1 and game.campers == rustled.campers
+    }
+  }
+}
+
 test "noises from two sides of a tent are two small animals" {
   var game = camp_with(["ann", "bo"])
   place(edit game, "ann", "go h4")

@@ -115,6 +115,10 @@ fn Model.act(edit self, name: Str, action: Action) -> Outcome {
   match action {
     :wait => {}
     :step(heading) => @step_to(name, me.spot.step(heading) else return :impossible)
+    :scurry(heading) => {
+      @hedgehogs[name].spot = me.spot.step(heading) else return :impossible
+      return @act(name, :rustle)
+    }
     :go(goal) => {
       goals: List<Spot> = match goal {
         :spot(spot) => [spot]

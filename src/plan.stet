@@ -11,6 +11,7 @@ pub type Goal = spot(Spot) | hamper(Person) | bucket | leaves | bush | burrow
 // every beat.
 pub type Action =
   | step(Heading)
+  | scurry(Heading)
   | go(Goal)
   | wait
   | snuffle
@@ -51,6 +52,8 @@ fn parse_phrase(phrase: Str) -> (Action, Int)? {
       },
       1,
     )
+    ["scurry", way] => (:scurry(try parse_heading(way)), 1)
+    ["scurry", way, times] => (:scurry(try parse_heading(way)), try times.to_int())
     [verb] => (try parse_verb(verb), 1)
     [verb, times] => (try parse_verb(verb), try times.to_int())
     else => none

@@ -10,3 +10,14 @@ test "a plan has 1 to 60 actions" {
     advice: "A plan has 1 to 60 actions.",
   }
 }
+
+test "a scurry takes any direction, short or in full, and a number" {
+  heading = each(Heading.all)
+  way = each(heading.short, heading.name)
+  expect parse("scurry {way}") == [:scurry(heading)]
+  expect parse("SCURRY {way.upper_ascii()} 60") == List.filled(60, Action.scurry(heading))
+}
+
+expect parse(
+  each("scurry 2", "scurry up", "scurry n two", "scurry n 1 2", "scurry n 0")
+) fails Mistake { .. }
