@@ -86,6 +86,62 @@ test "from every square, a scurry goes where a step would, and makes the noise o
   }
 }
 
+fn sizes(events: [Event]) -> List<Size> {
+  events.filter_map(event => if event is :guessed(:priya, verdict, _) {
+    some(verdict.guess.size())
+  } else {
+    none
+  })
+}
+
+// What Priya makes of an act by ann at h4, and by bo on the given square. Both wear buckets.
+fn sizes_of_act(anns_plan: Str, bos_spot: Str, bos_plan: Str) -> List<Size> {
+  var game = camp_with(["ann", "bo"])
+  for (name, spot, actions) in [("ann", "h4", anns_plan), ("bo", bos_spot, bos_plan)] {
+    game.hedgehog(name) = Hedgehog { spot: at(spot), wears_bucket: true }
+    give(edit game, name, actions)
+  }
+
+  sizes(run(edit game, 8))
+}
+
+test "a hedgehog can take strides alone, but not those that would make it a bear" {
+  (actions, size) = each(
+    ("rustle, scurry s", 5),
+    ("rustle, scurry s 2", 7),
+    ("rustle, scurry s 3", 7),
+    ("snuffle, rustle, scurry s", 6),
+    ("rustle, scurry s, snuffle", 6),
+    ("snuffle, scurry s 3", 6),
+    ("snuffle, n, scurry s 2, s", 6),
+  )
+  expect sizes_of_act(actions, "m8", "wait") == [size]
+}
+
+test "friends who scurry make a bear, unless they sound like one hedgehog" {
+  (anns_plan, bos_spot, bos_plan, size) = each(
+    ("snuffle, rustle", "h4", "wait 2, scurry s", 8),
+    ("snuffle, rustle", "h3", "wait, s, scurry s", 8),
+    ("snuffle, rustle", "h4", "wait 2, scurry s 2", 10),
+    ("snuffle, rustle, scurry s", "h6", "wait 3, rustle", 10),
+    ("rustle, scurry s", "h4", "snuffle", 8),
+    ("wait, rustle, scurry s", "h3", "snuffle", 8),
+    ("wait, scurry s 2", "h4", "snuffle", 8),
+    ("rustle, scurry s", "h4", "wait 2, snuffle", 8),
+    ("wait, rustle, scurry s", "h4", "snuffle", 6),
+  )
+  expect sizes_of_act(anns_plan, bos_spot, bos_plan) == [size]
+}
+
+test "a hedgehog can't pass for its own friend by turning up at the burrow" {
+  var game = camp_with(["ann"])
+  place(edit game, "ann", "go k5, wear, go burrow, drop, go h4")
+  _ = play(edit game, "ann", "rustle, scurry s 2")
+  game.leave("ann")
+  game.join("ann")
+  expect sizes(play(edit game, "ann", "snuffle, wait 2")) == [7]  // voice 2, tread 3 and one stride
+}
+
 test "noises from two sides of a tent are two small animals" {
   var game = camp_with(["ann", "bo"])
   place(edit game, "ann", "go h4")
@@ -394,6 +450,7 @@ type Deed =
   | snuffle
   | rustle
   | step(Heading)
+  | scurry(Heading)
   | eat
   | wear
   | drop
@@ -412,6 +469,7 @@ fn attempt(edit game: Camp, name: Str, deed: Deed, target: Person) {
     :snuffle => :snuffle
     :rustle => :rustle
     :step(heading) => :step(heading)
+    :scurry(heading) => :scurry(heading)
     :eat => :eat
     :wear => :wear
     :drop => :drop
@@ -491,7 +549,8 @@ test "however one hedgehog plays, nobody hears a bear" (setting: Setting, turns:
   expect play_night(setting, [:ann], turns).entries.all(entry => entry.verdict.guess.size() < 8)
 }
 
-// Otherwise a hedgehog could take a stride alone, by being sent home between two rustles.
+// Otherwise a hedgehog could take a stride without scurrying, by being sent home between two
+// rustles.
 test "no camper can hear a rustle at the burrow" {
   expect sound.loudness(
     sound.rustle_on(ground.burrow.terrain()),

@@ -15,7 +15,8 @@ pub data Model {
   hedgehogs: Map<Text, Hedgehog> = Map(),
   campers: List<Listener>,
   buckets: List<Spot> = ground.buckets,
-  earned: List<(Text, Feat)> = [],  // on the stay's earlier nights
+  earned: List<(Text, Feat)> = [],                 // on the stay's earlier nights
+  made: Map<(Text, Int), (Source, Spot)> = Map(),  // tonight's noises, by name and beat
 }
 
 pub fn dusk(night: Int) -> Model {
@@ -117,6 +118,7 @@ fn Model.act(edit self, name: Str, action: Action) -> Outcome {
     :step(heading) => @step_to(name, me.spot.step(heading) else return :impossible)
     :scurry(heading) => {
       @hedgehogs[name].spot = me.spot.step(heading) else return :impossible
+      for edit listener in @campers { listener.has_limit = true }
       return @act(name, :rustle)
     }
     :go(goal) => {
@@ -167,7 +169,14 @@ fn Model.step_to(edit self, name: Str, spot: Spot) {
 }
 
 fn Model.sound(edit self, name: Str, source: Source) {
-  for edit listener in @campers { listener.hear(@beat, source, @hedgehogs[name].spot, name) }
+  here = @hedgehogs[name].spot
+  @made[(name, @beat)] = (source, here)
+  runs_on_from = match @made.get((name, @beat - 1)) {
+    some((last, there)) if there != here => some(last.kind)
+    else => none
+  }
+
+  for edit listener in @campers { listener.hear(@beat, source, here, name, runs_on_from) }
 }
 
 fn Model.shine(edit self, tent: Spot, toward: Int) {

@@ -5,7 +5,7 @@ import ./ground { Bearing, Spot }
 import ./narrate { Notice }
 import ./sound { Kind, Source }
 
-data Heard { beat: Int, kind: Kind, heft: Int, bearing: Bearing, maker: Text }
+data Heard { beat: Int, kind: Kind, heft: Int, bearing: Bearing, maker: Text, runs_on_from: Kind? }
 type Deed = shrug | search | hide | flee | nothing
 
 data Judged {
@@ -27,6 +27,9 @@ pub data Listener {
   judged: List<Judged> = [],
   eaters: List<Text> = [],
   fled_from: List<Int> = [],  // sizes, in this stay
+  // The limit on what sounds like one hedgehog came with scurrying. The model does without it until
+  // somebody scurries, to check that it changes no other night.
+  has_limit: Bool = false,
 }
 
 // The kind, the volume and the heft.
@@ -50,7 +53,14 @@ table nerve(person: Person) -> (Int, Int, Int) {
 
 pub fn angle_between(a: Int, b: Int) -> Int { min((a - b).abs(), 360 - (a - b).abs()) }
 
-pub fn Listener.hear(edit self, beat: Int, source: Source, spot: Spot, maker: Str) {
+pub fn Listener.hear(
+  edit self,
+  beat: Int,
+  source: Source,
+  spot: Spot,
+  maker: Str,
+  runs_on_from: Kind? = none,
+) {
   (kind, volume, heft) = nature(source)
   left = volume
     - ground.distance(spot, @tent)
@@ -68,6 +78,7 @@ pub fn Listener.hear(edit self, beat: Int, source: Source, spot: Spot, maker: St
     heft: min(heft, if left >= 5 { 3 } else if left >= 3 { 2 } else { 1 }),
     bearing: ground.bearing(@tent, spot),
     maker,
+    runs_on_from,
   }
 
   // An animal that's still imagined is recent enough, so only the direction has to agree.
@@ -97,6 +108,7 @@ pub fn Listener.think(edit self, beat: Int) -> List<Notice> {
       strides: max(strides(sounds, 1), strides(sounds, -1)),
     }
 
+    while @has_limit and animal.size() >= 8 and is_like_one(animal.sounds) { animal.strides -= 1 }
     animal.is_old = @has_met(animal)
     animal.deed = @react(beat, animal.size(), animal.bearing(), animal.is_old)
     if animal.news(@person) is some(told) { news.push(told) }
@@ -147,6 +159,16 @@ fn strides(sounds: [Heard], way: Int) -> Int {
     if ends.is_empty() { return count }
     count += 1
   }
+}
+
+fn is_like_one(sounds: [Heard]) -> Bool {
+  for index in 1..sounds.size {
+    (last, next) = (sounds[index - 1], sounds[index])
+    has_jumped = next.bearing != last.bearing and next.runs_on_from != last.kind
+    if next.beat - last.beat < if has_jumped { 2 } else { 1 } { return false }
+  }
+
+  true
 }
 
 fn Judged.size(self) -> Int { @voice + @tread + 2 * @strides }

@@ -9,7 +9,7 @@ import ./model_camp { Model }
 import ./narrate
 import ./view
 
-type Twins { real: Camp = Camp.new(), plain: Model = model_camp.dusk(1) }
+type Twins { real: Camp = Camp.new(), plain: Model = model_camp.dusk(1), may_scurry: Bool }
 
 fn Twins.join(edit self, name: Str) {
   @real.join(name)
@@ -69,9 +69,7 @@ fn as_typed(me: Hedgehog) -> Hedgehog {
 
 // Something that a player might type while out to scare this camper.
 fn whim(edit rng: Rng, game: Camp, target: Person) -> Text {
-  tent = game.campers[Int(target)].pitch.tent
-  stages = ground.covered_by(:leaves).sorted_by(spot => ground.distance(spot, tent))
-  stage = stages[rng.below(6)].label()
+  stage = stage_for(edit rng, game, target)
   heading = Heading.all[rng.below(8)].short
   match rng.below(32) {
     0..=2 => "go bucket, wear, go {stage}, snuffle"
@@ -93,6 +91,27 @@ fn whim(edit rng: Rng, game: Camp, target: Person) -> Text {
   }
 }
 
+// The same, for a player who feels like scurrying.
+fn dash(edit rng: Rng, game: Camp, target: Person) -> Text {
+  stage = stage_for(edit rng, game, target)
+  heading = Heading.all[rng.below(8)].short
+  match rng.below(6) {
+    0 => "scurry {heading} {rng.between(1, 9)}"
+    1 => "go bucket, wear, go {stage}, snuffle, rustle, scurry {heading}"
+    2 => "go {stage}, rustle, scurry {heading} 3, snuffle"
+    3 => "go {stage}, rustle, {heading}, scurry {heading}"
+    4 => "scurry {heading} 2, wait, snuffle, scurry {Heading.all[rng.below(8)].name} 2"
+    else => "ready wait {rng.between(1, 4)}, scurry {heading} 2"
+  }
+}
+
+// Some dry leaves near this camper's tent.
+fn stage_for(edit rng: Rng, game: Camp, target: Person) -> Text {
+  tent = game.campers[Int(target)].pitch.tent
+  stages = ground.covered_by(:leaves).sorted_by(spot => ground.distance(spot, tent))
+  stages[rng.below(6)].label()
+}
+
 fn Twins.play_beat(edit self, edit rng: Rng, cast: [Text], target: Person) {
   for name in cast {
     if rng.chance(0.003) {
@@ -101,7 +120,8 @@ fn Twins.play_beat(edit self, edit rng: Rng, cast: [Text], target: Person) {
     }
 
     if rng.chance(if @real.hedgehog(name).plan.is_empty() { 0.6 } else { 0.04 }) {
-      line = whim(edit rng, @real, target)
+      is_dash = @may_scurry and rng.chance(0.4)
+      line = if is_dash { dash(edit rng, @real, target) } else { whim(edit rng, @real, target) }
 
       // Otherwise a small cast's night would seldom last.
       if line != "sleep" or cast.size > 2 or @real.beat > 300 { @type_in(name, line) }
@@ -112,8 +132,8 @@ fn Twins.play_beat(edit self, edit rng: Rng, cast: [Text], target: Person) {
 }
 
 // Plays the given night from dusk to the next dusk, and returns all of its log.
-fn play_night(seed: u32, night: Int, cast_size: Size) -> Text {
-  var twins = Twins {}, rng = random.new(seed)
+fn play_night(seed: u32, night: Int, cast_size: Size, may_scurry: Bool) -> Text {
+  var twins = Twins { may_scurry }, rng = random.new(seed)
   cast = List.filled_by(cast_size, number => "hog{Char(u8(97 + number))}")
   for name in cast { twins.join(name) }
   while twins.real.night < night {
@@ -138,12 +158,12 @@ test "however hedgehogs play, players read what a plain model says" (
   cast_size: CastSize,
 ) {
   set_time_limit(120s)
-  _ = play_night(seed, night, cast_size)
+  _ = play_night(seed, night, cast_size, may_scurry: each(false, true))
 }
 
 // Plays a stay and the first two nights of the next. Everyone goes to bed early, in mid-raid.
-fn play_stay(seed: u32, cast_size: Size) {
-  var twins = Twins {}, rng = random.new(seed)
+fn play_stay(seed: u32, cast_size: Size, may_scurry: Bool) {
+  var twins = Twins { may_scurry }, rng = random.new(seed)
   cast = List.filled_by(cast_size, number => "hog{Char(u8(122 - number))}")
   for name in cast { twins.join(name) }
   for night in 1..=6 {
@@ -163,17 +183,17 @@ test "from one night to the next, players read what a plain model says" (
   cast_size: CastSize,
 ) {
   set_time_limit(120s)
-  play_stay(seed, cast_size)
+  play_stay(seed, cast_size, may_scurry: each(false, true))
 }
 
 test "a lone hedgehog is never a bear, on any night" (seed: u32, night: Night) {
   set_time_limit(120s)
-  log = play_night(seed, night, 1)
+  log = play_night(seed, night, 1, may_scurry: each(false, true))
   expect not log.contains("bear") and not log.contains("enormous")
 }
 
 test "a crowd's night has every kind of line for the model to check" {
-  log = play_night(3, each(1..=4), 12)
+  log = play_night(3, each(1..=4), 12, may_scurry: false)
   for phrase in [
     "a mouse", "a bear", "enormous", "strides", "chewing", "others.", "rolled over", "a flashlight",
     "and hid", "and fled", "mouse. It was", "again, and brought", "again. It was",
