@@ -14,7 +14,7 @@ On the first night, this gets you all of Priya's marshmallows:
 
     go bucket, wear, go h4, snuffle, rustle, go priya, eat
 
-Alone, you can pass for a wild boar at best. For a bear, you need a stride, and so a friend. One of you types
+Alone, you can pass for a wild boar at best. For a bear, you need a stride, and a friend. One of you types
 
     go k5, wear, go h4
     ready snuffle, rustle
@@ -39,6 +39,16 @@ An animal's size is its deepest voice (up to 3, from a bucket), plus its heavies
 | Dot | 2, a hedgehog | 8, a bear | 10, something enormous |
 
 You can `eat` at a camper's hamper while they hide or have fled. If a flashlight comes out, `curl` up or get clear, or you'll be shooed back to the burrow. [NOTES.md](NOTES.md) has the fine print.
+
+### Scurrying
+`scurry s`, or any of the eight directions, moves you one square and rustles as you land, in one beat. The rustle takes the place of your footstep, sounds as `rustle` would on the new square, and can be part of a stride. `scurry west 3` repeats it. A bucket stays on, and whatever blocks a step blocks a scurry.
+
+So you can run past a friend and add the next stride. With you in a bucket at h3 and your friend at h4, these two parts make size 10:
+
+    ready snuffle, rustle, s, scurry s
+    ready wait 2, rustle
+
+You can take a stride alone too, with `rustle, scurry s`. But an act that sounds like just one hedgehog loses any strides that would take it past size 7. For a bear, a friend has to do what you couldn't: make a noise on the same beat as yours, or from another direction a beat before or after it.
 
 ### Campers learn
 A *scare* is a guess that makes a camper hide, start hiding again, or flee. Until dawn, the camper remembers its size and the bearing of its last sound, and `look` lists them:

@@ -13,6 +13,7 @@ pub const help = """
                           or to the nearest bucket, leaves, bush or burrow
     snuffle               use your voice, which is far deeper in a bucket
     rustle                stamp about, which is far heavier in dry leaves
+    scurry DIRECTION      move one square and rustle as you land, such as: scurry s
     wear, drop            take a bucket along with you, or leave it
     eat                   lie in wait at a hamper, and eat while its owner is scared
     wait                  keep quiet for a beat
@@ -29,6 +30,7 @@ pub const help = """
     A camper takes noises for one animal if they come from about the same direction, close together.
     Its size is the deepest voice (up to 3), plus the heaviest tread (up to 3), plus 2 for each stride.
     A stride is a rustle one beat after another, a little further round the tent, so bring friends.
+    A scurry can be part of a stride, but what sounds like just one hedgehog is never more than size 7.
     Distance, trees, bushes and walls make everything seem smaller.
   How campers learn:
     A scare makes a camper hide or flee, and is remembered until dawn. Look shows what each is wise to.

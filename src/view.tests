@@ -128,3 +128,7 @@ test "help teaches old tricks, bolder campers and the score" {
     each("\n  score ", "old trick", "45 degrees", "four nights", "10 for a flight")
   )
 }
+
+test "help teaches scurrying, and how far it gets a hedgehog alone" {
+  expect help.contains(each("\n  scurry DIRECTION ", "never more than size 7"))
+}

@@ -9,6 +9,12 @@ const crowd_size = 200
 const stages: List<Text> = ["h4", "w7", "i13", "s13"]  // dry leaves near each tent
 const campers: List<Text> = ["priya", "gus", "marge", "dot"]
 
+const acts: List<Text> = [
+  "rustle 59",
+  "snuffle 59",
+  "scurry e, scurry w, ".repeat(19) + "rustle 21",
+]
+
 fn name_of(number: Int) -> Text {
   "longesthogname{Char(u8(97 + number / 26))}{Char(u8(97 + number % 26))}"
 }
@@ -27,7 +33,7 @@ fn read_until(client: net.Conn, wanted: Str) -> Text {
 // go for the snacks, three to a hamper, since the crowd's trick only works once.
 fn play(client: net.Conn, number: Int) -> Text {
   plan = if number < crowd_size - 12 {
-    "go {stages[number % 4]}, {if number % 8 < 4 { "rustle" } else { "snuffle" }} 59"
+    "go {stages[number % 4]}, {acts[number / 4 % acts.size]}"
   } else {
     "go {campers[number % 4]}, eat"
   }
