@@ -28,7 +28,7 @@ pub data Hedgehog {
 pub type Order = add_to_plan(List<Action>) | ready(List<Action>) | cue | stop | curl | sleep
 
 // Who really made a noise. The campers never see this.
-data Maker { name: Text, beat: Size, kind: Kind, spot: Spot }
+data Maker { name: Text, beat: Size }
 
 pub type Phase = night | morning(until: Int)
 
@@ -44,6 +44,7 @@ pub type Camp {
   entries: List<Frozen<Entry>> = [],                              // for the next report
   next_noise: Size = 0,
   makers: Map<Size, Maker> = Map(),                      // of recent noises, by id
+  last_noises: Map<Text, Noise> = Map(),                 // of this beat or the last, by maker
   facts: ProofOnly<List<Fact>> = proof_only([]),         // every noise since dusk
   earlier: ProofOnly<List<PastNight>> = proof_only([]),  // the nights of this stay before this one
 }
@@ -325,6 +326,7 @@ fn Camp.play_beat(edit self, edit events: List<Event>) {
 
   forgotten = @beat - mind.attention_span
   @makers.retain((_, maker) => maker.beat > forgotten)
+  @last_noises.retain((_, noise) => noise.beat == @beat)
 }
 
 fn Camp.let_camper_think(edit self, index: Size, edit events: List<Event>) {
@@ -552,7 +554,8 @@ fn Camp.make_noise(edit self, name: Str, source: Source) {
   spot = @hedgehog(name).spot
   noise = Noise { id: @next_noise, beat: @beat, source, spot, runs_on_from: @lead_in(name, spot) }
   @next_noise += 1
-  @makers[noise.id] = Maker { name, beat: @beat, kind: source.kind, spot }
+  @makers[noise.id] = Maker { name, beat: @beat }
+  @last_noises[name] = noise
   @facts = proof_only(
     @facts + [Fact { noise, maker: name, moods: @campers.map(listener => listener.mood) }]
   )
@@ -561,11 +564,8 @@ fn Camp.make_noise(edit self, name: Str, source: Source) {
 
 // The sort of noise that a hedgehog made on the last beat, if it has moved since.
 fn Camp.lead_in(self, name: Str, here: Spot) -> Kind? {
-  for _, maker in @makers {
-    if maker.beat == @beat - 1 and maker.spot != here and maker.name == name { return maker.kind }
-  }
-
-  none
+  last = try @last_noises.get(name)
+  if last.beat == @beat - 1 and last.spot != here { last.source.kind } else { none }
 }
 
 fn Camp.spots_of(self, goal: Goal) -> List<Spot> {
