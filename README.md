@@ -77,12 +77,12 @@ The numbers are those of the rules in NOTES.md. Each proof is about calls that f
 | Rule | Proved | Only tested |
 |-|-|-|
 | 1. What a camper hears | A camper who hasn't fled takes in just the noises that reach the tent, each once, weakened by distance and obstacles. Each comes from the direction of the spot where it was made. | Which noise each action makes, and the tables of volumes and obstacles. Working out a direction and finding the squares in the way, which are tested for every two spots on the map. |
-| | A guess has the deepest voice, the heaviest tread and the longest run of strides among all of its animal's sounds. A calm camper hides or flees exactly when a guess is large enough and is no old trick. | Adding those up to a size, naming the creature, each camper's nerve on the first night, when a flashlight comes out, and how long a scare lasts. |
+| | A guess has the deepest voice, the heaviest tread and the longest run of strides among all of its animal's sounds, or if they sound like one hedgehog, the longest that keeps it below size 8. A calm camper hides or flees exactly when a guess is large enough and is no old trick. | Adding those up to a size, naming the creature, each camper's nerve on the first night, when a flashlight comes out, and how long a scare lasts. |
 | 2. Merging | Any two sounds of one imagined animal are within 45 degrees and fall within eight beats, and there's at most one silent beat from each to the next. | That sounds which agree do merge, and join the older animal. |
 | 3. One animal for each sound | Over a whole night, each sound that a camper takes in goes into exactly one imagined animal. No noise is played to a camper twice. | |
 | 4. Snacks | A camper loses snacks only while hiding or fled, never more than there were, and each is put down to one thief. When its beat comes, `eat` counts as an action that can't be done just where there's no hamper. | That the thief is at that camper's hamper, and takes one snack a beat. What `eat` does at an empty hamper, and that the plan goes on. |
 | 5. The morning log | The report that the log is written from has every sound that reached each camper, once, and no other. It lists the hedgehogs who really made each animal, and each camper's own lost snacks. The log picks out all of a camper's animals, in order of time, and its line for a camper's losses has that camper's count. | The rest of the text: times, directions, descriptions, reactions, counts of creatures, shares, totals, the choice of the three largest, and putting the lines together. |
-| 6. No lone bear | An animal of size 8 or more was made by at least two hedgehogs, on any pitch and any night. | That it takes size 8 to be called a bear. |
+| 6. No lone bear | An animal of size 8 or more was made by at least two hedgehogs, on any pitch and any night, with or without scurries. | That it takes size 8 to be called a bear, and that friends who scurry do sound like more than one. |
 | 7. Other players | A connection only chats or gives orders in a name that it was granted. A name is 1 to 16 letters, and a message has no ASCII control character, such as a line ending. | That Unicode's other controls are refused, and that no player can hold up the night or crowd its news out of another's outbox. |
 | 8. Chat | Each line that a message is laid out in begins with the speaker's `<name> `, and is at most 79 bytes. Cutting a message into pieces loses nothing but spaces. No piece splits a character, which is checked on every call. | Where the breaks fall, that every piece gets a line, and that players are sent just those lines, together and in order. |
 | 9. Names | A name is granted just when it isn't held, and is then held until it's freed. A connection only signs in under a name that it was granted, frees no other, and neither chats nor gives orders once it has freed it. | That a name is freed once, however its connection ends, and the words of the welcome and the refusal. |

@@ -11,6 +11,7 @@ import ./score { Scores }
 import ./sound { Kind, Noise, Sound, Source }
 import ./stay
 import ./truth { Fact, PastNight }
+import ./guess
 
 pub const night_length = 360  // in beats, each of which is a minute to the campers
 const morning_length = 20
@@ -46,6 +47,7 @@ pub type Camp {
   makers: Map<Size, Maker> = Map(),                      // of recent noises, by id
   last_noises: Map<Text, Noise> = Map(),                 // of this beat or the last, by maker
   facts: ProofOnly<List<Fact>> = proof_only([]),         // every noise since dusk
+  has_scurry: ProofOnly<Bool> = proof_only(false),       // whether anyone has scurried since dusk
   earlier: ProofOnly<List<PastNight>> = proof_only([]),  // the nights of this stay before this one
 }
   // Each person has one place in the list, and one of the four pitches.
@@ -79,8 +81,19 @@ pub type Camp {
   claim every listener in @campers {
     every animal in listener.mind.animals { animal.last().beat <= @beat }
   }
-  // A hedgehog needs a beat to move, so it can't take a stride by itself.
-  claim truth.nobody_strides_alone(@facts)
+  // A hedgehog that moves between two noises is heard to.
+  claim truth.nobody_passes_for_two(@facts)
+  claim every name, last in @last_noises {
+    last.id < @facts.size and @facts[last.id].noise == last and @facts[last.id].maker == name
+  }
+  claim every fact in @facts {
+    if fact.noise.beat >= @beat - 1 {
+      @last_noises.get(fact.maker) is some(last)
+        and (last == fact.noise or last.beat > fact.noise.beat)
+    }
+  }
+  // Unless it scurries, a hedgehog needs a beat to move, so it can't take a stride by itself.
+  claim @has_scurry or truth.nobody_strides_alone(@facts)
   claim every name, hedgehog in @hedgehogs { truth.has_stayed(@facts, name, hedgehog.spot, @beat) }
   claim every fact in @facts { fact.noise.beat <= @beat }
   // The next noise is new to every camper.
@@ -112,30 +125,51 @@ pub proof fn a_bear_takes_two(game: Camp, index: Int) {
     }
   }
 
-  // Each sound came from a real noise, and one hedgehog's noises never make a stride.
+  // Each sound came from a real noise, and one hedgehog's noises never pass for those of two.
   tent = game.campers[Int(entry.person)].pitch.tent
   sounds = entry.verdict.animal.sounds
+  is_made_of_real_noises(game, index)
+  if every one in entry.makers {
+    every other in entry.makers { one == other }
+  } {
+    prove every first in sounds {
+      every next in sounds { guess.could_follow(first, next) }
+    } by {
+      truth.sounds_alone(game.facts, tent, first, next)
+    }
+  }
+}
+
+// Until somebody scurries, no animal loses a stride for sounding like one hedgehog.
+pub proof fn every_stride_counts_without_a_scurry(game: Camp, index: Int) {
+  require 0 <= index < game.entries.size, not game.has_scurry
+
+  spec entry = game.entries[index]
+  claim guess.has_every_stride(entry.verdict.guess, entry.verdict.animal.sounds)
+
+  // A rustle can only have run on from a rustle at the burrow, which is out of earshot.
+  sounds = entry.verdict.animal.sounds
+  is_made_of_real_noises(game, index)
+  prove ground.distance(ground.burrow, game.campers[Int(entry.person)].pitch.tent) >= 7
   prove every heard in sounds {
+    heard.kind is not :rustle or heard.runs_on_from is not some(:rustle)
+  }
+
+  guess.loses_no_stride(entry.verdict.guess, sounds)
+}
+
+proof fn is_made_of_real_noises(game: Camp, index: Int) {
+  require 0 <= index < game.entries.size
+
+  spec entry = game.entries[index]
+  spec tent = game.campers[Int(entry.person)].pitch.tent
+  spec sounds = entry.verdict.animal.sounds
+  claim every heard in sounds {
     heard.id < game.facts.size and sound.is_heard_as(game.facts[heard.id].noise, tent, heard)
   } by {
     prove sounds.count(other => other == heard) > 0
     prove truth.times_logged(game.entries, entry.person, heard) > 0
     truth.has_a_source(game.facts, entry.person, tent, heard)
-  }
-
-  prove ground.distance(ground.burrow, tent) >= 7
-  if every one in entry.makers {
-    every other in entry.makers { one == other }
-  } {
-    prove every first in sounds {
-      every next in sounds {
-        if first.kind is :rustle and next.kind is :rustle and next.beat == first.beat + 1 {
-          first.bearing == next.bearing
-        }
-      }
-    } by {
-      truth.is_no_stride(game.facts, tent, first, next)
-    }
   }
 }
 
@@ -326,7 +360,7 @@ fn Camp.play_beat(edit self, edit events: List<Event>) {
 
   forgotten = @beat - mind.attention_span
   @makers.retain((_, maker) => maker.beat > forgotten)
-  @last_noises.retain((_, noise) => noise.beat == @beat)
+  @last_noises.retain((_, noise) => noise.beat >= @beat - 1)
 }
 
 fn Camp.let_camper_think(edit self, index: Size, edit events: List<Event>) {
@@ -470,6 +504,10 @@ fn Camp.walk(edit self, name: Str, to: Spot) {
 
 // The rustle takes the place of the footstep.
 fn Camp.scurry(edit self, name: Str, to: Spot, edit events: List<Event>) {
+  proved require @has_turn(name)
+  claim keeps_other_turns(old self, self, name)
+
+  @has_scurry = proof_only(true)
   @hedgehog(name).spot = to
   @perform(name, sound.rustle_on(to.terrain()), edit events)
 }
@@ -526,8 +564,9 @@ fn Camp.drop_bucket(edit self, name: Str) -> Bool {
 }
 
 fn Camp.perform(edit self, name: Str, source: Source, edit events: List<Event>) {
+  proved require truth.has_been_quiet(@facts, name, @beat)
   proved require if source.kind is :rustle {
-    @has_turn(name) and source == sound.rustle_on(@hedgehog(name).spot.terrain())
+    (@has_scurry or @has_turn(name)) and source == sound.rustle_on(@hedgehog(name).spot.terrain())
   }
 
   claim keeps_other_turns(old self, self, name)
@@ -537,8 +576,9 @@ fn Camp.perform(edit self, name: Str, source: Source, edit events: List<Event>) 
 }
 
 fn Camp.make_noise(edit self, name: Str, source: Source) {
+  proved require truth.has_been_quiet(@facts, name, @beat)
   proved require if source.kind is :rustle {
-    @has_turn(name) and source == sound.rustle_on(@hedgehog(name).spot.terrain())
+    (@has_scurry or @has_turn(name)) and source == sound.rustle_on(@hedgehog(name).spot.terrain())
   }
 
   claim keeps_other_turns(old self, self, name)

@@ -50,7 +50,7 @@ pub type Verdict {
 }
   // A guess is made from all of its animal's sounds, and from nothing else.
   claim guess.is_measure_of(@guess, @animal.sounds)
-  claim if guess.could_be_alone(@animal.sounds) { @guess.strides == 0 }
+  claim if guess.could_be_alone(@animal.sounds) { @guess.size() < 8 }
   // No old trick ever scares a camper.
   claim if @is_old_trick { @reaction is :search | :carry_on }
 

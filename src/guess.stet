@@ -24,9 +24,21 @@ pub fn Guess.creature(self) -> Creature {
   Creature.all.last_where(creature => creature.min_size <= @size()) else panic("a mouse has size 0")
 }
 
-// True if no rustle was followed, a beat later, by one from somewhere else. That's so for a lone
-// hedgehog, which needs a beat to move.
+// True if one hedgehog could have made both, for claims. It's kept apart from `takes_two`, which it
+// checks.
+pub spec fn could_follow(a: Sound, b: Sound) -> Bool {
+  (a.beat != b.beat or a.id == b.id)
+    and if b.beat == a.beat + 1 { a.bearing == b.bearing or b.runs_on_from == a.kind }
+}
+
 pub spec fn could_be_alone(sounds: [Sound]) -> Bool {
+  every a in sounds {
+    every b in sounds { could_follow(a, b) }
+  }
+}
+
+// True if no rustle was followed, a beat later, by one from somewhere else.
+spec fn rustles_in_place(sounds: [Sound]) -> Bool {
   every a in sounds {
     every b in sounds {
       if a.kind is :rustle and b.kind is :rustle and b.beat == a.beat + 1 { a.bearing == b.bearing }
@@ -58,14 +70,33 @@ spec fn has_run(sounds: [Sound], count: Int, sweep: Sweep) -> Bool {
 }
 
 // True if the guess has the deepest voice, the heaviest tread and the longest run of strides among
-// all of these sounds, however many there are.
+// all of these sounds, however many there are. If they could be one hedgehog's, it's the longest
+// run that leaves the size below 8.
 pub spec fn is_measure_of(opinion: Guess, sounds: [Sound]) -> Bool {
   is_heaviest(opinion.voice, sounds, :voice, :chewing)
     and is_heaviest(opinion.tread, sounds, :step, :rustle)
     and every count: Int {
       (count <= opinion.strides)
-        == (has_run(sounds, count, :clockwise) or has_run(sounds, count, :anticlockwise))
+        == ((has_run(sounds, count, :clockwise) or has_run(sounds, count, :anticlockwise))
+          and (opinion.voice + opinion.tread + 2 * count < 8 or not could_be_alone(sounds)))
     }
+}
+
+pub spec fn has_every_stride(opinion: Guess, sounds: [Sound]) -> Bool {
+  every count: Int {
+    (count <= opinion.strides)
+      == (has_run(sounds, count, :clockwise) or has_run(sounds, count, :anticlockwise))
+  }
+}
+
+// It takes a rustle that runs on from a rustle for an animal to lose a stride.
+pub proof fn loses_no_stride(opinion: Guess, sounds: [Sound]) {
+  require is_measure_of(opinion, sounds)
+  require every sound in sounds {
+    sound.kind is not :rustle or sound.runs_on_from is not some(:rustle)
+  }
+
+  claim has_every_stride(opinion, sounds)
 }
 
 // Judges the sounds of one animal, which are in the order that they were heard.
@@ -91,6 +122,8 @@ pub fn judge(sounds: [Sound]) -> Guess {
 }
 
 fn sounds_like_one(sounds: [Sound]) -> Bool {
+  claim result == could_be_alone(sounds)
+
   not sounds.any(first => sounds.any(next => takes_two(first, next)))
 }
 
@@ -104,7 +137,7 @@ type Sweep = clockwise | anticlockwise
 
 // The most strides that follow one another, all going the same way round the tent.
 fn strides(sounds: [Sound], sweep: Sweep) -> Size {
-  claim if could_be_alone(sounds) { result == 0 }
+  claim if rustles_in_place(sounds) { result == 0 }
   claim every count: Int { (count <= result) == has_run(sounds, count, sweep) }
 
   var ending_at = List<Size>(), most: Size = 0

@@ -1,6 +1,7 @@
 // What really happened in a night, in terms for the camp's claims. None of this runs.
 import ./camper { Camper, Mood, Person, Reaction, Verdict }
 import ./ground { Spot }
+import ./guess
 import ./morning { Entry }
 import ./score { Tally }
 import ./sound { Noise, Sound }
@@ -84,14 +85,28 @@ pub spec fn has_been_quiet(facts: [Fact], name: Str, beat: Int) -> Bool {
   every fact in facts { fact.maker != name or fact.noise.beat != beat }
 }
 
-// True if nobody has rustled in one place and then in another a beat later, unless at the burrow.
-pub spec fn nobody_strides_alone(facts: [Fact]) -> Bool {
+// True if each hedgehog has made one noise a beat at most, and each of those that came a beat after
+// another, on a different square, ran on from it.
+pub spec fn nobody_passes_for_two(facts: [Fact]) -> Bool {
   every first in facts {
     every next in facts {
-      if first.noise.source.kind is :rustle and is_rustle(next, first.maker, first.noise.beat + 1) {
-        next.noise.spot == first.noise.spot
-          or (next.noise.spot == ground.burrow and next.noise.source is :grass_rustle)
-      }
+      if first.maker == next.maker { is_in_keeping(first.noise, next.noise) }
+    }
+  }
+}
+
+spec fn is_in_keeping(first: Noise, next: Noise) -> Bool {
+  (first.beat != next.beat or first.id == next.id)
+    and if next.beat == first.beat + 1 {
+      next.spot == first.spot or next.runs_on_from == first.source.kind
+    }
+}
+
+// True if no rustle has run on from a rustle, unless its hedgehog was sent home between the two.
+pub spec fn nobody_strides_alone(facts: [Fact]) -> Bool {
+  every fact in facts {
+    if fact.noise.source.kind is :rustle and fact.noise.runs_on_from is some(:rustle) {
+      fact.noise.spot == ground.burrow and fact.noise.source is :grass_rustle
     }
   }
 }
@@ -103,13 +118,11 @@ pub proof fn has_a_source(facts: [Fact], person: Person, tent: Spot, heard: Soun
   claim heard.id < facts.size and sound.is_heard_as(facts[heard.id].noise, tent, heard)
 }
 
-// If a tent hears one hedgehog rustle on two beats running, it's from one direction.
-pub proof fn is_no_stride(facts: [Fact], tent: Spot, first: Sound, next: Sound) {
-  require nobody_strides_alone(facts), ground.distance(ground.burrow, tent) >= 7
+// Any two sounds of one hedgehog seem to be one hedgehog's, at any tent.
+pub proof fn sounds_alone(facts: [Fact], tent: Spot, first: Sound, next: Sound) {
+  require nobody_passes_for_two(facts)
   require first.id < facts.size and sound.is_heard_as(facts[first.id].noise, tent, first)
   require next.id < facts.size and sound.is_heard_as(facts[next.id].noise, tent, next)
   require facts[first.id].maker == facts[next.id].maker
-  claim if first.kind is :rustle and next.kind is :rustle and next.beat == first.beat + 1 {
-    first.bearing == next.bearing
-  }
+  claim guess.could_follow(first, next)
 }
