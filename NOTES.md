@@ -16,6 +16,8 @@
 10. No old trick ever scares a camper. What a camper learns comes only from sounds that reached that tent, never from who made them.
 11. Every point is for a snack or a scare of this stay that the name really had a part in, and each is counted just once.
 12. A camper's first animal of a night that's large enough to hide from is always a scare.
+13. A scurry moves a hedgehog one square at most, and never where a step couldn't go. It makes one noise at most, from the square where it lands.
+14. The rules for scurrying change nothing about a night on which nobody scurries.
 
 ## Other rules that a player would notice
 Sound
@@ -43,7 +45,7 @@ Campers
 Hedgehogs
 - A new line of actions goes on the end of the plan, which holds 60. An action that can't be done ends the whole plan.
 - Hedgehogs can share a square. They act in the order in which they joined, which settles who gets a bucket or the last snack.
-- `scurry` moves one square and rustles there, in one beat and with no footstep. It's blocked just where a step is, and then makes no noise.
+- A blocked scurry makes no noise, and still uncurls a hedgehog, as a blocked step does.
 - `go` takes a shortest way, and keeps off leaves where the next step has a choice.
 - There are three buckets. One works for anyone on its square, or for its wearer alone. It comes off to eat, or when its wearer leaves.
 - `eat` takes one of a hamper's 20 snacks each beat. At a guarded hamper it waits for a scare, unless the plan has more to do.

@@ -90,8 +90,10 @@ The numbers are those of the rules in NOTES.md. Each proof is about calls that f
 | | A camper flees just from a scare that reaches their nerve, which then becomes that size plus one. It's kept at dusk, and goes back to the first night's after every fourth. | |
 | 11. The score | A name's counts of snacks, hidings and flights are just those of this stay: one for each snack that's put down to it, and one for each scare in which it made a sound. | Turning those counts into points, the order, places and words of the table, sending it, and naming the bear of the stay. |
 | 12. The first scare | Until a camper has had a scare tonight, any animal that's large enough to hide from is one. | |
+| 13. Scurrying | A scurry ends just where a step would, which is one square away, on grass, leaves or a bush. It makes one noise there, that of a rustle. If a step would be blocked, it makes no move and no noise. | That it's the direction that was typed, what the player is told, and that a blocked scurry ends the plan. |
+| 14. Nights with no scurry | Until somebody scurries, every guess of a night counts its longest run of strides in full. | That the rest of such a night is as it would be without the action. |
 
-Walking, buckets, flashlights, cues, the passing of nights and the limits on connections are only tested too. The tests play whole nights at random, with 1 to 12 hedgehogs and on every pitch, beside a plain model that works out the noises for itself. Some go on into a second stay. The news of each guess, the whole log and the scores have to match the model's word for word. There are also tests of players acting at once, and of 200 players on real sockets.
+Walking, buckets, flashlights, cues, the passing of nights and the limits on connections are only tested too. The tests play whole nights at random, with 1 to 12 hedgehogs and on every pitch, beside a plain model that works out the noises for itself. Half have scurries, and some go on into a second stay. The news of each guess, the whole log and the scores have to match the model's word for word. There are also tests of players acting at once, and of 200 players on real sockets.
 
 ## The code
 - `ground`, `sound`, `mind`, `guess`, `camper` and `flashlight` follow a noise from where it's made to what a camper does about it.

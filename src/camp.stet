@@ -3,7 +3,7 @@
 import ./camper { Camper, Mood, Person }
 import ./event { Event, Snag }
 import ./flashlight
-import ./ground { Pitch, Spot }
+import ./ground { Heading, Pitch, Spot }
 import ./mind { Animal }
 import ./morning { Entry, Report }
 import ./plan { Action, Goal }
@@ -112,6 +112,20 @@ spec fn keeps_other_turns(before: Camp, after: Camp, name: Str) -> Bool {
   every other: Text {
     if other != name and before.has_turn(other) { after.has_turn(other) }
   }
+}
+
+// True if the hedgehog has gone just where a step would, and has made one rustle there. Where no
+// step goes, it has stayed put and made no noise. Either way, it's uncurled and keeps any bucket.
+spec fn is_scurry(before: Camp, after: Camp, name: Str, heading: Heading) -> Bool {
+  was = before.hedgehogs.get(name) else return false
+  now = after.hedgehogs.get(name) else return false
+  if now.is_curled or now.wears_bucket != was.wears_bucket { return false }
+  to = was.spot.step(heading) else return now.spot == was.spot and after.facts == before.facts
+  now.spot == to
+    and after.facts.size == before.facts.size + 1
+    and after.facts.last() is some(fact)
+    and (fact.maker, fact.noise.spot, fact.noise.source)
+      == (name, to, sound.rustle_on(to.terrain()))
 }
 
 // It takes more than one hedgehog to sound like a bear.
@@ -435,6 +449,13 @@ fn makers_of(animal: Animal, makers: Map<Size, Maker>) -> List<Text> {
 fn Camp.follow_plan(edit self, name: Str, edit events: List<Event>) {
   proved require @has_turn(name)
   claim keeps_other_turns(old self, self, name)
+
+  claim if (old @hedgehogs).get(name) is some(actor)
+      and actor.plan.first() is some(:scurry(heading)) {
+    is_scurry(old self, self, name, heading)
+  } else {
+    @has_scurry == old @has_scurry
+  }
 
   action = copy (@hedgehog(name).plan.first() else return)
   if action is not :wait { @hedgehog(name).is_curled = false }

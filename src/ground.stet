@@ -96,6 +96,11 @@ pub fn parse_spot(word: Str) -> Spot? {
 
 // Returns none if the way is blocked, or leads off the map.
 pub fn Spot.step(self, heading: Heading) -> Spot? {
+  // Nobody gets further than the next square, or into anything solid or wet.
+  claim if result is some(to) {
+    max((to.x - @x).abs(), (to.y - @y).abs()) == 1 and to.terrain() is :grass | :leaves | :bush
+  }
+
   next = Spot { x: try Column.of(@x + heading.dx), y: try Row.of(@y + heading.dy) }
   if next.terrain().is_walkable { next } else { none }
 }
