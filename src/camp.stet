@@ -161,14 +161,11 @@ pub proof fn every_stride_counts_without_a_scurry(game: Camp, index: Int) {
   spec entry = game.entries[index]
   claim guess.has_every_stride(entry.verdict.guess, entry.verdict.animal.sounds)
 
-  // A rustle can only have run on from a rustle at the burrow, which is out of earshot.
   sounds = entry.verdict.animal.sounds
   is_made_of_real_noises(game, index)
-  prove ground.distance(ground.burrow, game.campers[Int(entry.person)].pitch.tent) >= 7
-  prove every heard in sounds {
-    heard.kind is not :rustle or heard.runs_on_from is not some(:rustle)
-  }
 
+  // Only a rustle at the burrow can have run on from a rustle, and that's out of earshot.
+  prove ground.distance(ground.burrow, game.campers[Int(entry.person)].pitch.tent) >= 7
   guess.loses_no_stride(entry.verdict.guess, sounds)
 }
 
@@ -181,7 +178,6 @@ proof fn is_made_of_real_noises(game: Camp, index: Int) {
   claim every heard in sounds {
     heard.id < game.facts.size and sound.is_heard_as(game.facts[heard.id].noise, tent, heard)
   } by {
-    prove sounds.count(other => other == heard) > 0
     prove truth.times_logged(game.entries, entry.person, heard) > 0
     truth.has_a_source(game.facts, entry.person, tent, heard)
   }
