@@ -24,3 +24,33 @@ I saw each of these. They look deliberate, but could hurt a player.
 - **Chat can break inside what a reader sees as one character.** `say สวัสดีครับทุกคนคืนนี้เราจะไปที่เต็นท์ของปรียากัน` puts the tone mark of `นี้` at the start of the next line, and eight `🇫🇷` have the last one cut in two. Should rule 8 cover these?
 - **A stranger can take a dropped player's name and points.** ann scored 30 and lost her connection, and the next caller to type `ann` had the 30.
 - **A restart loses the stay,** with all its scores.
+
+## 2027-01-07, at 3531ccc
+I looked where the review above didn't, and found one more bug. The code hasn't changed since that review, so its bug is still open.
+
+Tried over sockets: the same act with the players joined in another order, or with their parts swapped; a 201st caller; 200 players who all ask for a log of 440 animals; a 200-way tie for bear of the stay; names and chat that look like commands or HTTP; and a server paused for 60 beats. Tried through a caller that isn't committed: 919 random nights without a scurry, which match those of 3ae8f5a, from before scurrying, word for word; the newcomer's raid with the last free bucket on every square, on every pitch; and README.md's two acts for friends, with many timings.
+
+### Bug: what a camper guesses and learns depends on who made the sounds
+When two noises fall on one beat, the result changes with which of their makers joined first. It takes no scurry.
+
+**What she learns.** On a fresh server, ann joins and then bo. One types `go k5, wear, go h3`, and the other `go h5`. Ten beats after both are there, the one at h3 types `ready snuffle`, the other types `ready rustle`, and one gives the `cue`. Priya flees from size 6. Once she's back, the one in the bucket types `go f6, wait 10, snuffle, rustle`, which is size 4 at bearing 135.
+
+| Who is at h3 | What Priya remembers | What she makes of the act at f6 |
+|-|-|-|
+| ann | `size 6 at bearing 104` | "Not that again." She brings the flashlight, and it earns nothing. |
+| bo | `size 6 at bearing 76` | She hides, and it earns 3 points. |
+
+**What she guesses.** On a fresh server, ann types `go k5, wear, go f2`, bo types `go h4`, and cy types `go f6`. Ten beats after all are there, ann types `ready snuffle`, bo and cy each type `ready rustle`, and ann types `cue`.
+
+| Order of joining | What Priya does |
+|-|-|
+| ann, bo, cy | She flees from `[size 6: voice 3 + tread 3]`, and ann and bo get 10 points each. |
+| cy, bo, ann | She hears `[size 3: voice 0 + tread 3]` and brings the flashlight. bo is shooed home, and nobody scores. |
+
+**The right answer** is the same in both rows of each table, whichever that is. The same noises reach the tent, on the same beats and from the same squares. SPEC.md says "Campers judge only from sounds that reach them", and rule 10 says that what a camper learns comes "never from who made them". NOTES.md does have hedgehogs act in the order in which they joined, but only says that this "settles who gets a bucket or the last snack". README.md tells friends to make a noise on the same beat, so ordinary play meets this. It also says that rules 1 and 10 can fail "once somebody scurries", which leaves this out.
+
+### For the owner to decide
+I saw each of these over sockets. They follow the rules, but could hurt a player.
+- **A prompt cue spoils README.md's act of size 10.** ann types `go k5, wear, go h3` as bo types `go h4`, and the cue comes just over a beat after she arrives. Their footsteps use up part of the animal's eight beats, so the last stride is cut off and it's size 8. Two beats later it's 10. Neither README.md nor `help` says to let the footsteps die away.
+- **The newcomer's raid can walk into another camper's flashlight.** On night 1, with two buckets worn and the third dropped at t13, Dot shoos the newcomer home before Priya hears anything. On each of Priya's pitches, 5 to 7 of the 343 squares where that bucket could lie leave the newcomer with no snack.
+- **A player can be named `nobody`.** When that player wins, everyone is told `Bear of the stay: nobody.`, just as when no one has scored.
