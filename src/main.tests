@@ -735,3 +735,61 @@ test "a scurry with no direction, or too many, has its whole line refused" with 
     expect send("ann", "who\n").starts_with("ann is at m8.\n")
   })
 }
+
+// Gives each player a walk, and waits until ten beats after all have arrived.
+fn take_places(walks: [(Str, Str)]) {
+  for (name, walk) in walks { _ = send(name, "{walk}\n") }
+  for (name, _) in walks {
+    scenarios.wait_for(60s, () => receive(name).contains("You're at "))
+  }
+
+  wait(10s)
+}
+
+// Gives each player a part, and has ann give the cue. Returns what she's told in the next ten
+// beats.
+fn play_parts(parts: [(Str, Str)]) -> Text {
+  for (name, part) in parts { _ = send(name, "ready {part}\n") }
+  _ = send("ann", "cue\n")
+  wait(10s)
+  receive("ann")
+}
+
+const both_paid_for_a_flight = [
+  "1. ann 10 (snacks 0, hidings 0, flights 1)",
+  "1. bo 10 (snacks 0, hidings 0, flights 1)",
+]
+
+test "a sound between two others joins the one with the lower bearing, whoever joined first"
+    with scenarios {
+  order = each("ann bo cy", "ann cy bo", "bo ann cy", "bo cy ann", "cy ann bo", "cy bo ann")
+  with_server(() => {
+    for name in order.words() { join(name) }
+    take_places([("ann", "go k5, wear, go f2"), ("bo", "go h4"), ("cy", "go f6")])
+    to_ann = play_parts([("ann", "snuffle"), ("bo", "rustle"), ("cy", "rustle")])
+    for told in [to_ann, receive("bo"), receive("cy")] {
+      expect told.contains(
+        "* Priya hears a great crashing and a deep growl to the east. [size 6: voice 3 + tread 3]\n"
+      )
+      expect told.contains("Priya bolts for the car!")
+    }
+
+    expect_scores(1, both_paid_for_a_flight)
+    expect_of_priya(7, "size 6 at bearing 90")
+  })
+}
+
+test "a camper remembers the higher bearing of two sounds at once, whoever made which"
+    with scenarios {
+  (voice, tread) = each(("ann", "bo"), ("bo", "ann"))
+  with_ann_and_bo(() => {
+    take_places([(voice, "go k5, wear, go h3"), (tread, "go h5")])
+    first = play_parts([(voice, "snuffle"), (tread, "rustle")])
+    expect first.contains("[size 6: ") and first.contains("Priya bolts for the car!")
+    expect_of_priya(7, "size 6 at bearing 104")
+
+    scenarios.wait_for(60s, () => receive(voice).contains("Priya creeps back"))
+    expect act(voice, "go f6, wait 10, snuffle, rustle")
+      .contains("[size 4: voice 3 + tread 1]\n  {old_trick}")
+  })
+}
