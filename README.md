@@ -31,6 +31,8 @@ Once you're both in place, either of you types `cue`:
 
 An animal's size is its deepest voice (up to 3, from a bucket), plus its heaviest tread (up to 3, from a rustle in dry leaves), plus 2 for each stride. A stride is a rustle one beat after another, at least 8 degrees further round the tent. Distance and obstacles make everything seem smaller, and `look` says how you'd sound from where you are.
 
+A camper takes in the sounds of one beat in order of their bearing from the tent, lowest first, where north is 0 and east is 90. That settles which animal each joins, which new animal is older, and which sound is an animal's last. Who joined first only settles who gets a bucket or the last snack.
+
 | Camper | Brings a flashlight at | Hides at | Flees at, to begin with |
 |-|-|-|-|
 | Priya | 3, a raccoon | 4, a badger | 6, a wild boar |

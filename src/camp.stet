@@ -58,8 +58,7 @@ pub type Camp {
   // What a camper has guessed at, or is still imagining, is just what reached the tent, once each.
   claim every listener in @campers {
     every heard: Sound {
-      truth.times_logged(@entries, listener.person, heard)
-          + mind.times_heard(listener.mind.animals, heard)
+      truth.times_logged(@entries, listener.person, heard) + listener.mind.times_held(heard)
         == truth.times_arrived(@facts, listener.person, listener.pitch.tent, heard)
     }
   }

@@ -133,8 +133,8 @@ pub fn Camper.listen(edit self, noise: Noise) {
 
   // A camper who hasn't fled takes in the weakened sound, once, and nothing else.
   claim every heard: Sound {
-    mind.times_heard(@mind.animals, heard)
-      == mind.times_heard((old @mind).animals, heard)
+    @mind.times_held(heard)
+      == (old @mind).times_held(heard)
         + if @mood is not :fled(_) and sound.is_heard_as(noise, @pitch.tent, heard) { 1 } else { 0 }
   }
 
@@ -159,22 +159,23 @@ pub fn Camper.settle(edit self, beat: Size) -> Mood? {
 // Makes a guess at each animal that has been heard out, and acts on it.
 pub fn Camper.think(edit self, beat: Size) -> List<Verdict> {
   // A camper who has heard nothing does nothing.
-  claim if (old @mind).animals.is_empty() { result.is_empty() and @mood == old @mood }
+  claim if (old @mind).animals.is_empty() and (old @mind).fresh.is_empty() {
+    result.is_empty() and @mood == old @mood
+  }
 
   // Each sound that leaves the mind is in one verdict.
   claim every heard: Sound {
     result.sum(verdict => verdict.animal.sounds.count(other => other == heard))
-        + mind.times_heard(@mind.animals, heard)
-      == mind.times_heard((old @mind).animals, heard)
+        + @mind.times_held(heard)
+      == (old @mind).times_held(heard)
   }
 
   // A camper learns the scares among these verdicts, in order, and nothing else.
   claim @scares == old @scares + lessons(result)
 
   // No animal is kept waiting once it has fallen silent.
-  claim every animal in @mind.animals {
-    (old @mind).animals.has(animal) and beat - animal.last().beat < mind.max_gap
-  }
+  claim every animal in @mind.animals { beat - animal.last().beat < mind.max_gap }
+  claim @mind.fresh.is_empty()
 
   // A camper ends up scared only by an animal that seemed large enough and was no old trick, and
   // always by such a one.

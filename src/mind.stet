@@ -49,56 +49,78 @@ pub spec fn times_heard(animals: [Animal], sound: Sound) -> Int {
   animals.sum(animal => animal.sounds.count(other => other == sound))
 }
 
-// The animals that a listener is still imagining. Sounds below `next_id` have had their turn.
-pub type Mind { pub readonly animals: List<Animal> = [], pub readonly next_id: Int = 0 }
+// The animals that a listener is still imagining, and this beat's sounds, which have yet to join
+// any. Sounds below `next_id` have had their turn.
+pub type Mind {
+  pub readonly animals: List<Animal> = [],
+  pub readonly fresh: List<Sound> = [],
+  pub readonly next_id: Int = 0,
+}
   // Each sound belongs to at most one imagined animal.
   claim every id: Int {
-    times_used(@animals, id) <= if id < @next_id { 1 } else { 0 }
+    times_used(@animals, id) + @fresh.count(sound => sound.id == id)
+      <= if id < @next_id { 1 } else { 0 }
   }
 
 pub fn Mind.new() -> Mind { Mind {} }
 
-// Adds a sound to the oldest animal that it agrees with, or else imagines a new one.
+// How many times the listener has this very sound in mind.
+pub spec fn Mind.times_held(self, sound: Sound) -> Int {
+  times_heard(@animals, sound) + @fresh.count(other => other == sound)
+}
+
+// Keeps a sound until the end of its beat.
 pub fn Mind.notice(edit self, sound: Sound) {
   // No sound is noticed twice.
   require sound.id >= @next_id
   proved require sound.id >= @next_id
 
-  // This sound is used once, and no other is added or lost.
-  claim every id: Int {
-    times_used(@animals, id) == times_used(old @animals, id) + if id == sound.id { 1 } else { 0 }
-  }
-
-  // It goes in as it came, and no other is changed.
-  claim every other: Sound {
-    times_heard(@animals, other)
-      == times_heard(old @animals, other) + if other == sound { 1 } else { 0 }
-  }
-
+  // It goes in as it came, and no other is added, changed or lost.
+  claim @fresh == old @fresh + [sound] and @animals == old @animals
   claim @next_id == sound.id + 1
 
-  match @animals.find_where(animal => animal.fits(sound)) {
-    some(index) => @animals[index].sounds.push(sound)
-    none => @animals.push(Animal { sounds: [sound] })
-  }
-
+  @fresh.push(sound)
   @next_id = sound.id + 1
 }
 
-// Call this at the end of each beat. It hands over the animals that can grow no more.
+// Call this at the end of each beat. It takes in the beat's sounds, from the lowest bearing up, and
+// hands over the animals that can grow no more.
 pub fn Mind.conclude(edit self, beat: Size) -> List<Animal> {
   // A sound that's handed over is gone from the mind, and can't come back.
   claim every id: Int {
-    times_used(result, id) + times_used(@animals, id) == times_used(old @animals, id)
+    times_used(result, id) + times_used(@animals, id)
+      == times_used(old @animals, id) + (old @fresh).count(sound => sound.id == id)
   }
 
   claim every sound: Sound {
-    times_heard(result, sound) + times_heard(@animals, sound) == times_heard(old @animals, sound)
+    times_heard(result, sound) + times_heard(@animals, sound) == (old self).times_held(sound)
   }
 
-  claim @next_id == old @next_id
+  claim @fresh.is_empty() and @next_id == old @next_id
+
+  for sound in @fresh.sorted_by(sound => sound.bearing) { merge(edit @animals, sound) }
+  @fresh.clear()
 
   complete = @animals.filter(animal => animal.is_complete(beat))
   @animals.retain(animal => not animal.is_complete(beat))
   complete
+}
+
+// Adds a sound to the oldest animal that it agrees with, or else imagines a new one.
+fn merge(edit animals: List<Animal>, sound: Sound) {
+  // This sound is used once, and no other is added or lost.
+  claim every id: Int {
+    times_used(animals, id) == times_used(old animals, id) + if id == sound.id { 1 } else { 0 }
+  }
+
+  // It goes in as it came, and no other is changed.
+  claim every other: Sound {
+    times_heard(animals, other)
+      == times_heard(old animals, other) + if other == sound { 1 } else { 0 }
+  }
+
+  match animals.find_where(animal => animal.fits(sound)) {
+    some(index) => animals[index].sounds.push(sound)
+    none => animals.push(Animal { sounds: [sound] })
+  }
 }

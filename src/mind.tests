@@ -41,10 +41,18 @@ test "a sound that suits two animals goes to the older one alone" {
   expect imagine([(0, 0), (0, 80), (1, 40)]) == [[0, 2], [1]]
 }
 
+test "the sounds of one beat are taken in from the lowest bearing up" {
+  expect imagine([(0, 135), (0, 90), (0, 45)]) == [[0], [2, 1]]
+  expect imagine([(0, 80), (0, 0), (1, 40)]) == [[0], [1, 2]]
+  expect imagine([(0, 350), (0, 10)]) == [[1, 0]]
+  expect imagine([(0, 90), (0, 90), (1, 80)]) == [[0, 1, 2]]
+}
+
 // The rule as the notes word it, with no animal ever put away.
 fn model(sounds: [(Size, Bearing)]) -> List<List<Int>> {
   var groups = List<List<Int>>()
-  for id, (beat, bearing) in sounds {
+  for id in List.filled_by(sounds.size, id => Int(id)).sorted_by(id => sounds[id]) {
+    (beat, bearing) = sounds[id]
     suits = groups.find_where(
       group => group.any(other => beat - sounds[other].0 <= 2) and group.all(other => {
         apart = (bearing - sounds[other].1).abs()
@@ -54,7 +62,7 @@ fn model(sounds: [(Size, Bearing)]) -> List<List<Int>> {
     if suits is some(index) { groups[index].push(id) } else { groups.push([id]) }
   }
 
-  groups
+  groups.sorted()
 }
 
 type Pause = Int where 0 <= it <= 3

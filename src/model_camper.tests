@@ -23,6 +23,7 @@ pub data Listener {
   person: Person,
   tent: Spot,
   mood: Mood = :listening,
+  this_beat: List<Heard> = [],
   imagined: List<List<Heard>> = [],
   judged: List<Judged> = [],
   eaters: List<Text> = [],
@@ -72,15 +73,17 @@ pub fn Listener.hear(
     })
 
   if left <= 0 or @mood is :fled(_) { return }
-  heard = Heard {
+  @this_beat.push(Heard {
     beat,
     kind,
     heft: min(heft, if left >= 5 { 3 } else if left >= 3 { 2 } else { 1 }),
     bearing: ground.bearing(@tent, spot),
     maker,
     runs_on_from,
-  }
+  })
+}
 
+fn Listener.take_in(edit self, heard: Heard) {
   // An animal that's still imagined is recent enough, so only the direction has to agree.
   suits = @imagined.find_where(
     animal => animal.all(other => angle_between(other.bearing, heard.bearing) <= 45)
@@ -90,6 +93,10 @@ pub fn Listener.hear(
 
 // Ends a beat, and returns what players are told of the camper's guesses.
 pub fn Listener.think(edit self, beat: Int) -> List<Notice> {
+  while @this_beat.find_min_by(heard => heard.bearing) is some(lowest) {
+    @take_in(@this_beat.remove(lowest))
+  }
+
   if @mood is :searching(_, until) | :hiding(until) | :fled(until) and beat >= until {
     @mood = :listening
   }
