@@ -793,3 +793,20 @@ test "a camper remembers the higher bearing of two sounds at once, whoever made 
       .contains("[size 4: voice 3 + tread 1]\n  {old_trick}")
   })
 }
+
+test "a rustle that doesn't reach the tent can't cost friends their bear" with scenarios {
+  (walk, part) = each(
+    ("go q15", "wait 2, scurry ne"),
+    ("go q15", "wait, rustle, scurry ne"),
+    ("go p15", "wait, scurry e, scurry ne"),
+  )
+  with_ann_and_bo(() => {
+    take_places([("ann", "go r7, wear, go r13"), ("bo", walk)])
+    expect play_parts([("ann", "snuffle, rustle"), ("bo", part)])
+      .contains("[size 8: voice 3 + tread 3 + strides 2]\n  \"Surely that was a bear.\" Dot hides")
+    expect_scores(1, [
+      "1. ann 3 (snacks 0, hidings 1, flights 0)",
+      "1. bo 3 (snacks 0, hidings 1, flights 0)",
+    ])
+  })
+}
