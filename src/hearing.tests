@@ -2,12 +2,13 @@
 // compares the two camps, so it needs no model of what the camper ought to make of it.
 import random { Rng }
 import ./camp { Camp, Hedgehog }
-import ./camper { Person }
+import ./camper { Person, Reaction }
 import ./event { Event }
 import ./ground { Heading, Spot }
+import ./guess { Guess }
 import ./narrate
 import ./plan { Action }
-import ./helpers { camp_with, run }
+import ./sound { Sound, Source }
 
 type CastSize = Int where 2 <= it <= 6
 
@@ -38,7 +39,7 @@ fn random_action(edit rng: Rng) -> Action {
 
 // The hedgehogs join in the order of the list.
 fn camp_of(cast: [(Text, Hedgehog)]) -> Camp {
-  var game = camp_with([])
+  var game = Camp.new()
   for (name, hedgehog) in cast {
     game.join(name)
     game.hedgehog(name) = hedgehog
@@ -66,10 +67,58 @@ test "campers guess and learn the same, in whatever order the hedgehogs joined" 
   rng.shuffle(edit cast)
   var other = camp_of(cast)
   for _ in 0..22 {
-    expect opinions(run(edit one, 1)) == opinions(run(edit other, 1))
+    expect opinions(one.tick()) == opinions(other.tick())
     expect one.campers.map(listener => (listener.mood, listener.scares, listener.flees_at))
       == other.campers.map(listener => (listener.mood, listener.scares, listener.flees_at))
   }
 
   expect one.scores.standings(1) == other.scores.standings(1)
+}
+
+// If a hedgehog's next action won't reach this tent, it gets where it's going without a noise.
+fn hush(edit me: Hedgehog, buckets: [Spot], tent: Spot) {
+  action = copy (me.plan.first() else return)
+  to = if action is :step(heading) | :scurry(heading) {
+    me.spot.step(heading) else return
+  } else {
+    me.spot
+  }
+
+  source: Source = match action {
+    :step(_) => sound.step_on(to.terrain())
+    :scurry(_) | :rustle => sound.rustle_on(to.terrain())
+    :snuffle => if me.wears_bucket or buckets.has(to) { :bucket_snuffle } else { :snuffle }
+    else => return
+  }
+
+  if sound.loudness(source, to, tent) > 0 { return }
+  me.spot = to
+  me.plan[0] = :wait
+}
+
+// All that one camper had to go on, but for the sounds' ids, and all that came of it.
+fn impressions(events: [Event], person: Person) -> List<(List<Sound>, Guess, Reaction)> {
+  events.filter_map(event => {
+    :guessed(who, verdict, _) = event else return none
+    sounds = verdict.animal.sounds.map(heard => Sound { ..heard, id: 0 })
+    if who == person { (sounds, verdict.guess, verdict.reaction) } else { none }
+  })
+}
+
+// The act has six beats, so that it's over before another camper's flashlight can stop it.
+test "a camper hears and guesses the same, with or without the noises that don't reach the tent" (
+  seed: u32,
+  size: CastSize,
+) {
+  person = each(Person.all)
+  var rng = random.new(seed)
+  cast = random_cast(edit rng, tent_of(person), size, beats: 6)
+  var noisy = camp_of(cast), hushed = camp_of(cast)
+  for _ in 0..8 {
+    for (name, _) in cast {
+      hush(edit hushed.hedgehog(name), noisy.buckets, tent_of(person))
+    }
+
+    expect impressions(noisy.tick(), person) == impressions(hushed.tick(), person)
+  }
 }
