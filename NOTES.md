@@ -18,7 +18,7 @@
 12. A camper's first animal of a night that's large enough to hide from is always a scare.
 13. A scurry moves a hedgehog one square at most, and never where a step couldn't go. It makes one noise at most, from the square where it lands.
 14. The rules for scurrying change nothing about a night on which nobody scurries.
-15. The order in which players joined never changes what a camper makes of the noises that reach the tent.
+15. Neither the order in which players joined, nor a noise that doesn't reach the tent, changes what a camper makes of the noises that do.
 
 ## Other rules that a player would notice
 Sound
@@ -29,7 +29,7 @@ Sound
 - A sound that agrees with two imagined animals joins the older one.
 - The log names an animal's makers in the order in which the camper took in their sounds. Those of one beat and one bearing are in the order of joining.
 - Several strides add up only if they follow one another the same way round the tent.
-- A hedgehog on the move is heard to be: when it makes noises on two beats running, on different squares, the second runs on from the first. A camper can hear what sort of noise a sound runs on from (a step, a rustle, a voice or chewing), but not whose.
+- A hedgehog on the move is heard to be: when it makes noises on two beats running, on different squares, the second runs on from the first, for each camper whose tent both reached. A camper can hear what sort of noise a sound runs on from (a step, a rustle, a voice or chewing), but not whose.
 - An animal sounds like one hedgehog unless two of its sounds fall on one beat, or one comes a beat after another, from a different bearing, without running on from that sort of noise. Such an animal counts only as many strides as keep it below size 8.
 
 Campers

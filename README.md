@@ -76,8 +76,6 @@ Everyone gets the table at dawn. After the fourth night, whoever is first is the
 ## What's proved, and what's tested
 The numbers are those of the rules in NOTES.md. Each proof is about calls that finish, and none rules out a crash.
 
-Rules 1 and 10 are only partly proved, and can fail once somebody scurries. A sound made on the move carries what sort of noise came just before it, even if that noise never reached the tent. So a rustle that a camper can't hear can make two friends sound like one hedgehog, and cost them their bear. [REVIEWS.md](REVIEWS.md) has an example.
-
 | Rule | Proved | Only tested |
 |-|-|-|
 | 1. What a camper hears | A camper who hasn't fled takes in just the noises that reach the tent, each once, weakened by distance and obstacles. Each comes from the direction of the spot where it was made. | Which noise each action makes, and the tables of volumes and obstacles. Working out a direction and finding the squares in the way, which are tested for every two spots on the map. |

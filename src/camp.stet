@@ -8,7 +8,7 @@ import ./mind { Animal }
 import ./morning { Entry, Report }
 import ./plan { Action, Goal }
 import ./score { Scores }
-import ./sound { Kind, Noise, Sound, Source }
+import ./sound { LeadIn, Noise, Sound, Source }
 import ./stay
 import ./truth { Fact, PastNight }
 import ./guess
@@ -608,7 +608,7 @@ fn Camp.make_noise(edit self, name: Str, source: Source) {
     and fact.moods == @campers.map(listener => listener.mood)
 
   spot = @hedgehog(name).spot
-  noise = Noise { id: @next_noise, beat: @beat, source, spot, runs_on_from: @lead_in(name, spot) }
+  noise = Noise { id: @next_noise, beat: @beat, source, spot, lead_in: @lead_in(name, spot) }
   @next_noise += 1
   @makers[noise.id] = Maker { name, beat: @beat }
   @last_noises[name] = noise
@@ -618,10 +618,11 @@ fn Camp.make_noise(edit self, name: Str, source: Source) {
   for edit listener in @campers { listener.listen(noise) }
 }
 
-// The sort of noise that a hedgehog made on the last beat, if it has moved since.
-fn Camp.lead_in(self, name: Str, here: Spot) -> Kind? {
+// The noise that a hedgehog made on the last beat, if it has moved since.
+fn Camp.lead_in(self, name: Str, here: Spot) -> LeadIn? {
   last = try @last_noises.get(name)
-  if last.beat == @beat - 1 and last.spot != here { last.source.kind } else { none }
+  if last.beat != @beat - 1 or last.spot == here { return none }
+  LeadIn { source: last.source, spot: last.spot }
 }
 
 fn Camp.spots_of(self, goal: Goal) -> List<Spot> {

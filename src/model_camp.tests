@@ -15,8 +15,7 @@ pub data Model {
   hedgehogs: Map<Text, Hedgehog> = Map(),
   campers: List<Listener>,
   buckets: List<Spot> = ground.buckets,
-  earned: List<(Text, Feat)> = [],                 // on the stay's earlier nights
-  made: Map<(Text, Int), (Source, Spot)> = Map(),  // tonight's noises, by name and beat
+  earned: List<(Text, Feat)> = [],  // on the stay's earlier nights
 }
 
 pub fn dusk(night: Int) -> Model {
@@ -169,14 +168,7 @@ fn Model.step_to(edit self, name: Str, spot: Spot) {
 }
 
 fn Model.sound(edit self, name: Str, source: Source) {
-  here = @hedgehogs[name].spot
-  @made[(name, @beat)] = (source, here)
-  runs_on_from = match @made.get((name, @beat - 1)) {
-    some((last, there)) if there != here => some(last.kind)
-    else => none
-  }
-
-  for edit listener in @campers { listener.hear(@beat, source, here, name, runs_on_from) }
+  for edit listener in @campers { listener.hear(@beat, source, @hedgehogs[name].spot, name) }
 }
 
 fn Model.shine(edit self, tent: Spot, toward: Int) {

@@ -23,6 +23,7 @@ pub data Listener {
   person: Person,
   tent: Spot,
   mood: Mood = :listening,
+  reached: Map<(Text, Int), (Kind, Spot)> = Map(),  // the noises that got here, by name and beat
   this_beat: List<Heard> = [],
   imagined: List<List<Heard>> = [],
   judged: List<Judged> = [],
@@ -54,14 +55,7 @@ table nerve(person: Person) -> (Int, Int, Int) {
 
 pub fn angle_between(a: Int, b: Int) -> Int { min((a - b).abs(), 360 - (a - b).abs()) }
 
-pub fn Listener.hear(
-  edit self,
-  beat: Int,
-  source: Source,
-  spot: Spot,
-  maker: Str,
-  runs_on_from: Kind? = none,
-) {
+pub fn Listener.hear(edit self, beat: Int, source: Source, spot: Spot, maker: Str) {
   (kind, volume, heft) = nature(source)
   left = volume
     - ground.distance(spot, @tent)
@@ -72,7 +66,14 @@ pub fn Listener.hear(
       :grass | :leaves | :pond => 0
     })
 
-  if left <= 0 or @mood is :fled(_) { return }
+  if left <= 0 { return }
+  @reached[(maker, beat)] = (kind, spot)
+  if @mood is :fled(_) { return }
+  runs_on_from = match @reached.get((maker, beat - 1)) {
+    some((last, there)) if there != spot => some(last)
+    else => none
+  }
+
   @this_beat.push(Heard {
     beat,
     kind,

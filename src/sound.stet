@@ -25,9 +25,11 @@ pub fn rustle_on(terrain: Terrain) -> Source {
   if terrain is :leaves { :leaf_rustle } else { :grass_rustle }
 }
 
-// What really happened. A later noise has a greater id. A noise that's made on the move runs on
-// from the one that was made a beat before it, on another square.
-pub data Noise { id: Size, beat: Size, source: Source, spot: Spot, runs_on_from: Kind? = none }
+// The noise that a hedgehog on the move made a beat before its next, on another square.
+pub data LeadIn { source: Source, spot: Spot }
+
+// What really happened. A later noise has a greater id.
+pub data Noise { id: Size, beat: Size, source: Source, spot: Spot, lead_in: LeadIn? = none }
 
 // All that a listener has to go on. It doesn't say who made the noise, or where they stood.
 pub data Sound {
@@ -36,7 +38,7 @@ pub data Sound {
   kind: Kind,
   heft: Heft,
   bearing: Bearing,
-  runs_on_from: Kind? = none,
+  runs_on_from: Kind? = none,  // its lead-in, if that reached the listener too
 }
 
 // A noise loses one unit of volume for each square, and more for each obstacle on the way.
@@ -54,15 +56,23 @@ pub fn heft_at(source: Source, from: Spot, ear: Spot) -> Heft? {
   Heft.of(min(source.heft, loudness(source, from, ear).ceil_div(2)))
 }
 
+spec fn volume_left(source: Source, from: Spot, ear: Spot) -> Int {
+  obstacles = ground.between(from, ear).sum(spot => spot.terrain().muffling)
+  source.volume - ground.distance(from, ear) - obstacles
+}
+
 // The rule as the notes word it, for claims. It's kept apart from the code above, which it checks.
 pub spec fn is_heard_as(noise: Noise, ear: Spot, sound: Sound) -> Bool {
-  obstacles = ground.between(noise.spot, ear).sum(spot => spot.terrain().muffling)
-  left = noise.source.volume - ground.distance(noise.spot, ear) - obstacles
+  left = volume_left(noise.source, noise.spot, ear)
   left > 0
     and sound.heft == min(noise.source.heft, if left >= 5 { 3 } else if left >= 3 { 2 } else { 1 })
     and sound.bearing == ground.bearing(ear, noise.spot)
     and (sound.id, sound.beat, sound.kind) == (noise.id, noise.beat, noise.source.kind)
-    and sound.runs_on_from == noise.runs_on_from
+    and if noise.lead_in is some(earlier) and volume_left(earlier.source, earlier.spot, ear) > 0 {
+      sound.runs_on_from == earlier.source.kind
+    } else {
+      sound.runs_on_from is none
+    }
 }
 
 pub fn hear(noise: Noise, ear: Spot) -> Sound? {
@@ -90,6 +100,9 @@ pub fn hear(noise: Noise, ear: Spot) -> Sound? {
     kind: noise.source.kind,
     heft: try heft_at(noise.source, noise.spot, ear),
     bearing: ground.bearing(ear, noise.spot),
-    runs_on_from: noise.runs_on_from,
+    runs_on_from: match noise.lead_in {
+      some(earlier) if loudness(earlier.source, earlier.spot, ear) > 0 => earlier.source.kind
+      else => none
+    },
   }
 }

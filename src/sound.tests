@@ -37,3 +37,10 @@ test "a listener learns the direction, and when" {
   expect hear(noise, at("d4")) == Sound { id: 7, beat: 3, kind: :voice, heft: 3, bearing: 90 }
   expect hear(noise, at("w3")) is none
 }
+
+test "a sound runs on from its lead-in only at a tent that both reach" {
+  lead_in = LeadIn { source: :grass_rustle, spot: at("q15") }
+  noise = Noise { id: 1, beat: 1, source: :leaf_rustle, spot: at("r14"), lead_in }
+  (ear, runs_on_from) = each(("u14", some(Kind.rustle)), ("w13", none))
+  expect hear(noise, at(ear)) is some(heard) and heard.runs_on_from == runs_on_from
+}

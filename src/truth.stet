@@ -98,14 +98,18 @@ pub spec fn nobody_passes_for_two(facts: [Fact]) -> Bool {
 spec fn is_in_keeping(first: Noise, next: Noise) -> Bool {
   (first.beat != next.beat or first.id == next.id)
     and if next.beat == first.beat + 1 {
-      next.spot == first.spot or next.runs_on_from == first.source.kind
+      next.spot == first.spot
+        or (next.lead_in is some(earlier)
+          and (earlier.source, earlier.spot) == (first.source, first.spot))
     }
 }
 
 // True if no rustle has run on from a rustle, unless its hedgehog was sent home between the two.
 pub spec fn nobody_strides_alone(facts: [Fact]) -> Bool {
   every fact in facts {
-    if fact.noise.source.kind is :rustle and fact.noise.runs_on_from is some(:rustle) {
+    if fact.noise.source.kind is :rustle
+        and fact.noise.lead_in is some(earlier)
+        and earlier.source.kind is :rustle {
       fact.noise.spot == ground.burrow and fact.noise.source is :grass_rustle
     }
   }
