@@ -810,3 +810,39 @@ test "a rustle that doesn't reach the tent can't cost friends their bear" with s
     ])
   })
 }
+
+test "a lone hedgehog in a bucket keeps its strides, and is told why it's only size 7"
+    with scenarios {
+  with_ann_and_bo(() => {
+    heard = "a great crashing, a deep growl and 2 long strides to the east."
+    sum = "[size 7: voice 3 + tread 3 + strides 4, but it sounds like one hedgehog]"
+    to_ann = act("ann", "go k5, wear, go h3, wait 10, snuffle, rustle, scurry s, scurry s")
+    for told in [to_ann, receive("bo")] {
+      expect told.contains("* Priya hears {heard} {sum}\n")
+      expect told.contains("Priya bolts for the car!")
+    }
+
+    expect_of_priya(8, "size 7 at bearing 104")
+    _ = sleep_until_morning()
+    expect send("ann", "log priya\n")
+      .contains("{heard}\n        Took it for a wild boar, and fled.")
+  })
+}
+
+test "a lone act that adds up to 7 needs no excuse" with scenarios {
+  with_ann_and_bo(() => {
+    expect act("ann", "go h3, wait 10, rustle, scurry s, scurry s")
+      .contains(" [size 7: voice 0 + tread 3 + strides 4]\n")
+  })
+}
+
+test "friends who sound like one hedgehog keep their stride, and are held to size 7"
+    with scenarios {
+  with_ann_and_bo(() => {
+    take_places([("ann", "go k5, wear, go h4"), ("bo", "go h4")])
+    told = play_parts([("ann", "snuffle"), ("bo", "wait, rustle, scurry s")])
+    expect told.contains("[size 7: voice 3 + tread 3 + strides 2, but it sounds like one hedgehog]")
+    expect told.contains("Priya bolts for the car!")
+    expect_scores(1, both_paid_for_a_flight)
+  })
+}
