@@ -104,6 +104,7 @@ pub fn judge(sounds: [Sound]) -> Guess {
   claim if could_be_alone(sounds) { result.size() < Creature.bear.min_size }
 
   claim is_measure_of(result, sounds)
+  claim has_every_stride(result, sounds)
 
   var voice: Weight = 0, tread: Weight = 0
   for sound in sounds {

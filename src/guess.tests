@@ -1,3 +1,4 @@
+import random
 import ./ground { Bearing }
 import ./sound { Heft, Kind }
 
@@ -73,4 +74,36 @@ test "every stride counts once there's a sound that the same hedgehog couldn't h
   from_its_last_square = heard(:voice, 3, 4, 18)
   after_time_to_move = heard(:voice, 3, 5, 27)
   expect judge(dash(3, 3) + [each(from_its_last_square, after_time_to_move)]).size() == 6
+}
+
+type Length = Int where 1 <= it <= 8
+
+// Mostly one hedgehog's dash round the tent, and now and then a sound that it couldn't have made.
+fn random_sounds(seed: u32, length: Length) -> List<Sound> {
+  var rng = random.new(seed), sounds = List<Sound>(), beat = 0, bearing = 0
+  for id in 0..length {
+    if rng.chance(0.9) { beat += 1 }
+    if rng.chance(0.8) { bearing += 9 }
+    kind = if rng.chance(0.7) { Kind.rustle } else { Kind.all[rng.below(4)] }
+    runs_on_from = if rng.chance(0.9) { sounds.last()?.kind } else { none }
+    sounds.push(Sound { id, beat, kind, heft: rng.between(1, 3), bearing, runs_on_from })
+  }
+
+  sounds
+}
+
+test "no sound makes an animal smaller or costs it a stride, by being there or by being heavy" (
+  seed: u32,
+  length: Length,
+) {
+  sounds = random_sounds(seed, length)
+  whole = judge(sounds)
+  for index in 0..length {
+    var without = copy sounds, lighter = copy sounds
+    _ = without.remove(index)
+    lighter[index].heft = 1
+    for lesser in [judge(without), judge(lighter)] {
+      expect lesser.size() <= whole.size() and lesser.strides <= whole.strides
+    }
+  }
 }
