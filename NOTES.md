@@ -1,7 +1,7 @@
 # Notes
 
 ## Open questions
-- Should one hedgehog be able to scurry its way to a bear? A scurry "can be part of a stride", so `snuffle, rustle, scurry s` in a bucket at h4 would be size 8, against rule 6. For now the rule wins: an animal that sounds like one hedgehog loses just the strides that would take it past size 7, so that act is size 6. Campers can't go by who made a sound (rules 1 and 10), so the same goes for friends whose act sounds like one hedgehog's, as it does if a friend at h4 does that snuffle.
+None.
 
 ## Rules that must always hold
 1. A camper judges only from sounds that reach the tent, after distance and obstacles have weakened them.
@@ -30,7 +30,7 @@ Sound
 - The log names an animal's makers in the order in which the camper took in their sounds. Those of one beat and one bearing are in the order of joining.
 - Several strides add up only if they follow one another the same way round the tent.
 - A hedgehog on the move is heard to be: when it makes noises on two beats running, on different squares, the second runs on from the first, for each camper whose tent both reached. A camper can hear what sort of noise a sound runs on from (a step, a rustle, a voice or chewing), but not whose.
-- An animal sounds like one hedgehog unless two of its sounds fall on one beat, or one comes a beat after another, from a different bearing, without running on from that sort of noise. Such an animal counts only as many strides as keep it below size 8.
+- An animal sounds like one hedgehog unless two of its sounds fall on one beat, or one comes a beat after another, from a different bearing, without running on from that sort of noise.
 
 Campers
 - A camper decides on an animal after two silent beats, or on its eighth beat. Animals decided on one beat are judged oldest first.

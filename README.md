@@ -50,7 +50,11 @@ So you can run past a friend and add the next stride. With you in a bucket at h3
     ready snuffle, rustle, s, scurry s
     ready wait 2, rustle
 
-You can take a stride alone too, with `rustle, scurry s`. But an act that sounds like just one hedgehog loses any strides that would take it past size 7. For a bear, a friend has to do what you couldn't: make a noise on the same beat as yours, or from another direction a beat before or after it.
+You can take a stride alone too, with `rustle, scurry s`. But an act that sounds like just one hedgehog is never more than size 7, even if friends made it. It keeps all its strides, and if its parts add up to more than 7, the news says so:
+
+    [size 7: voice 3 + tread 3 + strides 4, but it sounds like one hedgehog]
+
+For a bear, a friend has to do what you couldn't: make a noise on the same beat as yours, or from another direction a beat before or after it.
 
 ### Campers learn
 A *scare* is a guess that makes a camper hide, start hiding again, or flee. Until dawn, the camper remembers its size and the bearing of its last sound, and `look` lists them:
@@ -79,7 +83,7 @@ The numbers are those of the rules in NOTES.md. Each proof is about calls that f
 | Rule | Proved | Only tested |
 |-|-|-|
 | 1. What a camper hears | A camper who hasn't fled takes in just the noises that reach the tent, each once, weakened by distance and obstacles. Each comes from the direction of the spot where it was made. | Which noise each action makes, and the tables of volumes and obstacles. Working out a direction and finding the squares in the way, which are tested for every two spots on the map. |
-| | A guess has the deepest voice, the heaviest tread and the longest run of strides among all of its animal's sounds. If they sound like one hedgehog, it counts only as many strides as keep it below size 8. A calm camper hides or flees exactly when a guess is large enough and is no old trick. | Adding those up to a size, naming the creature, the sizes at which each camper hides and first flees, when a flashlight comes out, and how long a scare lasts. |
+| | A guess has the deepest voice, the heaviest tread and the longest run of strides among all of its animal's sounds. Its size is their sum, at 2 for a stride, but 7 at most if they sound like one hedgehog. A calm camper hides or flees exactly when a guess is large enough and is no old trick. | That no sound makes an animal smaller. The words of the news, naming the creature, the sizes at which each camper hides and first flees, when a flashlight comes out, and how long a scare lasts. |
 | 2. Merging | Any two sounds of one imagined animal are within 45 degrees and fall within eight beats, and there's at most one silent beat from each to the next. | That sounds which agree do merge, and join the older animal. |
 | 3. One animal for each sound | Over a whole night, each sound that a camper takes in goes into exactly one imagined animal. No noise is played to a camper twice. | |
 | 4. Snacks | A camper loses snacks only while hiding or fled, never more than there were, and each is put down to one thief. `eat` is refused where there's no hamper, and nowhere else. | That the thief is at that camper's hamper, and takes one snack a beat. What `eat` does at an empty hamper, and that the plan goes on. |
@@ -93,7 +97,7 @@ The numbers are those of the rules in NOTES.md. Each proof is about calls that f
 | 11. The score | A name's counts of snacks, hidings and flights are just those of this stay: one for each snack that's put down to it, and one for each scare in which it made a sound. | Turning those counts into points, the order, places and words of the table, sending it, and naming the bear of the stay. |
 | 12. The first scare | Until a camper has had a scare tonight, any animal that's large enough to hide from is one. | |
 | 13. Scurrying | A scurry ends just where a step would, which is one square away, on grass, leaves or a bush. It makes one noise there, the same as a rustle on that square. If a step would be blocked, it makes no move and no noise. | That it goes in the direction that was typed, that an open square never blocks it, what the player is told, and that a blocked scurry ends the plan. |
-| 14. Nights with no scurry | Until somebody scurries that night, no animal loses a stride for sounding like one hedgehog. | That the rest of such a night is as it would be without the action. |
+| 14. Nights with no scurry | Until somebody scurries that night, no animal is held to size 7 for sounding like one hedgehog. | That the rest of such a night is as it would be without the action. |
 
 Walking, buckets, flashlights, cues, the passing of nights and the limits on connections are only tested too. The tests play whole nights at random, with 1 to 12 hedgehogs and on every pitch, beside a plain model that works out the noises for itself. Half have scurries, and some go on into a second stay. The news of each guess, the whole log and the scores have to match the model's word for word. There are also tests of players acting at once, and of 200 players on real sockets.
 

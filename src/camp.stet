@@ -153,19 +153,20 @@ pub proof fn a_bear_takes_two(game: Camp, index: Int) {
   }
 }
 
-// Until somebody scurries, no animal loses a stride for sounding like one hedgehog.
+// Until somebody scurries, no animal is held to size 7 for sounding like one hedgehog.
 pub proof fn every_stride_counts_without_a_scurry(game: Camp, index: Int) {
   require 0 <= index < game.entries.size, not game.has_scurry
 
   spec entry = game.entries[index]
-  claim guess.has_every_stride(entry.verdict.guess, entry.verdict.animal.sounds)
+  spec opinion = entry.verdict.guess
+  claim opinion.size() == opinion.voice + opinion.tread + 2 * opinion.strides
 
   sounds = entry.verdict.animal.sounds
   is_made_of_real_noises(game, index)
 
   // Only a rustle at the burrow can have run on from a rustle, and that's out of earshot.
   prove ground.distance(ground.burrow, game.campers[Int(entry.person)].pitch.tent) >= 7
-  guess.loses_no_stride(entry.verdict.guess, sounds)
+  guess.is_not_held(opinion, sounds)
 }
 
 proof fn is_made_of_real_noises(game: Camp, index: Int) {

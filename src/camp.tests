@@ -105,15 +105,15 @@ fn sizes_of_act(anns_plan: Str, bos_spot: Str, bos_plan: Str) -> List<Size> {
   sizes(run(edit game, 8))
 }
 
-test "a hedgehog can take strides alone, but not those that would make it a bear" {
+test "a hedgehog can take strides alone, but they never make it a bear" {
   (actions, size) = each(
     ("rustle, scurry s", 5),
     ("rustle, scurry s 2", 7),
     ("rustle, scurry s 3", 7),
-    ("snuffle, rustle, scurry s", 6),
-    ("rustle, scurry s, snuffle", 6),
-    ("snuffle, scurry s 3", 6),
-    ("snuffle, n, scurry s 2, s", 6),
+    ("snuffle, rustle, scurry s", 7),
+    ("rustle, scurry s, snuffle", 7),
+    ("snuffle, scurry s 3", 7),
+    ("snuffle, n, scurry s 2, s", 7),
   )
   expect sizes_of_act(actions, "m8", "wait") == [size]
 }
@@ -128,7 +128,7 @@ test "friends who scurry make a bear, unless they sound like one hedgehog" {
     ("wait, rustle, scurry s", "h3", "snuffle", 8),
     ("wait, scurry s 2", "h4", "snuffle", 8),
     ("rustle, scurry s", "h4", "wait 2, snuffle", 8),
-    ("wait, rustle, scurry s", "h4", "snuffle", 6),
+    ("wait, rustle, scurry s", "h4", "snuffle", 7),
   )
   expect sizes_of_act(anns_plan, bos_spot, bos_plan) == [size]
 }
@@ -139,7 +139,7 @@ test "a hedgehog can't pass for its own friend by turning up at the burrow" {
   _ = play(edit game, "ann", "rustle, scurry s 2")
   game.leave("ann")
   game.join("ann")
-  expect sizes(play(edit game, "ann", "snuffle, wait 2")) == [7]  // voice 2, tread 3 and one stride
+  expect sizes(play(edit game, "ann", "snuffle, wait 2")) == [7]  // Its parts add up to 9.
 }
 
 test "noises from two sides of a tent are two small animals" {

@@ -16,9 +16,15 @@ pub table Creature | min_size: Size | title: Str           | plural: Str {
 
 pub type Weight = Int where 0 <= it <= 3  // the greatest heft among some sounds, or 0 if none
 
-pub data Guess { voice: Weight, tread: Weight, strides: Size }
+// `is_like_one` is set if the animal sounds like one hedgehog.
+pub data Guess { voice: Weight, tread: Weight, strides: Size, is_like_one: Bool }
 
-pub fn Guess.size(self) -> Size { @voice + @tread + 2 * @strides }
+pub fn Guess.sum_of_parts(self) -> Size { @voice + @tread + 2 * @strides }
+
+// It takes more than one hedgehog to sound like a bear.
+pub fn Guess.size(self) -> Size {
+  if @is_like_one { min(@sum_of_parts(), Creature.bear.min_size - 1) } else { @sum_of_parts() }
+}
 
 pub fn Guess.creature(self) -> Creature {
   Creature.all.last_where(creature => creature.min_size <= @size()) else panic("a mouse has size 0")
@@ -70,33 +76,31 @@ spec fn has_run(sounds: [Sound], count: Int, sweep: Sweep) -> Bool {
 }
 
 // True if the guess has the deepest voice, the heaviest tread and the longest run of strides among
-// all of these sounds, however many there are. If they could be one hedgehog's, it's the longest
-// run that leaves the size below 8.
+// all of these sounds, however many there are. Its size is their sum, or 7 if that's less and the
+// sounds could be one hedgehog's.
 pub spec fn is_measure_of(opinion: Guess, sounds: [Sound]) -> Bool {
+  sum = opinion.voice + opinion.tread + 2 * opinion.strides
   is_heaviest(opinion.voice, sounds, :voice, :chewing)
     and is_heaviest(opinion.tread, sounds, :step, :rustle)
-    and every count: Int {
-      (count <= opinion.strides)
-        == ((has_run(sounds, count, :clockwise) or has_run(sounds, count, :anticlockwise))
-          and (opinion.voice + opinion.tread + 2 * count < 8 or not could_be_alone(sounds)))
-    }
+    and has_every_stride(opinion, sounds)
+    and opinion.size() == if could_be_alone(sounds) { min(sum, 7) } else { sum }
 }
 
-pub spec fn has_every_stride(opinion: Guess, sounds: [Sound]) -> Bool {
+spec fn has_every_stride(opinion: Guess, sounds: [Sound]) -> Bool {
   every count: Int {
     (count <= opinion.strides)
       == (has_run(sounds, count, :clockwise) or has_run(sounds, count, :anticlockwise))
   }
 }
 
-// It takes a rustle that runs on from a rustle for an animal to lose a stride.
-pub proof fn loses_no_stride(opinion: Guess, sounds: [Sound]) {
+// It takes a rustle that runs on from a rustle for an animal to be held to size 7.
+pub proof fn is_not_held(opinion: Guess, sounds: [Sound]) {
   require is_measure_of(opinion, sounds)
   require every sound in sounds {
     sound.kind is not :rustle or sound.runs_on_from is not some(:rustle)
   }
 
-  claim has_every_stride(opinion, sounds)
+  claim opinion.size() == opinion.voice + opinion.tread + 2 * opinion.strides
 }
 
 // Judges the sounds of one animal, which are in the order that they were heard.
@@ -104,7 +108,6 @@ pub fn judge(sounds: [Sound]) -> Guess {
   claim if could_be_alone(sounds) { result.size() < Creature.bear.min_size }
 
   claim is_measure_of(result, sounds)
-  claim has_every_stride(result, sounds)
 
   var voice: Weight = 0, tread: Weight = 0
   for sound in sounds {
@@ -115,11 +118,7 @@ pub fn judge(sounds: [Sound]) -> Guess {
   }
 
   longest = max(strides(sounds, :clockwise), strides(sounds, :anticlockwise))
-
-  // It takes more than one hedgehog to sound like a bear.
-  most_alone = (Creature.bear.min_size - 1 - voice - tread) / 2
-  is_too_many = longest > most_alone and sounds_like_one(sounds)
-  Guess { voice, tread, strides: if is_too_many { most_alone } else { longest } }
+  Guess { voice, tread, strides: longest, is_like_one: sounds_like_one(sounds) }
 }
 
 fn sounds_like_one(sounds: [Sound]) -> Bool {

@@ -53,7 +53,7 @@ fn size_alone(voice: Weight, tread: Heft, rustles: Size) -> Size {
   judge(sounds).size()
 }
 
-// What sounds like one hedgehog loses just the strides that would make it a bear.
+// What sounds like one hedgehog is the sum of its parts, up to 7.
 test size_alone {
   0, 3, 2 => 5
   0, 3, 3 => 7
@@ -61,9 +61,9 @@ test size_alone {
   0, 1, 4 => 7
   0, 1, 6 => 7
   1, 3, 2 => 6
-  1, 3, 3 => 6
+  1, 3, 3 => 7
   3, 2, 2 => 7
-  3, 3, 2 => 6
+  3, 3, 2 => 7
 }
 
 test "every stride counts once there's a sound that the same hedgehog couldn't have made" {
@@ -73,7 +73,7 @@ test "every stride counts once there's a sound that the same hedgehog couldn't h
 
   from_its_last_square = heard(:voice, 3, 4, 18)
   after_time_to_move = heard(:voice, 3, 5, 27)
-  expect judge(dash(3, 3) + [each(from_its_last_square, after_time_to_move)]).size() == 6
+  expect judge(dash(3, 3) + [each(from_its_last_square, after_time_to_move)]).size() == 7
 }
 
 type Length = Int where 1 <= it <= 8

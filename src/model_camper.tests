@@ -13,6 +13,7 @@ data Judged {
   voice: Int,
   tread: Int,
   strides: Int,
+  is_held: Bool = false,  // to size 7
   deed: Deed = :nothing,
   is_old: Bool = false,
 }
@@ -116,7 +117,7 @@ pub fn Listener.think(edit self, beat: Int) -> List<Notice> {
       strides: max(strides(sounds, 1), strides(sounds, -1)),
     }
 
-    while @has_limit and animal.size() >= 8 and is_like_one(animal.sounds) { animal.strides -= 1 }
+    animal.is_held = @has_limit and animal.size() > 7 and is_like_one(animal.sounds)
     animal.is_old = @has_met(animal)
     animal.deed = @react(beat, animal.size(), animal.bearing(), animal.is_old)
     if animal.news(@person) is some(told) { news.push(told) }
@@ -179,7 +180,9 @@ fn is_like_one(sounds: [Heard]) -> Bool {
   true
 }
 
-fn Judged.size(self) -> Int { @voice + @tread + 2 * @strides }
+fn Judged.size(self) -> Int {
+  if @is_held { 7 } else { @voice + @tread + 2 * @strides }
+}
 
 fn Judged.bearing(self) -> Bearing { @sounds[@sounds.size - 1].bearing }
 
@@ -239,7 +242,8 @@ fn Judged.description(self) -> Text {
 fn Judged.news(self, person: Person) -> Notice? {
   if @deed is :nothing and not @is_old { return none }
   extra = if @strides == 0 { "" } else { " + strides {2 * @strides}" }
-  sum = "size {@size()}: voice {@voice} + tread {@tread}{extra}"
+  var sum = "size {@size()}: voice {@voice} + tread {@tread}{extra}"
+  if @is_held { sum.add(", but it sounds like one hedgehog") }
   remark = if @is_old { "Not that again." } else { creature(@size()).2 }
   response = "\"{remark}\" {person.title} {wording(@deed).0}"
   Notice {
