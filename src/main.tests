@@ -252,6 +252,24 @@ test "a long message comes in pieces, each under its speaker's name" with scenar
   })
 }
 
+test "a break leaves a mark with its letter and a flag whole, and only cuts what can't fit"
+    with scenarios {
+  with_three_players(() => {
+    expect_shown(
+      "ann",
+      "สวัสดีครับทุกคนคืนนี้เราจะไปที่เต็นท์ของปรียากัน",
+      "<ann> สวัสดีครับทุกคนคืน\n<ann> นี้เราจะไปที่เต็นท์ข\n<ann> องปรียากัน\n",
+    )
+    expect_shown("ann", "🇫🇷".repeat(8), "<ann> {"🇫🇷".repeat(7)}\n<ann> 🇫🇷\n")
+    accent = "\u{301}"
+    expect_shown(
+      "ann",
+      "e{accent.repeat(40)}",
+      "<ann> e{accent.repeat(29)}\n<ann> {accent.repeat(11)}\n",
+    )
+  })
+}
+
 // Characters of each size, and blanks other than the plain space.
 table Filler     | typed: Str {
   space          | " "
