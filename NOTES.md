@@ -1,7 +1,7 @@
 # Notes
 
 ## Open questions
-None.
+- Should a space with an accent on it be a place to break? Unicode counts the two as one character, which rule 8 would keep whole, but breaks at spaces were to stay as they were. For now it's a space like any other, and the accent begins the next piece, where it sits on the space after the speaker's name. The same goes for a space after a sign that joins what follows it, such as U+0600.
 
 ## Rules that must always hold
 1. A camper judges only from sounds that reach the tent, after distance and obstacles have weakened them.
@@ -11,7 +11,7 @@ None.
 5. The morning log tells the truth about what each camper heard and how much food disappeared.
 6. It takes more than one hedgehog to sound like a bear.
 7. No player can freeze the night for the others, or speak in another's name.
-8. Every line of chat begins with its real speaker's name, is at most 79 bytes without its line ending, and splits no character. Chat can't crowd out the night's news.
+8. Every line of chat begins with its real speaker's name, is at most 79 bytes without its line ending, and splits no character that would fit in a piece. Chat can't crowd out the night's news.
 9. A name has one holder at a time.
 10. No old trick ever scares a camper. What a camper learns comes only from sounds that reached that tent, never from who made them.
 11. Every point is for a snack or a scare of this stay that the name really had a part in, and each is counted just once.
@@ -71,7 +71,7 @@ The score
 
 Chat
 - A message is shown in pieces of at most 60 bytes, each on its own line that begins with the speaker's `<name> `.
-- Each piece is the longest that fits and is followed by a space or by the end of the message. If there's no such piece, it's as many whole characters as fit.
+- Each piece is the longest that fits and is followed by a space or by the end of the message. If there's no such piece, it's as many whole characters as fit. So one that's over 60 bytes begins a new piece.
 - Only the plain space counts as a space. Spaces at a break are dropped, and those inside a piece stay.
 - The pieces of one message come together and in order, and count as one line against the speaker's pace. A player who is far behind misses all of them or none.
 

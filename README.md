@@ -77,6 +77,8 @@ Everyone gets the table at dawn. After the fourth night, whoever is first is the
 ### Chat
 `say` talks to everyone. A long message comes in pieces of at most 60 bytes, each under its speaker's name, so that it can't wrap and pass for someone else's. This protects terminals of 80 columns or more.
 
+A piece ends at a space if it can, and otherwise after the last whole character that fits. A character is what a reader sees as one, such as a letter with its marks, or a flag, which Unicode calls a grapheme cluster. Only a character that's itself over 60 bytes is cut, after as many whole code points as fit.
+
 ## What's proved, and what's tested
 The numbers are those of the rules in NOTES.md. Each proof is about calls that finish, and none rules out a crash.
 
@@ -90,7 +92,7 @@ The numbers are those of the rules in NOTES.md. Each proof is about calls that f
 | 5. The morning log | The report that the log is written from has every sound that reached each camper, once, and no other. It lists the hedgehogs who really made each animal, and each camper's own lost snacks. The log picks out all of a camper's animals, in order of time, and its line for a camper's losses has that camper's count. | The rest of the text: times, directions, descriptions, reactions, counts of creatures, shares, totals, the choice of the three largest, and putting the lines together. |
 | 6. No lone bear | An animal of size 8 or more was made by at least two hedgehogs, on any pitch and any night, with or without scurries. | That it takes size 8 to be called a bear. That friends can make a bear with a scurry, which works for some acts and not for all. |
 | 7. Other players | A connection only chats or gives orders in a name that it was granted. A name is 1 to 16 letters, and a message has no ASCII control character, such as a line ending. | That Unicode's other controls are refused, and that no player can hold up the night or crowd its news out of another's outbox. |
-| 8. Chat | Each line that a message is laid out in begins with the speaker's `<name> `, and is at most 79 bytes. Cutting a message into pieces loses nothing but spaces. No piece splits a character's bytes, which is checked on every call. A break can still part a letter from its accent, or cut a flag emoji in two. | Where the breaks fall, that every piece gets a line, and that players are sent just those lines, together and in order. |
+| 8. Chat | Each line that a message is laid out in begins with the speaker's `<name> `, and is at most 79 bytes. Cutting a message into pieces loses nothing but spaces. No piece splits a code point's bytes, which is checked on every call. | Where the breaks fall, and so that a character which would fit in a piece stays whole. That every piece gets a line, and that players are sent just those lines, together and in order. |
 | 9. Names | A name is granted just when it isn't held, and is then held until it's freed. A connection only signs in under a name that it was granted, frees no other, and neither chats nor gives orders once it has freed it. | That a name is freed once, however its connection ends, and the words of the welcome and the refusal. |
 | 10. Old tricks | An animal is an old trick just when it's large enough to hide from, its camper hasn't fled, and one remembered scare was at least as large and within 45 degrees. It's never a scare: a listening camper searches, and any other is left as they were. A camper remembers just tonight's scares, in order, and each comes from sounds that reached that tent. | That what's remembered is the size and the last sound's bearing, and that the oldest animal is judged first. Who is told, and the words of the news, the log, `look` and the hint. |
 | | A camper flees just when a scare is as large as their "flees at" size, which then becomes the scare's size plus one. That lasts from night to night, and starts afresh after every fourth. | |

@@ -1,5 +1,6 @@
 // Lays out a message so that a terminal of 80 columns never wraps it. The part that wrapped could
 // pass for another player's line, or for the camp's news.
+import unicode
 import ./command
 
 const max_piece_size = 60
@@ -25,7 +26,7 @@ fn pieces(message: Str) -> List<Str> {
     invariant found.flat_map(piece => without_spaces(piece)) + without_spaces(rest)
       == without_spaces(message)
 
-    end = next_break(rest)
+    end = next_break(message, rest)
     found.push(rest[..end].trim_end_chars(" "))
     rest = rest[end..].trim_start_chars(" ")
   }
@@ -35,8 +36,14 @@ fn pieces(message: Str) -> List<Str> {
 
 spec fn without_spaces(text: [u8]) -> [u8] { text.filter(byte => byte != ' ') }
 
-// The last space that's in reach, or else the end of the last whole character that fits.
-fn next_break(text: Str) -> Size {
-  if text.size <= max_piece_size { return text.size }
-  text.bytes[..max_piece_size + 1].find_last(' ') else text.first_bytes(max_piece_size).size
+// Where the first piece of `rest`, which is the end of `message`, stops. That's the last space in
+// reach, or else the end of the last whole character that fits, or else that of a code point.
+fn next_break(message: Str, rest: Str) -> Size {
+  if rest.size <= max_piece_size { return rest.size }
+  if rest.bytes[..max_piece_size + 1].find_last(' ') is some(space) { return space }
+
+  // `rest` may begin inside a character, so it takes the whole message to tell where they end.
+  start = message.size - rest.size
+  end = unicode.grapheme_start(message, start + max_piece_size)
+  if end > start { end - start } else { rest.first_bytes(max_piece_size).size }
 }

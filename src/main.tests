@@ -270,7 +270,7 @@ test "a break leaves a mark with its letter and a flag whole, and only cuts what
   })
 }
 
-// Characters of each size, and blanks other than the plain space.
+// Code points of each size, some that join their neighbors, and blanks other than the plain space.
 table Filler     | typed: Str {
   space          | " "
   letter         | "a"
@@ -279,6 +279,9 @@ table Filler     | typed: Str {
   no_break_space | "\u{a0}"
   wide_space     | "\u{3000}"
   hedgehog       | "🦔"
+  mark           | "\u{301}"
+  joined         | "\u{200d}🦔"
+  half_a_flag    | "🇫"
   forgery        | "<bo> "
 }
 
