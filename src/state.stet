@@ -9,9 +9,9 @@ import ./narrate
 
 // A player who falls further behind than this misses lines. Chatter, which is whatever another
 // player brings about between two beats, goes first, so that other players can't drown out the
-// game. Its room holds the longest message from everyone at once.
-const room_for_chatter = 128 << 10
-const room_for_news = 160 << 10
+// game. Its room holds the longest message from everyone at once, at 770 bytes in 19 pieces.
+const room_for_chatter = 152 << 10
+const room_for_news = 184 << 10
 
 const output_added = tasks.Notify.new()
 

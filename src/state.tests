@@ -34,7 +34,7 @@ test "a player who never reads misses news, is told so, and holds up nobody" {
   run(7)
   expect shared_state.read(Shared, world => world.game.beat) == 7
   backlog = read_news("deaf")
-  expect 127 << 10 < backlog.size < 129 << 10
+  expect 151 << 10 < backlog.size < 153 << 10
   expect backlog.ends_with("cue.\n(You missed some of the commotion.)\n")
   give("ann", :cue)
   expect read_news("deaf") == "* ann gives the cue to ann.\n"
@@ -44,7 +44,7 @@ test "the answers to a player's own orders have more room than chatter, but not 
   join("deaf")
   for _ in 0..5000 { give("deaf", :ready([:wait])) }
   backlog = read_news("deaf")
-  expect 159 << 10 < backlog.size < 161 << 10
+  expect 183 << 10 < backlog.size < 185 << 10
   expect backlog.ends_with("cue.\n(You missed some of the commotion.)\n")
 }
 
@@ -53,11 +53,12 @@ test "everyone can say the longest message at once, and none is missed" {
   for name in names { join(name) }
   _ = read_news(names[0])
 
-  // Short and long words by turns make the most pieces.
-  message = "a {"b".repeat(59)} ".repeat(7).first_bytes(396)
+  // Short and long words by turns make many pieces, and characters of 60 bytes make the most.
+  (repeated, pieces) = each(("a {"b".repeat(59)} ", 13), ("a bé{"\u{301}".repeat(29)}", 19))
+  message = repeated.repeat(7).first_bytes(396)
   for name in names { say(name, message) }
   expect read_news(names[0]).lines().map(line => copy line[1..17])
-    == names.flat_map(name => List<Text>.filled(13, name))
+    == names.flat_map(name => List<Text>.filled(pieces, name))
 }
 
 test "a player who is far behind misses whole messages, and never a part of one" {
@@ -100,7 +101,7 @@ test "whatever another player does, one who is behind gets all of the night's ow
   for name in ["ann", "slow", "pest"] { join(name) }
   give("slow", :sleep)
   give("ann", :add_to_plan(plan.parse("go h4, snuffle, rustle")))
-  for _ in 0..300 { play_antic("pest", :chat) }
+  for _ in 0..350 { play_antic("pest", :chat) }
   for _ in 0..1000 {
     for antic in antics { play_antic("pest", antic) }
   }

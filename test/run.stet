@@ -38,7 +38,7 @@ fn play(client: net.Conn, number: Int) -> Text {
     "go {campers[number % 4]}, eat"
   }
 
-  message = "zzz {"z".repeat(57)} ".repeat(7).first_bytes(396)
+  message = "z zź{"\u{301}".repeat(29)}".repeat(7).first_bytes(396)
   client.add("stop\n{plan}\nlook\nwho\nscore\nsay {message}\n".bytes)
   night = read_until(client, "* Night 2 falls.")
   copy night.cut_text("* Night 2 falls.").0
@@ -71,7 +71,9 @@ fn main() {
   standings = logs[0].cut_text("Scores, night 1 of 4:\n").1 else panic("no scores")
   if standings.lines().size != 10 { panic("the table doesn't have ten rows: {standings}") }
 
-  if nights.any(night => night.count("> zzz") != 13 * crowd_size) { panic("a piece was lost") }
+  if nights.any(night => night.count("> z") + night.count("> ź") != 19 * crowd_size) {
+    panic("a piece was lost")
+  }
 
   clients[0].add("log priya\nquit\n".bytes)
   if not read_until(clients[0], "Good night").contains("Took it for") { panic("the log is empty") }
