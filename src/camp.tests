@@ -133,6 +133,20 @@ test "friends who scurry make a bear, unless they sound like one hedgehog" {
   expect sizes_of_act(anns_plan, bos_spot, bos_plan) == [size]
 }
 
+test "the README's act is size 10 after two or more quiet beats, and footsteps cut it short before" {
+  var game = camp_with(["ann", "bo"])
+  give(edit game, "bo", "go h4")
+  _ = play(edit game, "ann", "go k5, wear, go h3")
+  quiet_beats = each(1..=12)
+  _ = run(edit game, quiet_beats)
+  _ = game.obey("ann", :ready(plan.parse("snuffle, rustle, s, scurry s")))
+  _ = game.obey("bo", :ready(plan.parse("wait 2, rustle")))
+  _ = game.obey("ann", :cue)
+  events = run(edit game, 6)
+  expect sizes(events).first() == if quiet_beats >= 2 { 10 } else { 8 }
+  expect guesses(events, :priya).first()?.1 == :flee
+}
+
 test "a hedgehog can't pass for its own friend by turning up at the burrow" {
   var game = camp_with(["ann"])
   place(edit game, "ann", "go k5, wear, go burrow, drop, go h4")

@@ -132,3 +132,9 @@ test "help teaches old tricks, bolder campers and the score" {
 test "help teaches scurrying, and how far it gets a hedgehog alone" {
   expect help.contains(each("\n  scurry DIRECTION ", "never more than size 7"))
 }
+
+test "help warns that footsteps can spoil an act, and says how long to keep quiet" {
+  expect help.contains(
+    each("count toward an animal's eight beats", "keep quiet for two beats before a cue")
+  )
+}
