@@ -24,7 +24,7 @@ and the other
     go h5
     ready wait 2, rustle
 
-Once you're both in place, either of you types `cue`:
+Once you're both in place and have kept quiet for two beats, either of you types `cue`:
 
     * Priya hears a great crashing, a deep growl and 1 long stride to the east. [size 8: voice 3 + tread 3 + strides 2]
       "Surely that was a bear." Priya bolts for the car!
@@ -49,6 +49,8 @@ So you can run past a friend and add the next stride. With you in a bucket at h3
 
     ready snuffle, rustle, s, scurry s
     ready wait 2, rustle
+
+A camper listens to one animal for eight beats at most. Footsteps count toward an animal's eight beats, so keep quiet for two beats before a cue. If it comes just one beat after you arrive, this act loses its last stride and is size 8.
 
 You can take a stride alone too, with `rustle, scurry s`. But an act that sounds like just one hedgehog is never more than size 7, even if friends made it. It keeps all its strides, and if its parts add up to more than 7, the news says so:
 

@@ -31,6 +31,7 @@ pub const help = """
     Its size is the deepest voice (up to 3), plus the heaviest tread (up to 3), plus 2 for each stride.
     A stride is a rustle one beat after another, a little further round the tent, so bring friends.
     A scurry can be part of a stride, but what sounds like just one hedgehog is never more than size 7.
+    Footsteps count toward an animal's eight beats, so keep quiet for two beats before a cue.
     Distance, trees, bushes and walls make everything seem smaller.
   How campers learn:
     A scare makes a camper hide or flee, and is remembered until dawn. Look shows what each is wise to.
