@@ -77,9 +77,7 @@ pub type Camp {
   claim @night >= 1 and @earlier.size == (@night - 1) % 4
   claim every index, past in @earlier { past.number == @night - @earlier.size + index }
   // Nobody is imagining a sound from the future.
-  claim every listener in @campers {
-    every animal in listener.mind.animals { animal.last().beat <= @beat }
-  }
+  claim every listener in @campers { listener.mind.is_up_to(@beat) }
   // A hedgehog that moves between two noises is heard to.
   claim truth.nobody_passes_for_two(@facts)
   claim every name, last in @last_noises {
@@ -296,11 +294,10 @@ fn Camp.end_night(edit self, edit events: List<Event>) {
   // A last silence lets the campers make up their minds about whatever they were still hearing.
   @beat += mind.max_gap
   for index in 0..@campers.size {
-    invariant every listener in @campers {
-      every animal in listener.mind.animals { animal.last().beat <= old @beat }
+    invariant every listener in @campers { listener.mind.is_up_to(old @beat) }
+    invariant every done in 0..index {
+      @campers[done].mind.animals.is_empty() and @campers[done].mind.fresh.is_empty()
     }
-
-    invariant every done in 0..index { @campers[done].mind.animals.is_empty() }
 
     @let_camper_think(index, edit events)
   }
@@ -375,6 +372,7 @@ fn Camp.play_beat(edit self, edit events: List<Event>) {
 
 fn Camp.let_camper_think(edit self, index: Size, edit events: List<Event>) {
   claim every animal in @campers[index].mind.animals { @beat - animal.last().beat < mind.max_gap }
+  claim @campers[index].mind.fresh.is_empty()
 
   person = @campers[index].person
   if @campers[index].settle(@beat) is some(ended) { events.push(:settled(person, ended)) }

@@ -176,6 +176,9 @@ pub fn Camper.think(edit self, beat: Size) -> List<Verdict> {
   // No animal is kept waiting once it has fallen silent.
   claim every animal in @mind.animals { beat - animal.last().beat < mind.max_gap }
   claim @mind.fresh.is_empty()
+  claim every latest: Int {
+    if (old @mind).is_up_to(latest) { @mind.is_up_to(latest) }
+  }
 
   // A camper ends up scared only by an animal that seemed large enough and was no old trick, and
   // always by such a one.

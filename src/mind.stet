@@ -45,7 +45,7 @@ spec fn times_used(animals: [Animal], id: Int) -> Int {
 }
 
 // The same, but it only counts a sound that's unchanged in every way.
-pub spec fn times_heard(animals: [Animal], sound: Sound) -> Int {
+spec fn times_heard(animals: [Animal], sound: Sound) -> Int {
   animals.sum(animal => animal.sounds.count(other => other == sound))
 }
 
@@ -69,6 +69,12 @@ pub spec fn Mind.times_held(self, sound: Sound) -> Int {
   times_heard(@animals, sound) + @fresh.count(other => other == sound)
 }
 
+// True if the listener has no sound from after this beat to come back to.
+pub spec fn Mind.is_up_to(self, beat: Int) -> Bool {
+  (every animal in @animals { animal.last().beat <= beat })
+    and every sound in @fresh { sound.beat <= beat }
+}
+
 // Keeps a sound until the end of its beat.
 pub fn Mind.notice(edit self, sound: Sound) {
   // No sound is noticed twice.
@@ -83,8 +89,8 @@ pub fn Mind.notice(edit self, sound: Sound) {
   @next_id = sound.id + 1
 }
 
-// Call this at the end of each beat. It takes in the beat's sounds, from the lowest bearing up, and
-// hands over the animals that can grow no more.
+// Call this at the end of each beat. It takes in the beat's sounds, and hands over the animals that
+// can grow no more.
 pub fn Mind.conclude(edit self, beat: Size) -> List<Animal> {
   // A sound that's handed over is gone from the mind, and can't come back.
   claim every id: Int {
@@ -96,14 +102,50 @@ pub fn Mind.conclude(edit self, beat: Size) -> List<Animal> {
     times_heard(result, sound) + times_heard(@animals, sound) == (old self).times_held(sound)
   }
 
+  claim every animal in @animals { beat - animal.last().beat < max_gap }
   claim @fresh.is_empty() and @next_id == old @next_id
+  claim every latest: Int {
+    if (old self).is_up_to(latest) { @is_up_to(latest) }
+  }
 
-  for sound in @fresh.sorted_by(sound => sound.bearing) { merge(edit @animals, sound) }
+  take_in(edit @animals, @fresh)
   @fresh.clear()
 
   complete = @animals.filter(animal => animal.is_complete(beat))
   @animals.retain(animal => not animal.is_complete(beat))
   complete
+}
+
+// Merges the sounds of one beat, from the lowest bearing up.
+fn take_in(edit animals: List<Animal>, sounds: [Sound]) {
+  // Each sound is used once, as it came, and no other is added, changed or lost.
+  claim every id: Int {
+    times_used(animals, id) == times_used(old animals, id) + sounds.count(sound => sound.id == id)
+  }
+
+  claim every heard: Sound {
+    times_heard(animals, heard)
+      == times_heard(old animals, heard) + sounds.count(sound => sound == heard)
+  }
+
+  claim every animal in animals { (old animals).has(animal) or sounds.has(animal.last()) }
+
+  in_order = sounds.sorted_by(sound => sound.bearing)
+  for done, sound in in_order {
+    invariant every id: Int {
+      times_used(animals, id)
+        == times_used(old animals, id) + in_order[..done].count(other => other.id == id)
+    }
+
+    invariant every heard: Sound {
+      times_heard(animals, heard)
+        == times_heard(old animals, heard) + in_order[..done].count(other => other == heard)
+    }
+
+    invariant every animal in animals { (old animals).has(animal) or sounds.has(animal.last()) }
+
+    merge(edit animals, sound)
+  }
 }
 
 // Adds a sound to the oldest animal that it agrees with, or else imagines a new one.
@@ -118,6 +160,8 @@ fn merge(edit animals: List<Animal>, sound: Sound) {
     times_heard(animals, other)
       == times_heard(old animals, other) + if other == sound { 1 } else { 0 }
   }
+
+  claim every animal in animals { (old animals).has(animal) or animal.last() == sound }
 
   match animals.find_where(animal => animal.fits(sound)) {
     some(index) => animals[index].sounds.push(sound)
