@@ -102,6 +102,8 @@ The numbers are those of the rules in NOTES.md. Each proof is about calls that f
 | 12. The first scare | Until a camper has had a scare tonight, any animal that's large enough to hide from is one. | |
 | 13. Scurrying | A scurry ends just where a step would, which is one square away, on grass, leaves or a bush. It makes one noise there, the same as a rustle on that square. If a step would be blocked, it makes no move and no noise. | That it goes in the direction that was typed, that an open square never blocks it, what the player is told, and that a blocked scurry ends the plan. |
 | 14. Nights with no scurry | Until somebody scurries that night, no animal is held to size 7 for sounding like one hedgehog. | That the rest of such a night is as it would be without the action. |
+| 15. Joining, and unheard noises | A noise that doesn't reach the tent leaves the camper as they were. A sound runs on only from a noise that its hedgehog made a beat before, and that reached the same tent. | That a camper's guesses are the same without the unheard noises. |
+| | An animal's sounds of one beat are in order of bearing, so its last sound has the highest bearing of its last beat. | That the bearings also settle which animal a sound joins and which new animal is older, and so that every order of joining gives the same guesses. |
 
 Walking, buckets, flashlights, cues, the passing of nights and the limits on connections are only tested too. The tests play whole nights at random, with 1 to 12 hedgehogs and on every pitch, beside a plain model that works out the noises for itself. Half have scurries, and some go on into a second stay. The news of each guess, the whole log and the scores have to match the model's word for word. There are also tests of players acting at once, and of 200 players on real sockets.
 
@@ -112,4 +114,5 @@ Walking, buckets, flashlights, cues, the passing of nights and the limits on con
 - `narrate`, `view`, `morning`, `chat` and `words` write what players read, and `command` parses what they type.
 - `truth` has the terms in which `camp`'s claims compare the log and the scores with what really happened.
 - `model_camper.tests` and `model_camp.tests` are the plain model, and `nights.tests` plays it beside the real camp. `model_chat.tests` is a plain way to cut up a message.
+- `hearing.tests` plays random acts twice, in another order of joining or without their unheard noises, and compares the campers.
 - `main`, `talk` and `state` are the server.

@@ -96,9 +96,15 @@ pub type Camp {
   // The next noise is new to every camper.
   claim every listener in @campers { listener.mind.next_id <= @next_noise }
 
+// True if no camper has taken in any of this beat's sounds yet.
+spec fn Camp.is_mid_beat(self) -> Bool {
+  every listener in @campers { mind.is_before(listener.mind.animals, @beat) }
+}
+
 // True if the hedgehog has yet to take this beat's action.
 spec fn Camp.has_turn(self, name: Str) -> Bool {
-  truth.has_been_quiet(@facts, name, @beat)
+  @is_mid_beat()
+    and truth.has_been_quiet(@facts, name, @beat)
     and if @hedgehogs.get(name) is some(hedgehog) {
       truth.has_stayed(@facts, name, hedgehog.spot, @beat - 1)
     }
@@ -579,7 +585,7 @@ fn Camp.drop_bucket(edit self, name: Str) -> Bool {
 }
 
 fn Camp.perform(edit self, name: Str, source: Source, edit events: List<Event>) {
-  proved require truth.has_been_quiet(@facts, name, @beat)
+  proved require truth.has_been_quiet(@facts, name, @beat) and @is_mid_beat()
   proved require if source.kind is :rustle {
     (@has_scurry or @has_turn(name)) and source == sound.rustle_on(@hedgehog(name).spot.terrain())
   }
@@ -591,7 +597,7 @@ fn Camp.perform(edit self, name: Str, source: Source, edit events: List<Event>) 
 }
 
 fn Camp.make_noise(edit self, name: Str, source: Source) {
-  proved require truth.has_been_quiet(@facts, name, @beat)
+  proved require truth.has_been_quiet(@facts, name, @beat) and @is_mid_beat()
   proved require if source.kind is :rustle {
     (@has_scurry or @has_turn(name)) and source == sound.rustle_on(@hedgehog(name).spot.terrain())
   }
@@ -605,6 +611,14 @@ fn Camp.make_noise(edit self, name: Str, source: Source) {
     and (fact.maker, fact.noise.source, fact.noise.beat, fact.noise.spot)
       == (name, source, @beat, hedgehog.spot)
     and fact.moods == @campers.map(listener => listener.mood)
+
+  // Its lead-in is a noise that this hedgehog really made, a beat ago.
+  claim if @facts.last() is some(fact) and fact.noise.lead_in is some(lead_in) {
+    any earlier in old @facts {
+      (earlier.maker, earlier.noise.source, earlier.noise.beat, earlier.noise.spot)
+        == (name, lead_in.source, @beat - 1, lead_in.spot)
+    }
+  }
 
   spot = @hedgehog(name).spot
   noise = Noise { id: @next_noise, beat: @beat, source, spot, lead_in: @lead_in(name, spot) }

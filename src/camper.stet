@@ -128,6 +128,10 @@ pub fn Camper.listen(edit self, noise: Noise) {
   proved require noise.id >= @mind.next_id
   claim @mind.next_id <= noise.id + 1
 
+  // All of a beat's noises are played before any of them is taken in.
+  proved require mind.is_before(@mind.animals, noise.beat)
+  claim @mind.animals == (old @mind).animals
+
   // A noise that doesn't reach the tent leaves no trace.
   claim if sound.loudness(noise.source, noise.spot, @pitch.tent) == 0 { identical(self, old self) }
 

@@ -12,6 +12,10 @@ spec fn agree(a: Sound, b: Sound) -> Bool {
   (apart <= 45 or 360 - apart <= 45) and (a.beat - b.beat).abs() < 8
 }
 
+spec fn is_in_order(earlier: Sound, later: Sound) -> Bool {
+  if earlier.beat == later.beat { earlier.bearing <= later.bearing }
+}
+
 // Sounds that a listener takes to come from one creature, in the order that they were heard.
 pub type Animal { pub readonly sounds: List<Sound> }
   claim @sounds.size > 0
@@ -20,6 +24,8 @@ pub type Animal { pub readonly sounds: List<Sound> }
     every b in @sounds { agree(a, b) }
   }
   claim every i in 1..@sounds.size { 0 <= @sounds[i].beat - @sounds[i - 1].beat <= 2 }
+  // Those of one beat are in order of bearing, whoever made them first.
+  claim every i in 1..@sounds.size { is_in_order(@sounds[i - 1], @sounds[i]) }
 
 pub fn Animal.first(self) -> Sound { @sounds[0] }
 
@@ -61,6 +67,12 @@ pub type Mind {
     times_used(@animals, id) + @fresh.count(sound => sound.id == id)
       <= if id < @next_id { 1 } else { 0 }
   }
+  claim every sound in @fresh { is_before(@animals, sound.beat) }
+
+// True if these animals have no sound from this beat, or from a later one.
+pub spec fn is_before(animals: [Animal], beat: Int) -> Bool {
+  every animal in animals { animal.last().beat < beat }
+}
 
 pub fn Mind.new() -> Mind { Mind {} }
 
@@ -80,6 +92,9 @@ pub fn Mind.notice(edit self, sound: Sound) {
   // No sound is noticed twice.
   require sound.id >= @next_id
   proved require sound.id >= @next_id
+
+  // No sound comes after others of its beat have been taken in.
+  proved require is_before(@animals, sound.beat)
 
   // It goes in as it came, and no other is added, changed or lost.
   claim @fresh == old @fresh + [sound] and @animals == old @animals
@@ -118,6 +133,8 @@ pub fn Mind.conclude(edit self, beat: Size) -> List<Animal> {
 
 // Merges the sounds of one beat, from the lowest bearing up.
 fn take_in(edit animals: List<Animal>, sounds: [Sound]) {
+  proved require every sound in sounds { is_before(animals, sound.beat) }
+
   // Each sound is used once, as it came, and no other is added, changed or lost.
   claim every id: Int {
     times_used(animals, id) == times_used(old animals, id) + sounds.count(sound => sound.id == id)
@@ -142,7 +159,9 @@ fn take_in(edit animals: List<Animal>, sounds: [Sound]) {
         == times_heard(old animals, heard) + in_order[..done].count(other => other == heard)
     }
 
-    invariant every animal in animals { (old animals).has(animal) or sounds.has(animal.last()) }
+    invariant every animal in animals {
+      (old animals).has(animal) or in_order[..done].has(animal.last())
+    }
 
     merge(edit animals, sound)
   }
@@ -150,6 +169,8 @@ fn take_in(edit animals: List<Animal>, sounds: [Sound]) {
 
 // Adds a sound to the oldest animal that it agrees with, or else imagines a new one.
 fn merge(edit animals: List<Animal>, sound: Sound) {
+  proved require every animal in animals { is_in_order(animal.last(), sound) }
+
   // This sound is used once, and no other is added or lost.
   claim every id: Int {
     times_used(animals, id) == times_used(old animals, id) + if id == sound.id { 1 } else { 0 }
