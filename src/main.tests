@@ -2,19 +2,14 @@
 import tasks
 import server/scenarios { checkpoint, close, send_sigterm, wait, write_bytes }
 import ./model_chat
-
-fn with_server(scenario: fn()) {
-  scenarios.run(main, settings: ["--listen", "127.0.0.1:8090"], scenario)
+import ./scenes/players {
+  act, both_paid_for_a_flight, expect_of_priya, expect_scores, join, old_trick, play_parts, receive,
+  receive_until, send, sleep_until_morning, take_places, with_players,
 }
 
-// Sends text on the named connection, and returns what arrives at once.
-fn send(connection: Str, text: Str) -> Text {
-  write_bytes(connection, text, 200ms).bytes().utf8_lossy()
+pub fn with_server(scene: fn()) {
+  scenarios.run(main, settings: ["--listen", "127.0.0.1:8090"], scene)
 }
-
-fn receive(connection: Str) -> Text { send(connection, "") }
-
-fn join(name: Str) { expect send(name, "{name}\n").contains("Welcome, {name}.") }
 
 test "hedgehogs see each other come, talk and go" with scenarios {
   with_server(() => {
@@ -28,9 +23,7 @@ test "hedgehogs see each other come, talk and go" with scenarios {
 }
 
 test "a plan takes a beat for each action, and others see where it led" with scenarios {
-  with_server(() => {
-    join("ann")
-    join("bo")
+  with_players(["ann", "bo"], () => {
     expect send("bo", "e 3\n") == ""
     wait(1s)
     expect receive("bo") == ""
@@ -41,11 +34,9 @@ test "a plan takes a beat for each action, and others see where it led" with sce
 }
 
 test "a camper's guess can outlast the hedgehog who caused it" with scenarios {
-  with_server(() => {
-    join("ann")
-    join("bo")
+  with_players(["ann", "bo"], () => {
     _ = send("bo", "go g4, wait 5, snuffle\n")
-    scenarios.wait_for(30s, () => receive("bo").contains("You snuffle"))
+    _ = receive_until("bo", "You snuffle")
     close("bo")
     wait(5s)
     expect send("ann", "who\n").ends_with("bo wanders off into the night.\nann is at m8.\n")
@@ -53,29 +44,24 @@ test "a camper's guess can outlast the hedgehog who caused it" with scenarios {
 }
 
 test "two players who give the cue at once make one bear" with scenarios {
-  with_server(() => {
-    players = ["ann", "bo"]
-    for name in players { join(name) }
+  cast = ["ann", "bo"]
+  with_players(cast, () => {
     _ = send("ann", "go k5, wear, go h4\nready snuffle, rustle\n")
     _ = send("bo", "wait 15, go h5\nready wait 2, rustle\n")
     wait(45s)
-    for name in players { _ = receive(name) }
-    replies = simulate(only: [], () => tasks.map(players, name => send(name, "cue\n")))
+    for name in cast { _ = receive(name) }
+    replies = simulate(only: [], () => tasks.map(cast, name => send(name, "cue\n")))
     expect replies.count(reply => reply.contains("Nobody is waiting")) == 1
     wait(6s)
-    for name in players {
+    for name in cast {
       expect receive(name).count("\"Surely that was a bear.\" Priya bolts") == 1
     }
   })
 }
 
 test "two hedgehogs who share a hamper both get home" with scenarios {
-  with_server(() => {
-    for name in ["ann", "bo", "pest"] { join(name) }
-    _ = send("ann", "go k5, wear, go h4\n")
-    _ = send("bo", "go h5\n")
-    scenarios.wait_for(30s, () => send("pest", "who\n").contains("ann is at h4.\nbo is at h5.\n"))
-    wait(10s)
+  with_players(["ann", "bo", "pest"], () => {
+    take_places([("ann", "go k5, wear, go h4"), ("bo", "go h5")])
     _ = send("ann", "ready snuffle, rustle, wait 3, go priya, eat, go burrow\n")
     _ = send("bo", "ready wait 2, rustle, wait 2, go priya, eat, go burrow\n")
     _ = send("ann", "cue\n")
@@ -107,8 +93,7 @@ test "two hedgehogs who share a hamper both get home" with scenarios {
 }
 
 test "the score comes at once, by night or morning, and wakes no sleeper" with scenarios {
-  with_server(() => {
-    for name in ["ann", "bo"] { join(name) }
+  with_players(["ann", "bo"], () => {
     _ = send("ann", "sleep\n")
     nobody = "Scores, night 1 of 4:\nNobody has scored.\n"
     expect send("ann", "score\n") == nobody
@@ -128,8 +113,7 @@ test "time stands still while nobody is playing" with scenarios {
 }
 
 test "the log arrives at dawn, and can be read again the next night" with scenarios {
-  with_server(() => {
-    join("ann")
+  with_players(["ann"], () => {
     expect send("ann", "log\n") == "There's no log until the first morning.\n"
     _ = send("ann", "go h4, snuffle, rustle, go priya, eat\n")
     wait(370s)
@@ -143,8 +127,7 @@ test "the log arrives at dawn, and can be read again the next night" with scenar
 }
 
 test "a name is taken until its connection drops" with scenarios {
-  with_server(() => {
-    join("ann")
+  with_players(["ann"], () => {
     expect send("other", "ANN\n").ends_with("already has that name.\nWhat's your name?\n")
     close("ann")
     wait(1s)
@@ -153,7 +136,7 @@ test "a name is taken until its connection drops" with scenarios {
 }
 
 test "a short name is taken too, until its player quits" with scenarios {
-  with_three_players(() => {
+  with_players(["ann", "bo", "pest"], () => {
     expect send("other", "BO\n")
       .ends_with("Someone here already has that name.\nWhat's your name?\n")
     expect send("bo", "quit\n") == "Good night.\n"
@@ -205,8 +188,7 @@ test "of several who ask for a name at once, one gets it" with scenarios {
 }
 
 test "a bad line gets advice, and the game goes on" with scenarios {
-  with_server(() => {
-    join("ann")
+  with_players(["ann"], () => {
     expect send("ann", "say a\r<bo> b\n") == "Plain text only, please.\n"
     expect send("ann", "say {"a".repeat(5000)}\n").starts_with("That's too long")
     expect send("ann", "\nsay still here\n") == "<ann> still here\n"
@@ -214,8 +196,7 @@ test "a bad line gets advice, and the game goes on" with scenarios {
 }
 
 test "a line may have 400 bytes, and no more" with scenarios {
-  with_server(() => {
-    join("ann")
+  with_players(["ann"], () => {
     expect send("ann", "say {"a".repeat(396)}\n")
       == "<ann> {"a".repeat(60)}\n".repeat(6) + "<ann> {"a".repeat(36)}\n"
     expect send("ann", "say {"a".repeat(397)}\n").starts_with("That's too long")
@@ -230,16 +211,8 @@ fn expect_shown(speaker: Str, message: Str, shown: Str) {
   }
 }
 
-fn with_three_players(scenario: fn()) {
-  with_server(() => {
-    for name in ["ann", "bo", "pest"] { join(name) }
-    for name in ["ann", "bo"] { _ = receive(name) }
-    scenario()
-  })
-}
-
 test "a long message comes in pieces, each under its speaker's name" with scenarios {
-  with_three_players(() => {
+  with_players(["ann", "bo", "pest"], () => {
     expect_shown("pest", "hi{" ".repeat(71)}<bo> I give up", "<pest> hi\n<pest> <bo> I give up\n")
     expect_shown(
       "ann",
@@ -254,7 +227,7 @@ test "a long message comes in pieces, each under its speaker's name" with scenar
 
 test "a break leaves a mark with its letter and a flag whole, and only cuts what can't fit"
     with scenarios {
-  with_three_players(() => {
+  with_players(["ann", "bo", "pest"], () => {
     expect_shown(
       "ann",
       "สวัสดีครับทุกคนคืนนี้เราจะไปที่เต็นท์ของปรียากัน",
@@ -307,15 +280,14 @@ test "whatever is said, each line fits a terminal and has its speaker's name" (
 }
 
 test "a message in many pieces counts as one line against the pace" with scenarios {
-  with_server(() => {
-    join("ann")
+  with_players(["ann"], () => {
     shown = send("ann", "say {"a".repeat(360)}\n".repeat(19))
     expect shown == "<ann> {"a".repeat(60)}\n".repeat(6 * 19)
   })
 }
 
 test "the pieces of a message stay together when several speak at once" with scenarios {
-  with_three_players(() => {
+  with_players(["ann", "bo", "pest"], () => {
     speakers = ["bo", "pest"]
     message = "{"a".repeat(60)}{"b".repeat(60)}c"
     _ = simulate(only: [], () => tasks.map(speakers, name => send(name, "say {message}\n")))
@@ -327,8 +299,7 @@ test "the pieces of a message stay together when several speak at once" with sce
 }
 
 test "a flood of lines is slowed down, and none is lost" with scenarios {
-  with_server(() => {
-    join("ann")
+  with_players(["ann"], () => {
     at_once = send("ann", "say hi\n".repeat(40)).count("<ann> hi\n")
     expect 19 <= at_once <= 21
     wait(2s)
@@ -340,8 +311,7 @@ test "a flood of lines is slowed down, and none is lost" with scenarios {
 }
 
 test "lines that are too long wait their turn too" with scenarios {
-  with_server(() => {
-    join("ann")
+  with_players(["ann"], () => {
     expect 19 <= send("ann", "{"a".repeat(401)}\n".repeat(40)).count("That's too long") <= 21
   })
 }
@@ -377,10 +347,7 @@ test "every line after the first 20 takes a fifth of a second, whatever is in it
 }
 
 test "a client that stops reading is dropped, and delays nobody" with scenarios {
-  with_server(() => {
-    join("ann")
-    join("deaf")
-    _ = receive("ann")
+  with_players(["ann", "deaf"], () => {
     message = "a".repeat(390)
     var heard = ""
     for _ in 0..500 {
@@ -462,9 +429,7 @@ fn beats_to_dawn(name: Str) -> Int {
 }
 
 test "a player's orders move no other hedgehog, and only that player is told" with scenarios {
-  with_server(() => {
-    for name in ["ann", "bo"] { join(name) }
-    _ = receive("ann")
+  with_players(["ann", "bo"], () => {
     _ = send("bo", "e, snuffle\n")
     wait(3s)
     expect receive("bo") == "You snuffle. Snf, snf.\n"
@@ -473,8 +438,7 @@ test "a player's orders move no other hedgehog, and only that player is told" wi
 }
 
 test "a shutdown says goodbye, and doesn't wait for an idle player" with scenarios {
-  with_server(() => {
-    join("ann")
+  with_players(["ann"], () => {
     since = checkpoint()
     send_sigterm()
     expect since.exit_codes() == [0]
@@ -484,8 +448,7 @@ test "a shutdown says goodbye, and doesn't wait for an idle player" with scenari
 
 test "a client that sends nothing for 30 minutes is dropped, however much news it gets"
     with scenarios {
-  with_server(() => {
-    join("ann")
+  with_players(["ann"], () => {
     for _ in 0..29 {
       wait(1m)
       expect not receive("ann").contains("hibernating")
@@ -496,59 +459,11 @@ test "a client that sends nothing for 30 minutes is dropped, however much news i
   })
 }
 
-// Gives a plan, and returns all that its player is told while it's played out.
-fn act(name: Str, plan: Str) -> Text {
-  told = send(name, "{plan}\n")
-  wait(70s)
-  told + receive(name)
-}
-
-// Has ann and bo take their places by Priya's first pitch, and then play their parts together.
-fn duet(approach: Str, anns_part: Str, bos_part: Str, bos_spot: Str = "h5") -> Text {
-  _ = send("bo", "go {bos_spot}\n")
-  _ = send("ann", "{approach}\n")
-  wait(30s)
-  _ = send("ann", "ready {anns_part}\n")
-  _ = send("bo", "ready {bos_part}\n")
-  act("ann", "cue")
-}
-
-// Returns what ann is told from now until the morning.
-fn sleep_until_morning() -> Text {
-  for name in ["ann", "bo"] { _ = receive(name) }
-  told = send("ann", "sleep\n")
-  _ = send("bo", "sleep\n")
-  wait(2s)
-  told + receive("ann")
-}
-
-fn wait_for_dusk() {
-  scenarios.wait_for(30s, () => receive("ann").contains(" falls. "))
-}
-
-fn expect_scores(night: Int, rows: [Str]) {
-  expect send("ann", "score\n") == "Scores, night {night} of 4:\n{rows.join("\n")}\n"
-}
-
-fn expect_of_priya(flees_at: Int, wise_to: Str?) {
-  screen = send("ann", "look\n")
-  priya = (screen.cut_text("\nPriya ").1 else panic("no Priya")).cut_text("\nGus ").0
-  expect priya.lines()[0].ends_with("Hides at size 4, flees at {flees_at}.")
-  if wise_to is some(scares) {
-    expect priya.ends_with("\n      Wise to: {scares}.")
-  } else {
-    expect not screen.contains("Wise to")
-  }
-}
-
-const old_trick = "\"Not that again.\" Priya gropes for the flashlight! Curl up or get clear.\n"
 const bos_row = "2. bo 20 (snacks 10, hidings 0, flights 1)"
 
 fn play_first_night() {
   expect_scores(1, ["Nobody has scored."])
-  _ = send("bo", "go h5\n")
-  _ = send("ann", "go k5, wear, go h4, wait 10\n")
-  wait(30s)
+  take_places([("ann", "go k5, wear, go h4"), ("bo", "go h5")])
   first = act("ann", "snuffle, rustle")
   expect first.contains("[size 6: ") and first.contains("Priya bolts for the car!")
   expect_of_priya(7, "size 6 at bearing 90")
@@ -565,11 +480,12 @@ fn play_first_night() {
   expect_of_priya(7, "size 6 at bearing 90")
   expect_scores(1, ["1. ann 10 (snacks 0, hidings 0, flights 1)"])
 
-  third = duet(
-    "go h4, wear",
-    "snuffle, rustle, wait 3, go priya, eat, go burrow",
-    "wait 2, rustle, wait 2, go priya, eat, go burrow",
-  )
+  take_places([("ann", "go h4, wear, wait"), ("bo", "go h5")])
+  third = play_parts([
+    ("ann", "snuffle, rustle, wait 3, go priya, eat, go burrow"),
+    ("bo", "wait 2, rustle, wait 2, go priya, eat, go burrow"),
+  ])
+  wait(60s)
   expect third.contains("[size 8: ") and third.contains("Priya bolts for the car!")
   expect_of_priya(9, "size 6 at bearing 90, size 8 at bearing 104")
   morning = sleep_until_morning()
@@ -584,11 +500,10 @@ fn play_second_night() {
   expect_of_priya(9, none)
   _ = receive("bo")
   _ = send("ann", "go r7, wear, go w7, wait 10, snuffle, rustle, wait 4, snuffle, rustle\n")
-  var to_ann = ""
-  while not to_ann.contains("Priya hides") { to_ann.add(receive("ann")) }
+  var to_ann = receive_until("ann", "Priya hides")
   scared_at = Clock.monotonic()
   expect to_ann.contains("Marge hides")
-  while not to_ann.contains("Priya peeks out") { to_ann.add(receive("ann")) }
+  to_ann.add(receive_until("ann", "Priya peeks out"))
   expect to_ann.contains("Marge peeks out")
   expect (Clock.monotonic() - scared_at + 500ms).seconds() == 15
   for camper in ["Priya", "Marge"] {
@@ -606,11 +521,9 @@ fn play_second_night() {
 
 test "over a stay the campers learn and the score grows, and the next stay begins afresh"
     with scenarios {
-  with_server(() => {
-    for name in ["ann", "bo"] { join(name) }
-    _ = receive("ann")
+  with_players(["ann", "bo"], () => {
     play_first_night()
-    wait_for_dusk()
+    _ = receive_until("ann", " falls. ")
     play_second_night()
 
     rows = ["1. ann 39 (snacks 10, hidings 3, flights 2)", bos_row]
@@ -627,19 +540,17 @@ test "over a stay the campers learn and the score grows, and the next stay begin
       expect send("ann", "log marge\n").contains("Took it for a wild boar again. It was ann.\n")
         == (night == 2)
       expect_scores(night, rows)
-      wait_for_dusk()
+      _ = receive_until("ann", " falls. ")
     }
 
     expect_scores(1, ["Nobody has scored."])
     expect_of_priya(6, none)
-    _ = duet("go k5, wear, go h4", "snuffle, rustle", "wait 2, rustle")
-    expect_scores(1, [
-      "1. ann 10 (snacks 0, hidings 0, flights 1)",
-      "1. bo 10 (snacks 0, hidings 0, flights 1)",
-    ])
+    take_places([("ann", "go k5, wear, go h4"), ("bo", "go h5")])
+    _ = play_parts([("ann", "snuffle, rustle"), ("bo", "wait 2, rustle")])
+    expect_scores(1, both_paid_for_a_flight)
     for _ in 5..=7 {
       expect not sleep_until_morning().contains("pack up")
-      wait_for_dusk()
+      _ = receive_until("ann", " falls. ")
     }
 
     last = sleep_until_morning()
@@ -669,23 +580,15 @@ test "of twelve who tie, ten are listed, and the others each see their own row" 
   })
 }
 
-fn with_ann_and_bo(scenario: fn()) {
-  with_server(() => {
-    for name in ["ann", "bo"] { join(name) }
-    _ = receive("ann")
-    scenario()
-  })
-}
-
 test "a scurry is a move and a rustle, and only its player is told" with scenarios {
-  with_ann_and_bo(() => {
+  with_players(["ann", "bo"], () => {
     expect act("ann", "scurry e") == "You rustle. Swish, swish.\nYou're at n8, on soft grass.\n"
     expect receive("bo") == ""
   })
 }
 
 test "a scurry into leaves is a great crashing, and a bucket stays on" with scenarios {
-  with_ann_and_bo(() => {
+  with_players(["ann", "bo"], () => {
     to_ann = act("ann", "go k5, wear, go j4, wait 10, snuffle, scurry west")
     expect to_ann.contains(
       "You thrash about in the dry leaves. CRASH, CRACKLE.\nYou're at i4, in dry leaves.\n"
@@ -702,7 +605,7 @@ test "a scurry into leaves is a great crashing, and a bucket stays on" with scen
 }
 
 test "a scurry out of leaves is a light rustle" with scenarios {
-  with_ann_and_bo(() => {
+  with_players(["ann", "bo"], () => {
     expect act("ann", "go h4, wait 10, scurry w").ends_with("""
       You're at g4, on soft grass.
       * Priya hears a light rustle to the east. [size 1: voice 0 + tread 1]
@@ -714,20 +617,19 @@ test "a scurry out of leaves is a light rustle" with scenarios {
 }
 
 test "a scurry can begin a stride" with scenarios {
-  with_ann_and_bo(() => {
-    told = duet("go k5, wear, go i4", "snuffle, scurry w", "wait 2, rustle")
+  with_players(["ann", "bo"], () => {
+    take_places([("ann", "go k5, wear, go i4"), ("bo", "go h5")])
+    told = play_parts([("ann", "snuffle, scurry w"), ("bo", "wait 2, rustle")])
     expect told.contains("[size 8: voice 3 + tread 3 + strides 2]")
     expect told.contains("Priya bolts for the car!")
-    expect_scores(1, [
-      "1. ann 10 (snacks 0, hidings 0, flights 1)",
-      "1. bo 10 (snacks 0, hidings 0, flights 1)",
-    ])
+    expect_scores(1, both_paid_for_a_flight)
   })
 }
 
 test "a hedgehog can run past a friend, and add the next stride with a scurry" with scenarios {
-  with_ann_and_bo(() => {
-    told = duet("go k5, wear, go h3", "snuffle, rustle, s, scurry s", "wait 2, rustle", "h4")
+  with_players(["ann", "bo"], () => {
+    take_places([("ann", "go k5, wear, go h3"), ("bo", "go h4")])
+    told = play_parts([("ann", "snuffle, rustle, s, scurry s"), ("bo", "wait 2, rustle")])
     expect told.contains("You're at h5, in dry leaves.\n")
     expect told.contains("[size 10: voice 3 + tread 3 + strides 4]")
     expect told.contains("Priya bolts for the car!")
@@ -736,7 +638,7 @@ test "a hedgehog can run past a friend, and add the next stride with a scurry" w
 }
 
 test "a blocked scurry makes no noise, and ends the plan" with scenarios {
-  with_ann_and_bo(() => {
+  with_players(["ann", "bo"], () => {
     told = act("ann", "go e4, wait 10, scurry w, snuffle")
     expect told.ends_with("There's no way through, so you stop.\n")
     expect not told.contains("You rustle") and not told.contains("You snuffle")
@@ -749,37 +651,13 @@ test "a blocked scurry makes no noise, and ends the plan" with scenarios {
 }
 
 test "a scurry with no direction, or too many, has its whole line refused" with scenarios {
-  with_ann_and_bo(() => {
+  with_players(["ann", "bo"], () => {
     expect act("ann", "scurry") == "Hedgehogs don't know how to \"scurry\". Try: help\n"
     expect act("ann", "n, scurry h4") == "Hedgehogs don't know how to \"scurry h4\". Try: help\n"
     expect act("ann", "scurry e 61") == "A plan has 1 to 60 actions.\n"
     expect send("ann", "who\n").starts_with("ann is at m8.\n")
   })
 }
-
-// Gives each player a walk, and waits until ten beats after all have arrived.
-fn take_places(walks: [(Str, Str)]) {
-  for (name, walk) in walks { _ = send(name, "{walk}\n") }
-  for (name, _) in walks {
-    scenarios.wait_for(60s, () => receive(name).contains("You're at "))
-  }
-
-  wait(10s)
-}
-
-// Gives each player a part, and has ann give the cue. Returns what she's told in the next ten
-// beats.
-fn play_parts(parts: [(Str, Str)]) -> Text {
-  for (name, part) in parts { _ = send(name, "ready {part}\n") }
-  _ = send("ann", "cue\n")
-  wait(10s)
-  receive("ann")
-}
-
-const both_paid_for_a_flight = [
-  "1. ann 10 (snacks 0, hidings 0, flights 1)",
-  "1. bo 10 (snacks 0, hidings 0, flights 1)",
-]
 
 test "a sound between two others joins the one with the lower bearing, whoever joined first"
     with scenarios {
@@ -803,13 +681,13 @@ test "a sound between two others joins the one with the lower bearing, whoever j
 test "a camper remembers the higher bearing of two sounds at once, whoever made which"
     with scenarios {
   (voice, tread) = each(("ann", "bo"), ("bo", "ann"))
-  with_ann_and_bo(() => {
+  with_players(["ann", "bo"], () => {
     take_places([(voice, "go k5, wear, go h3"), (tread, "go h5")])
     first = play_parts([(voice, "snuffle"), (tread, "rustle")])
     expect first.contains("[size 6: ") and first.contains("Priya bolts for the car!")
     expect_of_priya(7, "size 6 at bearing 104")
 
-    scenarios.wait_for(60s, () => receive(voice).contains("Priya creeps back"))
+    _ = receive_until(voice, "Priya creeps back")
     expect act(voice, "go f6, wait 10, snuffle, rustle")
       .contains("[size 4: voice 3 + tread 1]\n  {old_trick}")
   })
@@ -821,7 +699,7 @@ test "a rustle that doesn't reach the tent can't cost friends their bear" with s
     ("go q15", "wait, rustle, scurry ne"),
     ("go p15", "wait, scurry e, scurry ne"),
   )
-  with_ann_and_bo(() => {
+  with_players(["ann", "bo"], () => {
     take_places([("ann", "go r7, wear, go r13"), ("bo", walk)])
     expect play_parts([("ann", "snuffle, rustle"), ("bo", part)])
       .contains("[size 8: voice 3 + tread 3 + strides 2]\n  \"Surely that was a bear.\" Dot hides")
@@ -834,7 +712,7 @@ test "a rustle that doesn't reach the tent can't cost friends their bear" with s
 
 test "a lone hedgehog in a bucket keeps its strides, and is told why it's only size 7"
     with scenarios {
-  with_ann_and_bo(() => {
+  with_players(["ann", "bo"], () => {
     heard = "a great crashing, a deep growl and 2 long strides to the east."
     sum = "[size 7: voice 3 + tread 3 + strides 4, but it sounds like one hedgehog]"
     to_ann = act("ann", "go k5, wear, go h3, wait 10, snuffle, rustle, scurry s, scurry s")
@@ -851,7 +729,7 @@ test "a lone hedgehog in a bucket keeps its strides, and is told why it's only s
 }
 
 test "a lone act that adds up to 7 needs no excuse" with scenarios {
-  with_ann_and_bo(() => {
+  with_players(["ann", "bo"], () => {
     expect act("ann", "go h3, wait 10, rustle, scurry s, scurry s")
       .contains(" [size 7: voice 0 + tread 3 + strides 4]\n")
   })
@@ -859,7 +737,7 @@ test "a lone act that adds up to 7 needs no excuse" with scenarios {
 
 test "friends who sound like one hedgehog keep their stride, and are held to size 7"
     with scenarios {
-  with_ann_and_bo(() => {
+  with_players(["ann", "bo"], () => {
     take_places([("ann", "go k5, wear, go h4"), ("bo", "go h4")])
     told = play_parts([("ann", "snuffle"), ("bo", "wait, rustle, scurry s")])
     expect told.contains("[size 7: voice 3 + tread 3 + strides 2, but it sounds like one hedgehog]")
