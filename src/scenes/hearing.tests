@@ -92,3 +92,13 @@ test "friends who sound like one hedgehog keep their stride, and are held to siz
     expect_scores(1, both_paid_for_a_flight)
   })
 }
+
+test "the log names the makers of one beat's sounds in order of bearing" with scenarios {
+  with_players(["ann", "bo"], () => {
+    take_places([("ann", "go h5"), ("bo", "go k5, wear, go h3")])
+    _ = play_parts([("ann", "rustle"), ("bo", "snuffle")])
+    _ = sleep_until_morning()
+    expect send("ann", "log priya\n")
+      .contains("Took it for a wild boar, and fled. It was bo and ann.\n")
+  })
+}

@@ -66,3 +66,19 @@ test "every line after the first 20 takes a fifth of a second, whatever is in it
     expect due <= Clock.monotonic() - start <= due + 1s
   })
 }
+
+test "half a command gets advice, and so does a plan that's too long to remember" with scenarios {
+  with_players(["ann", "bo"], () => {
+    expect send("ann", "say\n") == "Say what? Try: say meet me by the bucket\n"
+    expect send("ann", "ready\n") == "Ready for what? Try: ready wait, rustle\n"
+    expect send("ann", "wait 60\nwait 60\n")
+      == "You can't remember more than 60 actions. Try: stop\n"
+  })
+}
+
+test "a question mark asks for help" with scenarios {
+  with_players(["ann", "bo"], () => {
+    help = send("ann", "help\n")
+    expect help.contains("How to be a bear") and send("ann", "?\n") == help
+  })
+}

@@ -2,7 +2,7 @@
 import tasks
 import server/scenarios { close, wait }
 import ../main { with_server }
-import ./players { send, with_players }
+import ./players { receive, send, with_players }
 
 test "a name is taken until its connection drops" with scenarios {
   with_players(["ann"], () => {
@@ -62,5 +62,17 @@ test "of several who ask for a name at once, one gets it" with scenarios {
   with_server(() => {
     replies = simulate(only: [], () => tasks.map_index(3, i => send("client-{i}", "ann\n")))
     expect replies.count(reply => reply.contains("Welcome, ann.")) == 1
+  })
+}
+
+test "a bad name is asked for again, one that's far too long ends the call, and no player is told"
+    with scenarios {
+  with_players(["ann", "bo"], () => {
+    expect send("third", "cy 2\n")
+      .ends_with("\nA name is 1 to 16 letters, from a to z.\nWhat's your name?\n")
+    reply = scenarios.write_bytes("third", "{"a".repeat(401)}\n", 2s)
+    expect reply.bytes().utf8_lossy() == "That's too long for a name. Goodbye.\n"
+    expect reply.is_closed()
+    expect receive("ann") == "" and receive("bo") == ""
   })
 }

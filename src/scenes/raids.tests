@@ -1,7 +1,9 @@
 // Plans, cues and snacks, and the log of what came of them.
 import tasks
 import server/scenarios { close, wait }
-import ./players { receive, receive_until, send, take_places, with_players }
+import ./players {
+  act, receive, receive_until, send, sleep_until_morning, take_places, with_players,
+}
 
 test "a plan takes a beat for each action, and others see where it led" with scenarios {
   with_players(["ann", "bo"], () => {
@@ -93,5 +95,55 @@ test "the log arrives at dawn, and can be read again the next night" with scenar
     expect receive("ann").starts_with("* Night 2 falls.")
     expect send("ann", "log Priya\n").starts_with(losses)
     expect send("ann", "log ann\n") == "The campers are Priya, Gus, Marge and Dot.\n"
+  })
+}
+
+test "everyone is told who is ready and who is asleep, and `who` shows it" with scenarios {
+  with_players(["ann", "bo"], () => {
+    ready = "* ann is ready, and waiting for a cue.\n"
+    expect send("ann", "ready rustle\n") == ready and receive("bo") == ready
+    asleep = "* bo dozes off. Morning comes early once everyone is asleep.\n"
+    expect send("bo", "sleep\n") == asleep and receive("ann") == asleep
+    expect send("ann", "who\n") == "ann is at m8, ready for a cue.\nbo is at m8, asleep.\n"
+  })
+}
+
+test "a player is told of a bucket that goes on or off or isn't there, and of a bush overhead"
+    with scenarios {
+  with_players(["ann", "bo"], () => {
+    expect act("ann", "drop, n") == "What bucket? Try: go bucket, wear\n"
+    expect send("ann", "who\n").starts_with("ann is at m8.\n")
+    expect act("ann", "go k5, wear, drop")
+      == "You wear the bucket like a very large hat.\nYou back out of the bucket.\n"
+    expect act("bo", "n, go bush") == "You're at n6, under a bush.\n"
+  })
+}
+
+test "a player who curls up at the warning isn't found by the flashlight" with scenarios {
+  with_players(["ann", "bo"], () => {
+    _ = send("ann", "go h4, wait 10, rustle\n")
+    _ = receive_until("ann", "Priya gropes for the flashlight!")
+    expect send("ann", "curl\n") == "You curl up and think pine cone thoughts.\n"
+    expect send("ann", "look\n").contains(
+      "\nPriya has a flashlight, pointing east, with 20/20 marshmallows. Hides at size 4, flees at 6.\n"
+    )
+    _ = receive_until("ann", "Priya clicks off the flashlight.")
+    expect send("ann", "who\n").starts_with("ann is at h4.\n")
+  })
+}
+
+test "in the morning nobody can act, and a newcomer's raid is for the coming night" with scenarios {
+  with_players(["ann", "bo"], () => {
+    _ = sleep_until_morning()
+    expect send("ann", "n\n") == "Not in broad daylight. Night will fall soon.\n"
+    expect send("cy", "cy\n").ends_with(
+      "\nPriya scares easily, once night falls. Try: go bucket, wear, go v7, snuffle, rustle, go priya, eat\n"
+    )
+    for name in ["ann", "bo"] { _ = receive(name) }
+    wait(20s)
+    for name in ["ann", "bo", "cy"] {
+      expect receive(name)
+        == "* Night 2 falls. The campers have swapped pitches and restocked. Try: look\n"
+    }
   })
 }
