@@ -114,5 +114,6 @@ Walking, buckets, flashlights, cues, the passing of nights and the limits on con
 - `narrate`, `view`, `morning`, `chat` and `words` write what players read, and `command` parses what they type.
 - `truth` has the terms in which `camp`'s claims compare the log and the scores with what really happened.
 - `model_camper.tests` and `model_camp.tests` are the plain model, and `nights.tests` plays it beside the real camp. `model_chat.tests` is a plain way to cut up a message.
+- `deeds.tests` plays generated deeds near a tent, and checks the rules that must always hold.
 - `hearing.tests` plays random acts twice, in another order of joining or without their unheard noises, and compares the campers.
 - `main`, `talk` and `state` are the server, and the tests in `scenes/` run it, with a file for each subject.

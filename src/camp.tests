@@ -1,6 +1,9 @@
 import ./ground { Heading }
 import ./narrate
-import ./helpers { at, camp_with, give, guesses, place, play, run }
+import ./helpers {
+  at, camp_with, give, guesses, place, play, run, sleep_until_morning, sleep_until_night,
+  stage_near,
+}
 
 test "hedgehogs each take one action a beat, in the order given" {
   var game = camp_with(["ann", "bo"])
@@ -379,16 +382,14 @@ test "a noise just before dawn still gets its guess" {
   var game = camp_with(["ann"])
   place(edit game, "ann", "go g4")
   _ = play(edit game, "ann", "snuffle")
-  _ = game.obey("ann", :sleep)
-  expect guesses(game.tick(), :priya) == [(:mouse, :shrug)]
+  expect guesses(sleep_until_morning(edit game), :priya) == [(:mouse, :shrug)]
 }
 
 test "a scare at dawn earns its points, and a flight then makes its camper bolder" {
   var game = camp_with(["ann"])
   place(edit game, "ann", "go k5, wear, go h4")
   _ = play(edit game, "ann", "snuffle, rustle")
-  _ = game.obey("ann", :sleep)
-  expect guesses(game.tick(), :priya) == [(:boar, :flee)]
+  expect guesses(sleep_until_morning(edit game), :priya) == [(:boar, :flee)]
   _ = run(edit game, 20)
   expect game.night == 2 and game.campers[0].flees_at == 7
   expect game.scores.of("ann") == score.Tally { flights: 1 }
@@ -408,14 +409,6 @@ test "one who leaves and comes back within a scare, and leaves again, is paid fo
   expect game.scores.of("ann") == score.Tally { hidings: 1 }
 }
 
-// Three spots in the leaves near each pitch, in order round the tent.
-const stages: List<List<Text>> = [
-  ["h3", "h4", "h5"],
-  ["v7", "w7", "x7"],
-  ["i12", "i13", "i14"],
-  ["s12", "s13", "s14"],
-]
-
 // Plays until everyone has arrived and curled up, and the campers have calmed down.
 fn gather(edit game: Camp) {
   while game.hedgehogs.any((_, hedgehog) => not hedgehog.plan.is_empty()) {
@@ -430,14 +423,10 @@ fn gather(edit game: Camp) {
 test "three hedgehogs can rout every camper on every pitch, which ends the night" {
   cast = ["ann", "bo", "cy"]
   var game = camp_with(cast)
-  for _ in 0..each(0..4) {
-    for name in cast { _ = game.obey(name, :sleep) }
-    _ = run(edit game, 21)
-  }
-
+  sleep_until_night(edit game, each(1..=4))
   var routed = Set<Person>()
   for person in Person.all {
-    stage = stages[ground.pitches.find(game.campers[Int(person)].pitch) else panic("no pitch")]
+    stage = stage_near(game, person)
     give(edit game, "ann", "go bucket, wear")
     for index, name in cast { give(edit game, name, "go {stage[index]}") }
     gather(edit game)
@@ -455,112 +444,6 @@ test "three hedgehogs can rout every camper on every pitch, which ends the night
 
   expect routed.size == 4
   expect game.phase is :morning(_) and game.beat < night_length
-}
-
-// Whole nights of random play near any tent on any night, checked against the rules in NOTES.md.
-type Player = ann | bo | cy
-
-type Deed =
-  | snuffle
-  | rustle
-  | step(Heading)
-  | scurry(Heading)
-  | eat
-  | wear
-  | drop
-  | to_leaves
-  | to_hamper
-  | curl
-  | rejoin
-
-type Turn { deeds: List<(Player, Deed)> }
-
-type Night = Int where 1 <= it <= 4
-type Setting { night: Night, target: Person }
-
-fn attempt(edit game: Camp, name: Str, deed: Deed, target: Person) {
-  action: Action = match deed {
-    :snuffle => :snuffle
-    :rustle => :rustle
-    :step(heading) => :step(heading)
-    :scurry(heading) => :scurry(heading)
-    :eat => :eat
-    :wear => :wear
-    :drop => :drop
-    :to_leaves => :go(:leaves)
-    :to_hamper => :go(:hamper(target))
-    :curl => {
-      _ = game.obey(name, :curl)
-      return
-    }
-    :rejoin => {
-      game.leave(name)
-      return game.join(name)
-    }
-  }
-
-  _ = game.obey(name, :add_to_plan([action]))
-}
-
-// Plays a night in which the cast takes on the deeds, and returns its report.
-fn play_night(setting: Setting, cast: [Player], turns: [Turn]) -> Report {
-  var game = Camp.new(), events = List<Event>()
-  while game.night < setting.night { game.begin_night(edit events) }
-  stage =
-    stages[ground.pitches.find(game.campers[Int(setting.target)].pitch) else panic("no pitch")]
-  for player in cast {
-    game.join(player.name)
-    game.hedgehog(player.name).spot = at(stage[Int(player)])
-  }
-
-  game.buckets[0] = at(stage[0])
-  give(edit game, "ann", "wear")
-  for turn in turns.first_items(100) + List.filled(20, Turn { deeds: [] }) {
-    for (player, deed) in turn.deeds {
-      attempt(edit game, cast[Int(player) % cast.size].name, deed, setting.target)
-    }
-
-    moods = game.campers.map(owner => owner.mood)
-    for event in game.tick() {
-      if event is :ate(_, owner, _) { expect moods[Int(owner)] is :hiding(_) | :fled(_) }
-      events.push(event)
-    }
-
-    expect game.buckets.size + game.hedgehogs.count((_, hedgehog) => hedgehog.wears_bucket) == 3
-    expect game.hedgehogs.all((_, hedgehog) => hedgehog.spot.terrain().is_walkable)
-  }
-
-  for player in cast { _ = game.obey(player.name, :sleep) }
-  events.append(game.tick())
-  for event in events { _ = narrate.notice(event) }
-
-  report = (game.last_report else panic("morning has come")).value
-  expect_true_report(report, events)
-  report
-}
-
-fn expect_true_report(report: Report, events: [Event]) {
-  for person in Person.all {
-    entries = report.entries.filter(entry => entry.person == person)
-    expect entries.map(entry => (entry.verdict.guess.creature(), entry.verdict.reaction))
-      == guesses(events, person)
-    ids = entries.flat_map(entry => entry.verdict.animal.sounds.map(heard => heard.id))
-    expect Set.of(ids).size == ids.size
-    expect report.eaten_by[Int(person)] == events.filter_map(event => {
-      if event is :ate(name, owner, _) and owner == person { some(name) } else { none }
-    })
-  }
-}
-
-test "however three hedgehogs play, the log is true and no bucket is lost" (
-  setting: Setting,
-  turns: List<Turn>,
-) {
-  _ = play_night(setting, Player.all, turns)
-}
-
-test "however one hedgehog plays, nobody hears a bear" (setting: Setting, turns: List<Turn>) {
-  expect play_night(setting, [:ann], turns).entries.all(entry => entry.verdict.guess.size() < 8)
 }
 
 // Otherwise a hedgehog could take a stride without scurrying, by being sent home between two

@@ -1,4 +1,4 @@
-fn at(label: Str) -> Spot { parse_spot(label) else panic("not a spot") }
+import ./helpers { at }
 
 fn walk(from: Spot, goals: [Spot]) -> List<Spot> {
   var path = List<Spot>(), here = from

@@ -4,6 +4,7 @@ import ./camper { Person, Reaction }
 import ./event { Event }
 import ./ground { Spot }
 import ./guess { Creature }
+import ./morning { Report }
 import ./plan
 
 pub fn at(label: Str) -> Spot { ground.parse_spot(label) else panic("not a spot") }
@@ -46,4 +47,32 @@ pub fn place(edit game: Camp, name: Str, actions: Str) {
   _ = game.obey(name, :curl)
   _ = run(edit game, 3)
   while game.campers.any(camper => camper.mood is not :listening) { _ = game.tick() }
+}
+
+// Sends everyone to sleep, and plays the beat on which morning comes.
+pub fn sleep_until_morning(edit game: Camp) -> List<Event> {
+  for name in game.hedgehogs.keys() { _ = game.obey(name, :sleep) }
+  game.tick()
+}
+
+// Has everyone sleep until this night falls, unless it already has.
+pub fn sleep_until_night(edit game: Camp, night: Int) {
+  while game.night < night { _ = sleep_until_morning(edit game) }
+}
+
+// Ends the night, and returns its log.
+pub fn morning_log(edit game: Camp) -> Report {
+  _ = sleep_until_morning(edit game)
+  (game.last_report else panic("morning has come")).value
+}
+
+// Three spots in the leaves near this camper's pitch, in order round the tent.
+pub fn stage_near(game: Camp, person: Person) -> List<Text> {
+  stages: List<List<Text>> = [
+    ["h3", "h4", "h5"],
+    ["v7", "w7", "x7"],
+    ["i12", "i13", "i14"],
+    ["s12", "s13", "s14"],
+  ]
+  stages[ground.pitches.find(game.campers[Int(person)].pitch) else panic("no pitch")]
 }

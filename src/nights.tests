@@ -49,6 +49,13 @@ fn Twins.tick(edit self) {
   }
 }
 
+fn Twins.sleep_until_night(edit self, night: Int) {
+  while @real.night < night {
+    for name in @real.hedgehogs.keys() { @type_in(name, "sleep") }
+    @tick()
+  }
+}
+
 fn Twins.check_score(self, name: Str) { expect view.score(@real, name) == @plain.score(name) }
 
 fn Twins.check_look(self, name: Str) {
@@ -136,11 +143,7 @@ fn play_night(seed: u32, night: Int, cast_size: Size, may_scurry: Bool) -> Text 
   var twins = Twins { may_scurry }, rng = random.new(seed)
   cast = List.filled_by(cast_size, number => "hog{Char(u8(97 + number))}")
   for name in cast { twins.join(name) }
-  while twins.real.night < night {
-    for name in cast { twins.type_in(name, "sleep") }
-    twins.tick()
-  }
-
+  twins.sleep_until_night(night)
   first_target = rng.below(4)
   while twins.real.night == night {
     twins.play_beat(edit rng, cast, Person.all[(first_target + twins.real.beat / 90) % 4])
@@ -171,10 +174,7 @@ fn play_stay(seed: u32, cast_size: Size, may_scurry: Bool) {
     for _ in 0..rng.between(20, 60) { twins.play_beat(edit rng, cast, target) }
     twins.check_look(cast[0])
     twins.check_score(cast[0])
-    while twins.real.night == night {
-      for name in cast { twins.type_in(name, "sleep") }
-      twins.tick()
-    }
+    twins.sleep_until_night(night + 1)
   }
 }
 

@@ -1,4 +1,7 @@
-import ./helpers { camp_with, give, place, play, run }
+import ./helpers { camp_with, give, place, play, run, sleep_until_morning, sleep_until_night }
+
+// The plan that a newcomer would be given, if any.
+fn raid(game: Camp) -> Text? { copy (try hint(game).cut_text("Try: ").1) }
 
 test "the map shows you, the others and the burrow" {
   var game = camp_with(["ann", "bo"])
@@ -11,12 +14,8 @@ test "the map shows you, the others and the burrow" {
 
 test "the hint for newcomers gets them fed, whichever pitch Priya has" {
   var game = camp_with(["ann"])
-  for _ in 0..each(0..4) {
-    _ = game.obey("ann", :sleep)
-    _ = run(edit game, 21)
-  }
-
-  give(edit game, "ann", hint(game).cut_text("Try: ").1 else panic("a hint has a plan"))
+  sleep_until_night(edit game, each(1..=4))
+  give(edit game, "ann", raid(game) else panic("a hint has a plan"))
   _ = run(edit game, 70)
   expect game.campers[0].snacks_left() == 0
 }
@@ -25,7 +24,7 @@ test "a flight raises a camper's nerve until the stay ends, and the hint still g
   var game = camp_with(["ann"])
   _ = play(edit game, "ann", "go k5, wear, go h4, snuffle, rustle, wait 4")
   night = each(2..=5)
-  while game.night < night { sleep_until_dusk(edit game) }
+  sleep_until_night(edit game, night)
   expect look(game, "ann")
     .contains("marshmallows. Hides at size 4, flees at {if night == 5 { 6 } else { 7 }}.\n")
   give(edit game, "ann", raid(game) else panic("there are snacks"))
@@ -55,7 +54,7 @@ test "a look lists a camper's scares, oldest first, even out of earshot and only
   expect look(game, "ann")
     .contains(".\n      Wise to: size 4 at bearing 104, size 6 at bearing 90.\nGus ")
   expect look(game, "ann").count("Wise to") == 1
-  sleep_until_dusk(edit game)
+  sleep_until_night(edit game, 2)
   expect not look(game, "ann").contains("Wise to")
 }
 
@@ -69,16 +68,15 @@ test "a newcomer is told of Priya's scare, unless her snacks are gone" {
 
 test "a look in the morning tells how long it is until night" {
   var game = camp_with(["ann"])
-  _ = game.obey("ann", :sleep)
-  _ = run(edit game, 6)
+  _ = sleep_until_morning(edit game)
+  _ = run(edit game, 5)
   expect look(game, "ann") == "It's morning, and you're in the burrow. Night falls in 15 beats.\n"
 }
 
 test "a hint that's given in the morning is for the coming night" {
   var game = camp_with(["ann"])
-  _ = game.obey("ann", :sleep)
-  _ = run(edit game, 1)
-  plan = hint(game).cut_text("Try: ").1 else panic("a hint has a plan")
+  _ = sleep_until_morning(edit game)
+  plan = raid(game) else panic("a hint has a plan")
   _ = run(edit game, 20)
   give(edit game, "ann", plan)
   _ = run(edit game, 70)
@@ -92,7 +90,7 @@ test "a newcomer is given a raid just when Priya will have snacks and no scare, 
   (night, past, is_morning) = (each(1..=4), each(Past.all), each(false, true))
   earlier = ["ann", "bo", "cy"]
   var game = camp_with(earlier)
-  while game.night < night { sleep_until_dusk(edit game) }
+  sleep_until_night(edit game, night)
   match past {
     :nothing => {}
     :scared_priya =>
@@ -101,26 +99,14 @@ test "a newcomer is given a raid just when Priya will have snacks and no scare, 
     :wore_every_bucket => for name in earlier { place(edit game, name, "go bucket, wear") }
   }
 
-  if is_morning { sleep_until_dawn(edit game) }
+  if is_morning { _ = sleep_until_morning(edit game) }
   game.join("new")
   suggested = raid(game)
-  while game.phase is :morning(_) { _ = game.tick() }
+  if is_morning { sleep_until_night(edit game, night + 1) }
   expect (suggested is not none) == (is_morning or past is :nothing | :wore_every_bucket)
   give(edit game, "new", suggested else return)
   _ = run(edit game, 70)
   expect game.campers[0].eaten_by.has("new")
-}
-
-fn raid(game: Camp) -> Text? { copy (try hint(game).cut_text("Try: ").1) }
-
-fn sleep_until_dawn(edit game: Camp) {
-  for name in game.hedgehogs.keys() { _ = game.obey(name, :sleep) }
-  _ = game.tick()
-}
-
-fn sleep_until_dusk(edit game: Camp) {
-  sleep_until_dawn(edit game)
-  while game.phase is :morning(_) { _ = game.tick() }
 }
 
 test "help teaches old tricks, bolder campers and the score" {
