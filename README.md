@@ -31,7 +31,7 @@ Once you're both in place and have kept quiet for two beats, either of you types
 
 An animal's size is its deepest voice (up to 3, from a bucket), plus its heaviest tread (up to 3, from a rustle in dry leaves), plus 2 for each stride. A stride is a rustle one beat after another, at least 8 degrees further round the tent. Distance and obstacles make everything seem smaller, and `look` says how you'd sound from where you are.
 
-A camper takes in the sounds of one beat in order of their bearing from the tent, lowest first, where north is 0 and east is 90. That settles which animal each joins, which new animal is older, and which sound is an animal's last. Who joined first only settles who gets a bucket or the last snack.
+A camper merges the sounds of one beat in order of their bearing from the tent, lowest first, where north is 0 and east is 90. That settles which animal each joins, which new animal is older, and which sound is an animal's last. Who joined first only settles who gets a bucket or the last snack.
 
 | Camper | Brings a flashlight at | Hides at | Flees at, to begin with |
 |-|-|-|-|
@@ -86,22 +86,22 @@ Each proof is about calls that finish, and none rules out a crash.
 
 | Rule | Proved | Only tested |
 |-|-|-|
-| What a camper hears | A camper who hasn't fled takes in just the noises that reach the tent, each once, weakened by distance and obstacles. Each comes from the direction of the spot where it was made. | Which noise each action makes, and the tables of volumes and obstacles. Working out a direction and finding the squares in the way, which are tested for every two spots on the map. |
+| What a camper hears | A camper who hasn't fled notices just the noises that reach the tent, each once, weakened by distance and obstacles. Each comes from the direction of the spot where it was made. | Which noise each action makes, and the tables of volumes and obstacles. Working out a direction and finding the squares in the way, which are tested for every two spots on the map. |
 | | A guess has the deepest voice, the heaviest tread and the longest run of strides among all of its animal's sounds. Its size is their sum, at 2 for a stride, but 7 at most if they sound like one hedgehog. A calm camper hides or flees exactly when a guess is large enough and is no old trick. | That no sound makes an animal smaller. The words of the news, naming the creature, the sizes at which each camper hides and first flees, when a flashlight comes out, and how long a scare lasts. |
 | Merging | Any two sounds of one imagined animal are within 45 degrees and fall within eight beats, and there's at most one silent beat from each to the next. | That sounds which agree do merge, and join the older animal. |
-| One animal for each sound | Over a whole night, each sound that a camper takes in goes into exactly one imagined animal. No noise is played to a camper twice. | |
+| One animal for each sound | Over a whole night, each sound that a camper notices goes into exactly one imagined animal. No noise is played to a camper twice. | |
 | Snacks | A camper loses snacks only while hiding or fled, never more than there were, and each is put down to one thief. `eat` is refused where there's no hamper, and nowhere else. | That the thief is at that camper's hamper, and takes one snack a beat. What `eat` does at an empty hamper, and that the plan goes on. |
 | The morning log | The report that the log is written from has every sound that reached each camper, once, and no other. It lists the hedgehogs who really made each animal, and each camper's own lost snacks. The log picks out all of a camper's animals, in order of time, and its line for a camper's losses has that camper's count. | The rest of the text: times, directions, descriptions, reactions, counts of creatures, shares, totals, the choice of the three largest, and putting the lines together. |
 | No lone bear | An animal of size 8 or more was made by at least two hedgehogs, on any pitch and any night, with or without scurries. | That it takes size 8 to be called a bear. That friends can make a bear with a scurry, which works for some acts and not for all. |
 | Other players | A connection only chats or gives orders in a name that it was granted. A name is 1 to 16 letters, and a message has no ASCII control character, such as a line ending. | That Unicode's other controls are refused, and that no player can hold up the night or crowd its news out of another's outbox. |
 | Chat | Each line that a message is laid out in begins with the speaker's `<name> `, and is at most 79 bytes. Cutting a message into pieces loses nothing but spaces. No piece splits a code point's bytes, which is checked on every call. | Where the breaks fall, and so that a character which would fit in a piece stays whole. That every piece gets a line, and that players are sent just those lines, together and in order. |
-| Names | A name is granted just when it isn't held, and is then held until it's freed. A connection only signs in under a name that it was granted, frees no other, and neither chats nor gives orders once it has freed it. | That a name is freed once, however its connection ends, and the words of the welcome and the refusal. |
+| Names | A name is granted just when it is free, and is then taken until it's freed. A connection only signs in under a name that it was granted, frees no other, and neither chats nor gives orders once it has freed it. | That a name is freed once, however its connection ends, and the words of the welcome and the refusal. |
 | Old tricks | An animal is an old trick just when it's large enough to hide from, its camper hasn't fled, and one remembered scare was at least as large and within 45 degrees. It's never a scare: a listening camper searches, and any other is left as they were. A camper remembers just tonight's scares, in order, and each comes from sounds that reached that tent. | That what's remembered is the size and the last sound's bearing, and that the oldest animal is judged first. Who is told, and the words of the news, the log, `look` and the hint. |
 | | A camper flees just when a scare is as large as their "flees at" size, which then becomes the scare's size plus one. That lasts from night to night, and starts afresh after every fourth. | |
 | The score | A name's counts of snacks, hidings and flights are just those of this stay: one for each snack that's put down to it, and one for each scare in which it made a sound. | Turning those counts into points, the order, places and words of the table, sending it, and naming the bear of the stay. |
 | The first scare | Until a camper has had a scare tonight, any animal that's large enough to hide from is one. | |
 | Scurrying | A scurry ends just where a step would, which is one square away, on grass, leaves or a bush. It makes one noise there, the same as a rustle on that square. If a step would be blocked, it makes no move and no noise. | That it goes in the direction that was typed, that an open square never blocks it, what the player is told, and that a blocked scurry ends the plan. |
-| Nights with no scurry | Until somebody scurries that night, no animal is held to size 7 for sounding like one hedgehog. | That the rest of such a night is as it would be without the action. |
+| Nights with no scurry | Until somebody scurries that night, no animal is capped at size 7 for sounding like one hedgehog. | That the rest of such a night is as it would be without the action. |
 | Joining, and unheard noises | A noise that doesn't reach the tent leaves the camper as they were. A sound runs on only from a noise that its hedgehog made a beat before, and that reached the same tent. | That a camper's guesses are the same without the unheard noises. |
 | | An animal's sounds of one beat are in order of bearing, so its last sound has the highest bearing of its last beat. | That the bearings also settle which animal a sound joins and which new animal is older, and so that every order of joining gives the same guesses. |
 

@@ -58,7 +58,7 @@ pub type Camp {
   // What a camper has guessed at, or is still imagining, is just what reached the tent, once each.
   claim every listener in @campers {
     every heard: Sound {
-      truth.times_logged(@entries, listener.person, heard) + listener.mind.times_held(heard)
+      truth.times_logged(@entries, listener.person, heard) + listener.mind.times_in_mind(heard)
         == truth.times_arrived(@facts, listener.person, listener.pitch.tent, heard)
     }
   }
@@ -96,7 +96,7 @@ pub type Camp {
   // The next noise is new to every camper.
   claim every listener in @campers { listener.mind.next_id <= @next_noise }
 
-// True if no camper has taken in any of this beat's sounds yet.
+// True if no camper has merged any of this beat's sounds yet.
 spec fn Camp.is_mid_beat(self) -> Bool {
   every listener in @campers { mind.is_before(listener.mind.animals, @beat) }
 }
@@ -152,12 +152,12 @@ pub proof fn a_bear_takes_two(game: Camp, index: Int) {
     prove every first in sounds {
       every next in sounds { guess.could_follow(first, next) }
     } by {
-      truth.sounds_alone(game.facts, tent, first, next)
+      truth.one_maker_sounds_like_one(game.facts, tent, first, next)
     }
   }
 }
 
-// Until somebody scurries, no animal is held to size 7 for sounding like one hedgehog.
+// Until somebody scurries, no animal is capped at size 7 for sounding like one hedgehog.
 pub proof fn every_stride_counts_without_a_scurry(game: Camp, index: Int) {
   require 0 <= index < game.entries.size, not game.has_scurry
 
@@ -170,7 +170,7 @@ pub proof fn every_stride_counts_without_a_scurry(game: Camp, index: Int) {
 
   // Only a rustle at the burrow can have run on from a rustle, and that's out of earshot.
   prove ground.distance(ground.burrow, game.campers[Int(entry.person)].pitch.tent) >= 7
-  guess.is_not_held(opinion, sounds)
+  guess.is_not_capped(opinion, sounds)
 }
 
 proof fn is_made_of_real_noises(game: Camp, index: Int) {

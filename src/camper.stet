@@ -50,7 +50,7 @@ pub type Verdict {
 }
   // A guess is made from all of its animal's sounds, and from nothing else.
   claim guess.is_measure_of(@guess, @animal.sounds)
-  claim if guess.could_be_alone(@animal.sounds) { @guess.size() < 8 }
+  claim if guess.should_sound_like_one(@animal.sounds) { @guess.size() < 8 }
   // No old trick ever scares a camper.
   claim if @is_old_trick { @reaction is :search | :carry_on }
 
@@ -128,17 +128,17 @@ pub fn Camper.listen(edit self, noise: Noise) {
   proved require noise.id >= @mind.next_id
   claim @mind.next_id <= noise.id + 1
 
-  // All of a beat's noises are played before any of them is taken in.
+  // All of a beat's noises are played before any of them is merged.
   proved require mind.is_before(@mind.animals, noise.beat)
   claim @mind.animals == (old @mind).animals
 
   // A noise that doesn't reach the tent leaves no trace.
   claim if sound.loudness(noise.source, noise.spot, @pitch.tent) == 0 { identical(self, old self) }
 
-  // A camper who hasn't fled takes in the weakened sound, once, and nothing else.
+  // A camper who hasn't fled notices the weakened sound, once, and nothing else.
   claim every heard: Sound {
-    @mind.times_held(heard)
-      == (old @mind).times_held(heard)
+    @mind.times_in_mind(heard)
+      == (old @mind).times_in_mind(heard)
         + if @mood is not :fled(_) and sound.is_heard_as(noise, @pitch.tent, heard) { 1 } else { 0 }
   }
 
@@ -170,8 +170,8 @@ pub fn Camper.think(edit self, beat: Size) -> List<Verdict> {
   // Each sound that leaves the mind is in one verdict.
   claim every heard: Sound {
     result.sum(verdict => verdict.animal.sounds.count(other => other == heard))
-        + @mind.times_held(heard)
-      == (old @mind).times_held(heard)
+        + @mind.times_in_mind(heard)
+      == (old @mind).times_in_mind(heard)
   }
 
   // A camper learns the scares among these verdicts, in order, and nothing else.
@@ -196,7 +196,7 @@ pub fn Camper.think(edit self, beat: Size) -> List<Verdict> {
       or result.any(verdict => verdict.guess.size() >= old @flees_at and not verdict.is_old_trick))
 
   var verdicts = List<Verdict>()
-  animals = @mind.conclude(beat)
+  animals = @mind.end_beat(beat)
   for done, animal in animals {
     invariant verdicts.map(verdict => verdict.animal) == animals[..done]
     invariant @scares == old @scares + lessons(verdicts)

@@ -16,14 +16,14 @@ pub table Creature | min_size: Size | title: Str           | plural: Str {
 
 pub type Weight = Int where 0 <= it <= 3  // the greatest heft among some sounds, or 0 if none
 
-// `is_like_one` is set if the animal sounds like one hedgehog.
-pub data Guess { voice: Weight, tread: Weight, strides: Size, is_like_one: Bool }
+// `sounds_like_one` is set if one hedgehog could have made all of the animal's sounds.
+pub data Guess { voice: Weight, tread: Weight, strides: Size, sounds_like_one: Bool }
 
 pub fn Guess.sum_of_parts(self) -> Size { @voice + @tread + 2 * @strides }
 
-// It takes more than one hedgehog to sound like a bear.
+// It takes more than one hedgehog to sound like a bear, so what sounds like one is capped at 7.
 pub fn Guess.size(self) -> Size {
-  if @is_like_one { min(@sum_of_parts(), Creature.bear.min_size - 1) } else { @sum_of_parts() }
+  if @sounds_like_one { min(@sum_of_parts(), Creature.bear.min_size - 1) } else { @sum_of_parts() }
 }
 
 pub fn Guess.creature(self) -> Creature {
@@ -37,7 +37,8 @@ pub spec fn could_follow(a: Sound, b: Sound) -> Bool {
     and if b.beat == a.beat + 1 { a.bearing == b.bearing or b.runs_on_from == a.kind }
 }
 
-pub spec fn could_be_alone(sounds: [Sound]) -> Bool {
+// The rule that `sounds_like_one` has to follow, for claims.
+pub spec fn should_sound_like_one(sounds: [Sound]) -> Bool {
   every a in sounds {
     every b in sounds { could_follow(a, b) }
   }
@@ -83,7 +84,7 @@ pub spec fn is_measure_of(opinion: Guess, sounds: [Sound]) -> Bool {
   is_heaviest(opinion.voice, sounds, :voice, :chewing)
     and is_heaviest(opinion.tread, sounds, :step, :rustle)
     and has_every_stride(opinion, sounds)
-    and opinion.size() == if could_be_alone(sounds) { min(sum, 7) } else { sum }
+    and opinion.size() == if should_sound_like_one(sounds) { min(sum, 7) } else { sum }
 }
 
 spec fn has_every_stride(opinion: Guess, sounds: [Sound]) -> Bool {
@@ -93,8 +94,8 @@ spec fn has_every_stride(opinion: Guess, sounds: [Sound]) -> Bool {
   }
 }
 
-// It takes a rustle that runs on from a rustle for an animal to be held to size 7.
-pub proof fn is_not_held(opinion: Guess, sounds: [Sound]) {
+// It takes a rustle that runs on from a rustle for an animal to be capped at size 7.
+pub proof fn is_not_capped(opinion: Guess, sounds: [Sound]) {
   require is_measure_of(opinion, sounds)
   require every sound in sounds {
     sound.kind is not :rustle or sound.runs_on_from is not some(:rustle)
@@ -105,7 +106,7 @@ pub proof fn is_not_held(opinion: Guess, sounds: [Sound]) {
 
 // Judges the sounds of one animal, which are in the order that they were heard.
 pub fn judge(sounds: [Sound]) -> Guess {
-  claim if could_be_alone(sounds) { result.size() < Creature.bear.min_size }
+  claim if should_sound_like_one(sounds) { result.size() < Creature.bear.min_size }
 
   claim is_measure_of(result, sounds)
 
@@ -118,11 +119,11 @@ pub fn judge(sounds: [Sound]) -> Guess {
   }
 
   longest = max(strides(sounds, :clockwise), strides(sounds, :anticlockwise))
-  Guess { voice, tread, strides: longest, is_like_one: sounds_like_one(sounds) }
+  Guess { voice, tread, strides: longest, sounds_like_one: sounds_like_one(sounds) }
 }
 
 fn sounds_like_one(sounds: [Sound]) -> Bool {
-  claim result == could_be_alone(sounds)
+  claim result == should_sound_like_one(sounds)
 
   not sounds.any(first => sounds.any(next => takes_two(first, next)))
 }

@@ -45,14 +45,14 @@ fn Animal.is_complete(self, beat: Size) -> Bool {
   beat - @last().beat >= max_gap or beat - @first().beat >= attention_span - 1
 }
 
-// How many times a sound turns up in these animals.
-spec fn times_used(animals: [Animal], id: Int) -> Int {
-  animals.sum(animal => animal.sounds.count(sound => sound.id == id))
+// How many times this very sound has been merged into these animals.
+spec fn times_merged(animals: [Animal], sound: Sound) -> Int {
+  animals.sum(animal => animal.sounds.count(other => other == sound))
 }
 
-// The same, but it only counts a sound that's unchanged in every way.
-spec fn times_heard(animals: [Animal], sound: Sound) -> Int {
-  animals.sum(animal => animal.sounds.count(other => other == sound))
+// The same for any sound with this id, so that a changed copy counts too.
+spec fn times_merged_by_id(animals: [Animal], id: Int) -> Int {
+  animals.sum(animal => animal.sounds.count(sound => sound.id == id))
 }
 
 // The animals that a listener is still imagining, and this beat's sounds, which have yet to join
@@ -64,7 +64,7 @@ pub type Mind {
 }
   // Each sound belongs to at most one imagined animal.
   claim every id: Int {
-    times_used(@animals, id) + @fresh.count(sound => sound.id == id)
+    times_merged_by_id(@animals, id) + @fresh.count(sound => sound.id == id)
       <= if id < @next_id { 1 } else { 0 }
   }
   claim every sound in @fresh { is_before(@animals, sound.beat) }
@@ -76,9 +76,9 @@ pub spec fn is_before(animals: [Animal], beat: Int) -> Bool {
 
 pub fn Mind.new() -> Mind { Mind {} }
 
-// How many times the listener has this very sound in mind.
-pub spec fn Mind.times_held(self, sound: Sound) -> Int {
-  times_heard(@animals, sound) + @fresh.count(other => other == sound)
+// How many times the listener has this very sound in mind, whether it's merged or fresh.
+pub spec fn Mind.times_in_mind(self, sound: Sound) -> Int {
+  times_merged(@animals, sound) + @fresh.count(other => other == sound)
 }
 
 // True if the listener has no sound from after this beat to come back to.
@@ -93,7 +93,7 @@ pub fn Mind.notice(edit self, sound: Sound) {
   require sound.id >= @next_id
   proved require sound.id >= @next_id
 
-  // No sound comes after others of its beat have been taken in.
+  // No sound comes after others of its beat have been merged.
   proved require is_before(@animals, sound.beat)
 
   // It goes in as it came, and no other is added, changed or lost.
@@ -104,17 +104,16 @@ pub fn Mind.notice(edit self, sound: Sound) {
   @next_id = sound.id + 1
 }
 
-// Call this at the end of each beat. It takes in the beat's sounds, and hands over the animals that
-// can grow no more.
-pub fn Mind.conclude(edit self, beat: Size) -> List<Animal> {
+// Merges the beat's sounds, and hands over the animals that can grow no more.
+pub fn Mind.end_beat(edit self, beat: Size) -> List<Animal> {
   // A sound that's handed over is gone from the mind, and can't come back.
   claim every id: Int {
-    times_used(result, id) + times_used(@animals, id)
-      == times_used(old @animals, id) + (old @fresh).count(sound => sound.id == id)
+    times_merged_by_id(result, id) + times_merged_by_id(@animals, id)
+      == times_merged_by_id(old @animals, id) + (old @fresh).count(sound => sound.id == id)
   }
 
   claim every sound: Sound {
-    times_heard(result, sound) + times_heard(@animals, sound) == (old self).times_held(sound)
+    times_merged(result, sound) + times_merged(@animals, sound) == (old self).times_in_mind(sound)
   }
 
   claim every animal in @animals { beat - animal.last().beat < max_gap }
@@ -123,7 +122,7 @@ pub fn Mind.conclude(edit self, beat: Size) -> List<Animal> {
     if (old self).is_up_to(latest) { @is_up_to(latest) }
   }
 
-  take_in(edit @animals, @fresh)
+  merge_by_bearing(edit @animals, @fresh)
   @fresh.clear()
 
   complete = @animals.filter(animal => animal.is_complete(beat))
@@ -132,17 +131,18 @@ pub fn Mind.conclude(edit self, beat: Size) -> List<Animal> {
 }
 
 // Merges the sounds of one beat, from the lowest bearing up.
-fn take_in(edit animals: List<Animal>, sounds: [Sound]) {
+fn merge_by_bearing(edit animals: List<Animal>, sounds: [Sound]) {
   proved require every sound in sounds { is_before(animals, sound.beat) }
 
-  // Each sound is used once, as it came, and no other is added, changed or lost.
+  // Each sound is merged once, as it came, and no other is added, changed or lost.
   claim every id: Int {
-    times_used(animals, id) == times_used(old animals, id) + sounds.count(sound => sound.id == id)
+    times_merged_by_id(animals, id)
+      == times_merged_by_id(old animals, id) + sounds.count(sound => sound.id == id)
   }
 
   claim every heard: Sound {
-    times_heard(animals, heard)
-      == times_heard(old animals, heard) + sounds.count(sound => sound == heard)
+    times_merged(animals, heard)
+      == times_merged(old animals, heard) + sounds.count(sound => sound == heard)
   }
 
   claim every animal in animals { (old animals).has(animal) or sounds.has(animal.last()) }
@@ -150,13 +150,13 @@ fn take_in(edit animals: List<Animal>, sounds: [Sound]) {
   in_order = sounds.sorted_by(sound => sound.bearing)
   for done, sound in in_order {
     invariant every id: Int {
-      times_used(animals, id)
-        == times_used(old animals, id) + in_order[..done].count(other => other.id == id)
+      times_merged_by_id(animals, id)
+        == times_merged_by_id(old animals, id) + in_order[..done].count(other => other.id == id)
     }
 
     invariant every heard: Sound {
-      times_heard(animals, heard)
-        == times_heard(old animals, heard) + in_order[..done].count(other => other == heard)
+      times_merged(animals, heard)
+        == times_merged(old animals, heard) + in_order[..done].count(other => other == heard)
     }
 
     invariant every animal in animals {
@@ -171,15 +171,16 @@ fn take_in(edit animals: List<Animal>, sounds: [Sound]) {
 fn merge(edit animals: List<Animal>, sound: Sound) {
   proved require every animal in animals { is_in_order(animal.last(), sound) }
 
-  // This sound is used once, and no other is added or lost.
+  // This sound is merged once, and no other is added or lost.
   claim every id: Int {
-    times_used(animals, id) == times_used(old animals, id) + if id == sound.id { 1 } else { 0 }
+    times_merged_by_id(animals, id)
+      == times_merged_by_id(old animals, id) + if id == sound.id { 1 } else { 0 }
   }
 
   // It goes in as it came, and no other is changed.
   claim every other: Sound {
-    times_heard(animals, other)
-      == times_heard(old animals, other) + if other == sound { 1 } else { 0 }
+    times_merged(animals, other)
+      == times_merged(old animals, other) + if other == sound { 1 } else { 0 }
   }
 
   claim every animal in animals { (old animals).has(animal) or animal.last() == sound }

@@ -10,7 +10,7 @@ fn imagine(sounds: [(Size, Bearing)]) -> List<List<Int>> {
       }
     }
 
-    animals.append(mind.conclude(now))
+    animals.append(mind.end_beat(now))
   }
 
   expect mind.animals.is_empty()
@@ -41,7 +41,7 @@ test "a sound that suits two animals goes to the older one alone" {
   expect imagine([(0, 0), (0, 80), (1, 40)]) == [[0, 2], [1]]
 }
 
-test "the sounds of one beat are taken in from the lowest bearing up" {
+test "the sounds of one beat are merged from the lowest bearing up" {
   expect imagine([(0, 135), (0, 90), (0, 45)]) == [[0], [2, 1]]
   expect imagine([(0, 80), (0, 0), (1, 40)]) == [[0], [1, 2]]
   expect imagine([(0, 350), (0, 10)]) == [[1, 0]]

@@ -117,7 +117,7 @@ fn Model.act(edit self, name: Str, action: Action) -> Outcome {
     :step(heading) => @step_to(name, me.spot.step(heading) else return :impossible)
     :scurry(heading) => {
       @hedgehogs[name].spot = me.spot.step(heading) else return :impossible
-      for edit listener in @campers { listener.has_limit = true }
+      for edit listener in @campers { listener.has_cap = true }
       return @act(name, :rustle)
     }
     :go(goal) => {

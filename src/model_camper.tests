@@ -13,7 +13,7 @@ data Judged {
   voice: Int,
   tread: Int,
   strides: Int,
-  is_held: Bool = false,  // to size 7
+  is_capped: Bool = false,  // at size 7
   deed: Deed = :nothing,
   is_old: Bool = false,
 }
@@ -30,9 +30,9 @@ pub data Listener {
   judged: List<Judged> = [],
   eaters: List<Text> = [],
   fled_from: List<Int> = [],  // sizes, in this stay
-  // The limit on what sounds like one hedgehog came with scurrying. The model does without it until
-  // somebody scurries, to check that it changes no other night.
-  has_limit: Bool = false,
+  // The model does without the cap on what sounds like one hedgehog until somebody scurries, to
+  // check that the cap changes no other night.
+  has_cap: Bool = false,
 }
 
 // The kind, the volume and the heft.
@@ -85,7 +85,7 @@ pub fn Listener.hear(edit self, beat: Int, source: Source, spot: Spot, maker: St
   })
 }
 
-fn Listener.take_in(edit self, heard: Heard) {
+fn Listener.merge(edit self, heard: Heard) {
   // An animal that's still imagined is recent enough, so only the direction has to agree.
   suits = @imagined.find_where(
     animal => animal.all(other => angle_between(other.bearing, heard.bearing) <= 45)
@@ -96,7 +96,7 @@ fn Listener.take_in(edit self, heard: Heard) {
 // Ends a beat, and returns what players are told of the camper's guesses.
 pub fn Listener.think(edit self, beat: Int) -> List<Notice> {
   while @this_beat.find_min_by(heard => heard.bearing) is some(lowest) {
-    @take_in(@this_beat.remove(lowest))
+    @merge(@this_beat.remove(lowest))
   }
 
   if @mood is :searching(_, until) | :hiding(until) | :fled(until) and beat >= until {
@@ -117,7 +117,7 @@ pub fn Listener.think(edit self, beat: Int) -> List<Notice> {
       strides: max(strides(sounds, 1), strides(sounds, -1)),
     }
 
-    animal.is_held = @has_limit and animal.size() > 7 and is_like_one(animal.sounds)
+    animal.is_capped = @has_cap and animal.size() > 7 and sounds_like_one(animal.sounds)
     animal.is_old = @has_met(animal)
     animal.deed = @react(beat, animal.size(), animal.bearing(), animal.is_old)
     if animal.news(@person) is some(told) { news.push(told) }
@@ -170,7 +170,7 @@ fn strides(sounds: [Heard], way: Int) -> Int {
   }
 }
 
-fn is_like_one(sounds: [Heard]) -> Bool {
+fn sounds_like_one(sounds: [Heard]) -> Bool {
   for index in 1..sounds.size {
     (last, next) = (sounds[index - 1], sounds[index])
     has_jumped = next.bearing != last.bearing and next.runs_on_from != last.kind
@@ -181,7 +181,7 @@ fn is_like_one(sounds: [Heard]) -> Bool {
 }
 
 fn Judged.size(self) -> Int {
-  if @is_held { 7 } else { @voice + @tread + 2 * @strides }
+  if @is_capped { 7 } else { @voice + @tread + 2 * @strides }
 }
 
 fn Judged.bearing(self) -> Bearing { @sounds[@sounds.size - 1].bearing }
@@ -243,7 +243,7 @@ fn Judged.news(self, person: Person) -> Notice? {
   if @deed is :nothing and not @is_old { return none }
   extra = if @strides == 0 { "" } else { " + strides {2 * @strides}" }
   var sum = "size {@size()}: voice {@voice} + tread {@tread}{extra}"
-  if @is_held { sum.add(", but it sounds like one hedgehog") }
+  if @is_capped { sum.add(", but it sounds like one hedgehog") }
   remark = if @is_old { "Not that again." } else { creature(@size()).2 }
   response = "\"{remark}\" {person.title} {wording(@deed).0}"
   Notice {

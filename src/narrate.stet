@@ -108,8 +108,8 @@ fn hearing(person: Person, verdict: Verdict) -> Text {
 // Shows the working, so that players can see what their act lacks.
 fn sum(opinion: Guess) -> Text {
   strides = if opinion.strides > 0 { " + strides {2 * opinion.strides}" } else { "" }
-  is_held = opinion.size() < opinion.sum_of_parts()
-  but = if is_held { ", but it sounds like one hedgehog" } else { "" }
+  is_capped = opinion.size() < opinion.sum_of_parts()
+  but = if is_capped { ", but it sounds like one hedgehog" } else { "" }
   "size {opinion.size()}: voice {opinion.voice} + tread {opinion.tread}{strides}{but}"
 }
 

@@ -30,12 +30,12 @@ pub type State {
   pub readonly game: Frozen<Camp> = Frozen.of(Camp.new()),
   outboxes: Table<Text, Outbox> = Table(),
 }
-  // Only joining and leaving change which names are held.
+  // Only joining and leaving change which names are taken.
   claim every method except [join, leave] {
-    every name: Text { @is_held(name) == (old self).is_held(name) }
+    every name: Text { @is_taken(name) == (old self).is_taken(name) }
   }
 
-spec fn State.is_held(self, name: Str) -> Bool { @outboxes.has(name) }
+spec fn State.is_taken(self, name: Str) -> Bool { @outboxes.has(name) }
 
 fn State.visit_tables(edit self, edit visitor: Visitor) {
   @outboxes.visit_with_rows(edit visitor, Outbox.visit_tables)
@@ -45,10 +45,10 @@ pub fn new() -> SharedState<State> { shared_state.new(State {}, State.visit_tabl
 
 // Returns false if the name is taken.
 pub fn State.join(edit self, edit tx: Tx, name: Str) -> Bool {
-  // A name is granted just when it's free. It's then held, and no other changes hands.
-  claim result == not (old self).is_held(name)
+  // A name is granted just when it's free. It's then taken, and no other changes hands.
+  claim result == not (old self).is_taken(name)
   claim every other: Text {
-    @is_held(other) == (other == name or (old self).is_held(other))
+    @is_taken(other) == (other == name or (old self).is_taken(other))
   }
 
   if @outboxes.has(name) { return false }
@@ -61,7 +61,7 @@ pub fn State.join(edit self, edit tx: Tx, name: Str) -> Bool {
 pub fn State.leave(edit self, edit tx: Tx, name: Str) {
   // This frees one name, and no other.
   claim every other: Text {
-    @is_held(other) == (other != name and (old self).is_held(other))
+    @is_taken(other) == (other != name and (old self).is_taken(other))
   }
 
   @outboxes.remove(name)

@@ -123,7 +123,7 @@ pub proof fn has_a_source(facts: [Fact], person: Person, tent: Spot, heard: Soun
 }
 
 // Any two sounds of one hedgehog seem to be one hedgehog's, at any tent.
-pub proof fn sounds_alone(facts: [Fact], tent: Spot, first: Sound, next: Sound) {
+pub proof fn one_maker_sounds_like_one(facts: [Fact], tent: Spot, first: Sound, next: Sound) {
   require nobody_passes_for_two(facts)
   require first.id < facts.size and sound.is_heard_as(facts[first.id].noise, tent, first)
   require next.id < facts.size and sound.is_heard_as(facts[next.id].noise, tent, next)

@@ -82,7 +82,7 @@ test "a lone act that adds up to 7 needs no excuse" with scenarios {
   })
 }
 
-test "friends who sound like one hedgehog keep their stride, and are held to size 7"
+test "friends who sound like one hedgehog keep their stride, and are capped at size 7"
     with scenarios {
   with_players(["ann", "bo"], () => {
     take_places([("ann", "go k5, wear, go h4"), ("bo", "go h4")])

@@ -31,27 +31,27 @@ test "however clients come and go, a name is granted just when it's free" (
   moves: [(Client, Move); 16],
 ) with scenarios {
   with_server(() => {
-    var held = Map<Client, Text>()
+    var taken = Map<Client, Text>()
     for (client, move) in moves {
       match move {
-        :ask | :ask_in_capitals | :ask_for_another => if not held.has(client) {
+        :ask | :ask_in_capitals | :ask_for_another => if not taken.has(client) {
           name = (if move is :ask_for_another { "b" } else { "a" }).repeat(size)
           typed = if move is :ask_in_capitals { name.upper_ascii() } else { copy name }
           reply = send(client.name, "{typed}\n")
-          is_free = not held.values().has(name)
+          is_free = not taken.values().has(name)
           expect reply.contains("Welcome, {name}.") == is_free
           expect reply.ends_with("already has that name.\nWhat's your name?\n") == not is_free
-          if is_free { held[client] = name }
+          if is_free { taken[client] = name }
         }
-        :sleep => if held.has(client) {
+        :sleep => if taken.has(client) {
           _ = send(client.name, "sleep\n")
           wait(2s)
         }
         :quit | :hang_up => {
-          _ = send(client.name, if move is :quit and held.has(client) { "quit\n" } else { "" })
+          _ = send(client.name, if move is :quit and taken.has(client) { "quit\n" } else { "" })
           close(client.name)
           wait(1s)
-          held.retain((other, _) => other != client)
+          taken.retain((other, _) => other != client)
         }
       }
     }
