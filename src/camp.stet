@@ -210,13 +210,13 @@ pub fn Camp.hedgehog(self, name: Str) -> edit Hedgehog {
 }
 
 pub fn Camp.obey(edit self, name: Str, order: Order) -> List<Event> {
-  if @phase is :morning(_) { return [:snagged(name, :daylight)] }
+  if @phase is :morning(_) { return [:refused(name, :daylight)] }
   edit hedgehog = @hedgehog(name)
   hedgehog.is_asleep = false
   match order {
     :add_to_plan(actions) => {
       if hedgehog.plan.size + actions.size > plan.max_actions {
-        return [:snagged(name, :plan_too_long)]
+        return [:refused(name, :plan_too_long)]
       }
 
       hedgehog.plan.extend(actions)
@@ -247,7 +247,7 @@ pub fn Camp.obey(edit self, name: Str, order: Order) -> List<Event> {
 // Everyone who is ready drops what they're doing, and begins their part on the same beat.
 fn Camp.cue(edit self, caller: Str) -> List<Event> {
   cast = @hedgehogs.keys().filter(name => not @hedgehog(name).part.is_empty())
-  if cast.is_empty() { return [:snagged(caller, :nobody_ready)] }
+  if cast.is_empty() { return [:refused(caller, :nobody_ready)] }
   for name in cast {
     edit hedgehog = @hedgehog(name)
     hedgehog.plan = replace(edit hedgehog.part, [])

@@ -36,7 +36,7 @@ test "a blocked way ends the whole plan" {
 test "a full plan takes no more actions until it's stopped" {
   var game = camp_with(["ann"])
   give(edit game, "ann", "wait 60")
-  expect game.obey("ann", :add_to_plan([:wait])) == [:snagged("ann", :plan_too_long)]
+  expect game.obey("ann", :add_to_plan([:wait])) == [:refused("ann", :plan_too_long)]
   expect game.obey("ann", :stop) == [:finished("ann", ground.burrow)]
   give(edit game, "ann", "wait 60")
 }
@@ -343,7 +343,7 @@ test "a cue replaces the plans of those who are ready, once" {
   _ = game.obey("bo", :stop)
   expect game.obey("cy", :cue) == [:cued("cy", ["ann"])]
   expect game.hedgehog("ann").plan == [:rustle] and game.hedgehog("cy").plan.size == 9
-  expect game.obey("cy", :cue) == [:snagged("cy", :nobody_ready)]
+  expect game.obey("cy", :cue) == [:refused("cy", :nobody_ready)]
 }
 
 test "a night runs its length, and the next begins afresh with the tents swapped" {
@@ -351,7 +351,7 @@ test "a night runs its length, and the next begins afresh with the tents swapped
   _ = play(edit game, "ann", "go k5, wear, go h4, wait 3, snuffle, rustle, go priya, eat")
   expect not run(edit game, 359 - game.beat).any(event => event is :dawn(_, _))
   expect game.tick() is [:dawn(_, _)]
-  expect game.obey("ann", :add_to_plan([:rustle])) == [:snagged("ann", :daylight)]
+  expect game.obey("ann", :add_to_plan([:rustle])) == [:refused("ann", :daylight)]
   expect run(edit game, 20) == [:dusk(2)]
   expect game.hedgehog("ann") == Hedgehog {} and game.buckets == ground.buckets
   expect game.campers.all(camper => camper.snacks_left() == 20 and camper.mood is :listening)

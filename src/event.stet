@@ -6,18 +6,15 @@ import ./score { Scores }
 import ./sound { Source }
 
 // Why a hedgehog gave up its plan.
-pub type Snag =
-  | blocked
-  | plan_too_long
-  | nobody_ready
-  | daylight
-  | no_bucket_here
-  | buckets_all_taken
-  | no_snacks_here
+pub type Snag = blocked | no_bucket_here | buckets_all_taken | no_snacks_here
+
+// Why an order wasn't carried out. Any plan goes on.
+pub type Refusal = plan_too_long | nobody_ready | daylight
 
 pub type Event =
   | finished(name: Text, spot: Spot)
   | snagged(name: Text, snag: Snag)
+  | refused(name: Text, refusal: Refusal)
   | performed(name: Text, source: Source)
   | wore_bucket(name: Text)
   | dropped_bucket(name: Text)

@@ -1,6 +1,6 @@
 // Puts the camp's events into words, and decides who is told.
 import ./camper { Mood, Person, Verdict }
-import ./event { Event, Snag }
+import ./event { Event, Refusal, Snag }
 import ./ground { Terrain }
 import ./guess { Creature, Guess }
 import ./morning { Report }
@@ -18,6 +18,7 @@ pub fn notice(event: Event) -> Notice? {
   match event {
     :finished(name, spot) => to(name, "You're at {spot.label()}, {footing(spot.terrain())}.")
     :snagged(name, snag) => to(name, excuse(snag))
+    :refused(name, refusal) => to(name, objection(refusal))
     :performed(name, source) => to(name, performance(source))
     :wore_bucket(name) => to(name, "You wear the bucket like a very large hat.")
     :dropped_bucket(name) => to(name, "You back out of the bucket.")
@@ -83,6 +84,11 @@ fn excuse(snag: Snag) -> Text {
     :no_bucket_here => "What bucket? Try: go bucket, wear"
     :buckets_all_taken => "Every bucket has a hedgehog in it already."
     :no_snacks_here => "There's nothing to eat here."
+  }
+}
+
+fn objection(refusal: Refusal) -> Text {
+  match refusal {
     :nobody_ready => "Nobody is waiting for a cue. Try: ready rustle"
     :daylight => "Not in broad daylight. Night will fall soon."
     :plan_too_long => "You can't remember more than {plan.max_actions} actions. Try: stop"
