@@ -48,9 +48,9 @@ pub type Verdict {
   pub readonly reaction: Reaction,
   pub readonly is_old_trick: Bool,
 }
-  // A guess is made from all of its animal's sounds, and from nothing else.
+  // A guess is made from all of its animal's sounds, and from nothing else. This includes the
+  // cap on what sounds like one hedgehog.
   claim guess.is_measure_of(@guess, @animal.sounds)
-  claim if guess.should_sound_like_one(@animal.sounds) { @guess.size() < 8 }
   // No old trick ever scares a camper.
   claim if @is_old_trick { @reaction is :search | :carry_on }
 

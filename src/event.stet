@@ -15,7 +15,7 @@ pub type Event =
   | finished(name: Text, spot: Spot)
   | snagged(name: Text, snag: Snag)
   | refused(name: Text, refusal: Refusal)
-  | performed(name: Text, source: Source)
+  | performed(name: Text, source: Source)  // a rustle or a snuffle
   | wore_bucket(name: Text)
   | dropped_bucket(name: Text)
   | tucked_in(name: Text, owner: Person)

@@ -89,7 +89,7 @@ pub spec fn Mind.is_up_to(self, beat: Int) -> Bool {
 
 // Keeps a sound until the end of its beat.
 pub fn Mind.notice(edit self, sound: Sound) {
-  // No sound is noticed twice.
+  // No sound is noticed twice. The plain `require` is for tests, which aren't proved.
   require sound.id >= @next_id
   proved require sound.id >= @next_id
 

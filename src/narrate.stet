@@ -95,14 +95,14 @@ fn objection(refusal: Refusal) -> Text {
   }
 }
 
-table performance(source: Source) -> Str {
-  :grass_step     => "You patter."
-  :leaf_step      => "You crunch."
-  :grass_rustle   => "You rustle. Swish, swish."
-  :leaf_rustle    => "You thrash about in the dry leaves. CRASH, CRACKLE."
-  :snuffle        => "You snuffle. Snf, snf."
-  :bucket_snuffle => "You snuffle into the bucket. HWOOORRGH."
-  :munch          => "You munch."
+fn performance(source: Source) -> Str {
+  match source {
+    :grass_rustle => "You rustle. Swish, swish."
+    :leaf_rustle => "You thrash about in the dry leaves. CRASH, CRACKLE."
+    :snuffle => "You snuffle. Snf, snf."
+    :bucket_snuffle => "You snuffle into the bucket. HWOOORRGH."
+    :grass_step | :leaf_step | :munch => panic("only a rustle or a snuffle is performed")
+  }
 }
 
 fn hearing(person: Person, verdict: Verdict) -> Text {

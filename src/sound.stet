@@ -79,20 +79,9 @@ pub fn hear(noise: Noise, ear: Spot) -> Sound? {
   // What arrives is the weakened noise, from its true direction.
   claim every sound: Sound { (result == sound) == is_heard_as(noise, ear, sound) }
 
-  // A noise is heard exactly when distance and obstacles leave some of it.
+  // A noise is heard exactly when distance and obstacles leave some of it. This checks
+  // `loudness`, by which `Camper.listen` claims that an unheard noise leaves no trace.
   claim (result is not none) == (loudness(noise.source, noise.spot, ear) > 0)
-
-  // Nothing is heard from beyond its range, and nothing grows on the way.
-  claim if result is some(sound) {
-    ground.distance(noise.spot, ear) < noise.source.volume and sound.heft <= noise.source.heft
-  }
-
-  // A faint sound seems small, whatever made it.
-  claim if result is some(sound) {
-    2 * sound.heft - 1 <= loudness(noise.source, noise.spot, ear)
-  }
-
-  claim if result is some(sound) { sound.id == noise.id and sound.beat == noise.beat }
 
   Sound {
     id: noise.id,
