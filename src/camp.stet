@@ -189,12 +189,12 @@ proof fn is_made_of_real_noises(game: Camp, index: Int) {
 
 pub fn Camp.new() -> Camp { Camp { campers: pitch_tents(1) } }
 
-pub fn pitch_tents(night: Size) -> List<Camper> {
+fn pitch_tents(night: Size) -> List<Camper> {
   Person.all.map(person => Camper.new(person, pitch_of(person, night)))
 }
 
 // The campers move on by one pitch each night, so that each needs a new approach.
-fn pitch_of(person: Person, night: Size) -> Pitch {
+pub fn pitch_of(person: Person, night: Size) -> Pitch {
   ground.pitches[(Int(person) + night - 1).floor_mod(4)]
 }
 

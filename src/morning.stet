@@ -23,9 +23,7 @@ pub fn Report.summary(self) -> Text {
       .sorted_by(entry => -entry.verdict.guess.size())
       .first_items(highlight_count)
       .sorted_by(entry => entry.verdict.animal.first().beat)
-    text.add(
-      "{@losses(person)}  Heard {census(heard)}.\n{highlights.map(entry => line(entry.value)).join("")}"
-    )
+    text.add(@section(person, heard, highlights))
   }
 
   eaters = @eaten_by.flat_map(names => names)
@@ -37,7 +35,12 @@ pub fn Report.summary(self) -> Text {
 
 pub fn Report.in_full(self, person: Person) -> Text {
   heard = @heard_by(person)
-  "{@losses(person)}  Heard {census(heard)}.\n{heard.map(entry => line(entry.value)).join("")}"
+  @section(person, heard, heard)
+}
+
+// One camper's part of the log, which counts all of `heard` and spells out `shown`.
+fn Report.section(self, person: Person, heard: [Frozen<Entry>], shown: [Frozen<Entry>]) -> Text {
+  "{@losses(person)}  Heard {census(heard)}.\n{shown.map(entry => line(entry.value)).join("")}"
 }
 
 fn Report.heard_by(self, person: Person) -> List<Frozen<Entry>> {
@@ -84,7 +87,7 @@ fn census(heard: [Frozen<Entry>]) -> Text {
 
 fn line(entry: Entry) -> Text {
   Verdict { animal, guess, reaction, is_old_trick } = entry.verdict
-  heard = "{words.noises(animal.sounds, guess)} to the {words.direction(animal.last().bearing)}"
+  heard = words.description(animal, guess)
   again = if is_old_trick { " again" } else { "" }
   thought = "Took it for {guess.creature().title}{again}{deed(reaction)}"
   "  {words.time(animal.first().beat)} {heard}.\n        {thought}. It was {words.names(entry.makers)}.\n"

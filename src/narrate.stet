@@ -106,9 +106,7 @@ fn performance(source: Source) -> Str {
 }
 
 fn hearing(person: Person, verdict: Verdict) -> Text {
-  noises = words.noises(verdict.animal.sounds, verdict.guess)
-  direction = words.direction(verdict.animal.last().bearing)
-  "{person.title} hears {noises} to the {direction}. [{sum(verdict.guess)}]"
+  "{person.title} hears {words.description(verdict.animal, verdict.guess)}. [{sum(verdict.guess)}]"
 }
 
 // Shows the working, so that players can see what their act lacks.

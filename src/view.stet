@@ -77,18 +77,17 @@ pub fn look(game: Camp, name: Str) -> Text {
 // the coming night.
 pub fn hint(game: Camp) -> Text {
   is_morning = game.phase is :morning(_)
-  campers = if is_morning { camp.pitch_tents(game.night + 1) } else { game.campers }
-  priya = campers[Int(Person.priya)]
-  if priya.snacks_left() == 0 {
+  priya = game.campers[Int(Person.priya)]
+  if not is_morning and priya.snacks_left() == 0 {
     return "Priya's snacks are gone, and the others are braver. See help for how to be a bear.\n"
   }
 
-  if not priya.scares.is_empty() {
+  if not is_morning and not priya.scares.is_empty() {
     return "Priya has had a scare tonight, so try something new. See look.\n"
   }
 
-  stage = ground.covered_by(:leaves)
-      .max_by(spot => sound.loudness(:leaf_rustle, spot, priya.pitch.tent))
+  tent = camp.pitch_of(:priya, if is_morning { game.night + 1 } else { game.night }).tent
+  stage = ground.covered_by(:leaves).max_by(spot => sound.loudness(:leaf_rustle, spot, tent))
     else panic("there are leaves")
   wait = if is_morning { ", once night falls" } else { "" }
   bucket = if game.buckets.is_empty() { "" } else { "go bucket, wear, " }

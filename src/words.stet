@@ -1,7 +1,8 @@
 // Phrases that the live commentary, the map and the morning log have in common.
 import ./ground { Bearing }
 import ./guess { Guess }
-import ./sound { Heft, Kind, Sound }
+import ./mind { Animal }
+import ./sound { Heft, Kind }
 
 // Joins items as in "a, b and c".
 pub fn list(items: [Text]) -> Text {
@@ -24,11 +25,12 @@ pub fn time(beat: Size) -> Text {
 
 pub fn direction(bearing: Bearing) -> Text { ground.nearest_heading(bearing).name }
 
-// Names the heaviest sound of each kind, and any strides.
-pub fn noises(sounds: [Sound], opinion: Guess) -> Text {
+// Names the heaviest sound of each kind, any strides, and the last sound's direction.
+pub fn description(animal: Animal, opinion: Guess) -> Text {
   var phrases = List<Text>()
   for kind in Kind.all {
-    heft = sounds.filter(sound => sound.kind == kind).map(sound => sound.heft).max() else continue
+    heft =
+      animal.sounds.filter(sound => sound.kind == kind).map(sound => sound.heft).max() else continue
     phrases.push(phrase(kind, heft))
   }
 
@@ -36,7 +38,7 @@ pub fn noises(sounds: [Sound], opinion: Guess) -> Text {
     phrases.push(opinion.strides.with_noun("long stride", "long strides"))
   }
 
-  list(phrases)
+  "{list(phrases)} to the {direction(animal.last().bearing)}"
 }
 
 table phrase(kind: Kind, heft: Heft) -> Str {
