@@ -5,6 +5,14 @@ import ./command
 
 const max_piece_size = 60
 
+// A message has the most pieces when it repeats a letter, a space, a letter and a character that
+// fills a piece. That makes three pieces out of three bytes more than one of them holds.
+const max_pieces = (3 * command.max_message_size).ceil_div(max_piece_size + 3)
+
+// No message takes more bytes than this once it's laid out, with a name and an ending on each line.
+pub const max_laid_out_size =
+  command.max_message_size + max_pieces * (command.max_name_size + "<> \n".size)
+
 pub fn lines(name: Str, message: Str) -> List<Text> {
   // Every line begins with its speaker's name, and leaves the 80th column free.
   claim every line in result { line.starts_with("<{name}> ") }

@@ -43,3 +43,25 @@ test "a character over 60 bytes begins a piece, and fills all of its pieces but 
 test "a space is a place to break even with an accent on it, which then sits on the name's space" {
   expect lines("ann", "{"a".repeat(59)} \u{301}b") == ["<ann> {"a".repeat(59)}", "<ann> \u{301}b"]
 }
+
+// Lengths that fill a piece, or just miss, leave the most room for short pieces between them.
+table Chunk | typed: Text {
+  letter    | "a"
+  space     | " "
+  two_words | "a b"
+  nearly    | "e{"\u{301}".repeat(29)}"
+  widest    | Glyph.widest.typed
+  too_wide  | Glyph.too_wide.typed
+  parade    | Glyph.parade.typed
+}
+
+test "no message has more pieces or bytes than an outbox allows for" (chunks: [Chunk; 4]) {
+  repeated = "a{chunks.map(chunk => copy chunk.typed).join("")}".repeat(command.max_message_size)
+  shown = lines("a".repeat(16), repeated.first_bytes(command.max_message_size))
+  expect shown.size <= max_pieces and shown.sum(line => line.size + 1) <= max_laid_out_size
+}
+
+test "the worst message has just as many pieces as are allowed for" {
+  worst = "a b{Glyph.widest.typed}".repeat(7).first_bytes(command.max_message_size)
+  expect pieces(worst).size == max_pieces
+}

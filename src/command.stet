@@ -3,6 +3,10 @@ import ./camp { Order }
 import ./camper { Person }
 import ./plan { Mistake }
 
+pub const max_line_size = 400  // in bytes
+pub const max_message_size = max_line_size - "say ".size
+pub const max_name_size = 16
+
 pub type Command = order(Order) | say(Text) | look | who | score | log(Person?) | help | quit
 
 // Everyone sees a name, so it's only letters, and can't pass for a message or for another name.
@@ -19,8 +23,8 @@ pub fn parse_name(line: [u8]) -> Text {
   claim if succeeds { is_name(result) }
 
   name = printable(line).trim().lower_ascii()
-  if not (1 <= name.size <= 16 and name.bytes.all(byte => byte is 'a'..='z')) {
-    fail Mistake { advice: "A name is 1 to 16 letters, from a to z." }
+  if not (1 <= name.size <= max_name_size and name.bytes.all(byte => byte is 'a'..='z')) {
+    fail Mistake { advice: "A name is 1 to {max_name_size} letters, from a to z." }
   }
 
   name

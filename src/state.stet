@@ -7,11 +7,16 @@ import ./chat
 import ./event { Event }
 import ./narrate
 
-// A player who falls further behind than this misses lines. Chatter, which is whatever another
-// player brings about between two beats, goes first, so that other players can't drown out the
-// game. Its room holds the longest message from everyone at once, at 770 bytes in 19 pieces.
-const room_for_chatter = 152 << 10
-const room_for_news = 184 << 10
+pub const max_players = 200
+
+// Chatter is whatever another player brings about between two beats. An outbox has room for the
+// longest message from everyone at once, in whole KiB. A player who is further behind misses some.
+const room_for_chatter = (max_players * chat.max_laid_out_size).round_up(1 << 10)
+
+// The game's own news has this much more, so that other players can't drown it out. It's enough for
+// a crowd's morning log, which can take about 8 KiB, and for about a hundred guesses besides.
+const kept_for_news = 32 << 10
+const room_for_news = room_for_chatter + kept_for_news
 
 const output_added = tasks.Notify.new()
 

@@ -24,6 +24,8 @@ fn read_news(name: Str) -> Text {
   shared_state.change(Shared, (world, _) => world.take_outbox(name))
 }
 
+expect (room_for_chatter, room_for_news) == (152 << 10, 184 << 10)
+
 test "a player who never reads misses news, is told so, and holds up nobody" {
   for name in ["ann", "deaf"] { join(name) }
   for _ in 0..5000 {

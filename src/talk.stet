@@ -4,15 +4,14 @@ import rate_limit { Bucket, BucketLimit }
 import shared_state
 import tasks
 import server/listener { Connection }
-import ./command { Command }
+import ./command { Command, max_line_size }
 import ./state { Shared }
 import ./view
 
-const max_line_size = 400
 const typing_pace = BucketLimit { n: 5, per: 1s, burst: 20 }  // Faster lines wait their turn.
 
 pub const options: listener.Options = listener.Options {
-  max_connections: 200,
+  max_connections: state.max_players,
   idle_timeout: 30m,
   shutdown_timeout: 4s,
   memory_per_connection: 256 << 10,
