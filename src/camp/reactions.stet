@@ -1,0 +1,72 @@
+// The second half of a beat, in which each camper acts on what has reached the tent.
+part of camp
+
+fn Camp.let_camper_think(edit self, index: Size, edit events: List<Event>) {
+  claim every animal in @campers[index].mind.animals { @beat - animal.last().beat < mind.max_gap }
+  claim @campers[index].mind.fresh.is_empty()
+
+  person = @campers[index].person
+  if @campers[index].settle(@beat) is some(ended) { events.push(:settled(person, ended)) }
+  verdicts = @campers[index].think(@beat)
+  for done, verdict in verdicts {
+    invariant every someone: Person {
+      every heard: Sound {
+        truth.times_logged(@entries, someone, heard)
+          == truth.times_logged(old @entries, someone, heard)
+            + if someone == person {
+              verdicts[..done].sum(told => told.animal.sounds.count(other => other == heard))
+            } else {
+              0
+            }
+      }
+    }
+
+    invariant every someone: Person {
+      truth.verdicts_of(@entries, someone)
+        == truth.verdicts_of(old @entries, someone)
+          + if someone == person { verdicts[..done] } else { [] }
+    }
+
+    makers = makers_of(verdict.animal, @makers)
+    if verdict.reaction.is_scare() {
+      @scores.edit_value(scores => scores.add_scare(verdict.reaction, makers))
+    }
+
+    @entries.push(Frozen.of(Entry { person, verdict, makers }))
+    events.push(:guessed(person, verdict, makers))
+  }
+}
+
+fn makers_of(animal: Animal, makers: Map<Size, Maker>) -> List<Text> {
+  claim every heard in animal.sounds {
+    makers.get(heard.id) is some(maker) and result.has(maker.name)
+  }
+
+  claim every name in result {
+    any heard in animal.sounds { makers.get(heard.id)?.name == name }
+  }
+
+  claim every name in result { result.count(other => other == name) == 1 }
+
+  var names = Set<Text>()
+  for heard in animal.sounds {
+    names.add((makers.get(heard.id) else panic("a maker is kept for an attention span")).name)
+  }
+
+  names.keys()
+}
+
+// A hedgehog who is seen is shooed back to the burrow, and leaves any bucket behind.
+fn Camp.shine_flashlight(edit self, index: Size, edit events: List<Event>) {
+  :searching(toward, until) = @campers[index].mood else return
+  (person, tent) = (@campers[index].person, @campers[index].pitch.tent)
+  if until - @beat > flashlight.beam_time { return }
+  if until - @beat == flashlight.beam_time { events.push(:lit_up(person, toward)) }
+  for name in @hedgehogs.keys() {
+    if flashlight.reveals(tent, toward, @hedgehog(name).spot, @hedgehog(name).is_curled) {
+      _ = @drop_bucket(name)
+      @hedgehog(name) = Hedgehog { is_asleep: @hedgehog(name).is_asleep }
+      events.push(:spotted(name, person))
+    }
+  }
+}
