@@ -110,6 +110,7 @@ Walking, buckets, flashlights, cues, the passing of nights and the limits on con
 ## The code
 - `ground`, `sound`, `mind`, `guess`, `camper` and `flashlight` follow a noise from where it's made to what a camper does about it.
 - `camp` plays the beats, following each hedgehog's `plan`, and reports each `event`. Its parts are in `camp/`.
+- `history` knows who really made each noise.
 - `score` keeps each name's points and lays out their table, and `stay` says which nights belong together.
 - `narrate`, `view`, `morning`, `chat` and `words` write what players read, and `command` parses what they type.
 - `truth` has the terms in which `camp`'s claims compare the log and the scores with what really happened.

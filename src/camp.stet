@@ -5,13 +5,14 @@ import ./event { Event, Snag }
 import ./flashlight
 import ./ground { Heading, Pitch, Spot }
 import ./guess
-import ./mind { Animal }
+import ./history { History }
+import ./mind
 import ./morning { Entry, Report }
 import ./plan { Action, Goal }
 import ./score { Scores }
-import ./sound { LeadIn, Noise, Sound, Source }
+import ./sound { Sound, Source }
 import ./stay
-import ./truth { Fact, PastNight }
+import ./truth { PastNight }
 
 part camp/orders, camp/actions, camp/reactions, camp/dawn_and_dusk
 part camp/bear_proof, camp/cap_proof
@@ -25,9 +26,6 @@ pub data Hedgehog {
   is_asleep: Bool = false,
 }
 
-// Who really made a noise. The campers never see this.
-data Maker { name: Text, beat: Size }
-
 pub type Camp {
   pub readonly night: Size = 1,
   pub readonly phase: Phase = :night,
@@ -38,23 +36,18 @@ pub type Camp {
   pub readonly last_report: Frozen<Report>? = none,
   pub readonly scores: Frozen<Scores> = Frozen.of(Scores.new()),  // for this stay
   entries: List<Frozen<Entry>> = [],                              // for the next report
-  next_noise: Size = 0,
-  makers: Map<Size, Maker> = Map(),                      // of recent noises, by id
-  last_noises: Map<Text, Noise> = Map(),                 // of this beat or the last, by maker
-  facts: ProofOnly<List<Fact>> = proof_only([]),         // every noise since dusk
+  history: History = History.new(),
   has_scurry: ProofOnly<Bool> = proof_only(false),       // whether anyone has scurried since dusk
   earlier: ProofOnly<List<PastNight>> = proof_only([]),  // the nights of this stay before this one
 }
   // Each person has one place in the list, and one of the four pitches.
   claim @campers.size == 4 and every index, listener in @campers { Int(listener.person) == index }
   claim every listener in @campers { ground.pitches.has(listener.pitch) }
-  // No two noises have the same id.
-  claim @facts.size == @next_noise and every id, fact in @facts { fact.noise.id == id }
   // What a camper has guessed at, or is still imagining, is just what reached the tent, once each.
   claim every listener in @campers {
     every heard: Sound {
       truth.times_logged(@entries, listener.person, heard) + listener.mind.times_in_mind(heard)
-        == truth.times_arrived(@facts, listener.person, listener.pitch.tent, heard)
+        == truth.times_arrived(@history.facts, listener.person, listener.pitch.tent, heard)
     }
   }
   // A camper remembers just the scares that are in tonight's log, which only has what reached the
@@ -63,8 +56,7 @@ pub type Camp {
     listener.scares == camper.lessons(truth.verdicts_of(@entries, listener.person))
   }
   // The log blames the right hedgehogs.
-  claim every entry in @entries { truth.names_its_makers(entry.value, @facts) }
-  claim every id, maker in @makers { id < @facts.size and @facts[id].maker == maker.name }
+  claim every entry in @entries { truth.names_its_makers(entry.value, @history.facts) }
   // A name has been paid once for each of its snacks and scares of this stay, and for nothing else.
   claim every name: Text {
     truth.is_earned(@scores.of(name), name, @earlier, @campers, @entries)
@@ -73,23 +65,14 @@ pub type Camp {
   claim every index, past in @earlier { past.number == @night - @earlier.size + index }
   // Nobody is imagining a sound from the future.
   claim every listener in @campers { listener.mind.is_up_to(@beat) }
-  // A hedgehog that moves between two noises is heard to.
-  claim truth.nobody_passes_for_two(@facts)
-  claim every name, last in @last_noises {
-    last.id < @facts.size and @facts[last.id].noise == last and @facts[last.id].maker == name
-  }
-  claim every fact in @facts {
-    if fact.noise.beat >= @beat - 1 {
-      @last_noises.get(fact.maker) is some(last)
-        and (last == fact.noise or last.beat > fact.noise.beat)
-    }
-  }
   // Unless it scurries, a hedgehog needs a beat to move, so it can't take a stride by itself.
-  claim @has_scurry or truth.nobody_strides_alone(@facts)
-  claim every name, hedgehog in @hedgehogs { truth.has_stayed(@facts, name, hedgehog.spot, @beat) }
-  claim every fact in @facts { fact.noise.beat <= @beat }
+  claim @has_scurry or truth.nobody_strides_alone(@history.facts)
+  claim every name, hedgehog in @hedgehogs {
+    truth.has_stayed(@history.facts, name, hedgehog.spot, @beat)
+  }
+  claim @history.beat <= @beat
   // The next noise is new to every camper.
-  claim every listener in @campers { listener.mind.next_id <= @next_noise }
+  claim every listener in @campers { listener.mind.next_id <= @history.next_id }
 
 pub fn Camp.new() -> Camp { Camp { campers: pitch_tents(1) } }
 
@@ -110,6 +93,7 @@ pub fn Camp.tick(edit self) -> List<Event> {
   @beat += 1
   match @phase {
     :night => {
+      @history.begin_beat(@beat)
       @play_beat(edit events)
       if @is_night_over() { @end_night(edit events) }
     }
@@ -133,10 +117,6 @@ fn Camp.play_beat(edit self, edit events: List<Event>) {
     @let_camper_think(index, edit events)
     @shine_flashlight(index, edit events)
   }
-
-  forgotten = @beat - mind.attention_span
-  @makers.retain((_, maker) => maker.beat > forgotten)
-  @last_noises.retain((_, noise) => noise.beat >= @beat - 1)
 }
 
 // True if no camper has merged any of this beat's sounds yet.
@@ -147,9 +127,10 @@ spec fn Camp.is_mid_beat(self) -> Bool {
 // True if the hedgehog has yet to take this beat's action.
 spec fn Camp.has_turn(self, name: Str) -> Bool {
   @is_mid_beat()
-    and truth.has_been_quiet(@facts, name, @beat)
+    and @history.beat == @beat
+    and @history.is_quiet(name)
     and if @hedgehogs.get(name) is some(hedgehog) {
-      truth.has_stayed(@facts, name, hedgehog.spot, @beat - 1)
+      truth.has_stayed(@history.facts, name, hedgehog.spot, @beat - 1)
     }
 }
 

@@ -81,10 +81,6 @@ pub spec fn has_stayed(facts: [Fact], name: Str, spot: Spot, beat: Int) -> Bool 
   }
 }
 
-pub spec fn has_been_quiet(facts: [Fact], name: Str, beat: Int) -> Bool {
-  every fact in facts { fact.maker != name or fact.noise.beat != beat }
-}
-
 // True if each hedgehog has made one noise a beat at most, and each of those that came a beat after
 // another, on a different square, ran on from it.
 pub spec fn nobody_passes_for_two(facts: [Fact]) -> Bool {

@@ -36,10 +36,11 @@ spec fn is_scurry(before: Camp, after: Camp, name: Str, heading: Heading) -> Boo
   was = before.hedgehogs.get(name) else return false
   now = after.hedgehogs.get(name) else return false
   if now.is_curled or now.wears_bucket != was.wears_bucket { return false }
-  to = was.spot.step(heading) else return now.spot == was.spot and after.facts == before.facts
+  to = was.spot.step(heading)
+    else return now.spot == was.spot and after.history.facts == before.history.facts
   now.spot == to
-    and after.facts.size == before.facts.size + 1
-    and after.facts.last() is some(fact)
+    and after.history.facts.size == before.history.facts.size + 1
+    and after.history.facts.last() is some(fact)
     and (fact.maker, fact.noise.spot, fact.noise.source)
       == (name, to, sound.rustle_on(to.terrain()))
 }
@@ -165,7 +166,7 @@ fn Camp.drop_bucket(edit self, name: Str) -> Bool {
 }
 
 fn Camp.perform(edit self, name: Str, source: Source, edit events: List<Event>) {
-  proved require truth.has_been_quiet(@facts, name, @beat) and @is_mid_beat()
+  proved require @history.beat == @beat and @history.is_quiet(name) and @is_mid_beat()
   proved require if source.kind is :rustle {
     (@has_scurry or @has_turn(name)) and source == sound.rustle_on(@hedgehog(name).spot.terrain())
   }
@@ -177,7 +178,7 @@ fn Camp.perform(edit self, name: Str, source: Source, edit events: List<Event>) 
 }
 
 fn Camp.make_noise(edit self, name: Str, source: Source) {
-  proved require truth.has_been_quiet(@facts, name, @beat) and @is_mid_beat()
+  proved require @history.beat == @beat and @history.is_quiet(name) and @is_mid_beat()
   proved require if source.kind is :rustle {
     (@has_scurry or @has_turn(name)) and source == sound.rustle_on(@hedgehog(name).spot.terrain())
   }
@@ -185,35 +186,15 @@ fn Camp.make_noise(edit self, name: Str, source: Source) {
   claim keeps_other_turns(old self, self, name)
 
   // What the camp's claims go by is this noise, made here and now by this hedgehog.
-  claim @facts.size == (old @facts).size + 1 and (old @facts).is_prefix_of(@facts)
-  claim @facts.last() is some(fact)
+  claim @history.facts.size == (old @history.facts).size + 1
+    and (old @history.facts).is_prefix_of(@history.facts)
+  claim @history.facts.last() is some(fact)
     and @hedgehogs.get(name) is some(hedgehog)
     and (fact.maker, fact.noise.source, fact.noise.beat, fact.noise.spot)
       == (name, source, @beat, hedgehog.spot)
     and fact.moods == @campers.map(listener => listener.mood)
 
-  // Its lead-in is a noise that this hedgehog really made, a beat ago.
-  claim if @facts.last() is some(fact) and fact.noise.lead_in is some(lead_in) {
-    any earlier in old @facts {
-      (earlier.maker, earlier.noise.source, earlier.noise.beat, earlier.noise.spot)
-        == (name, lead_in.source, @beat - 1, lead_in.spot)
-    }
-  }
-
-  spot = @hedgehog(name).spot
-  noise = Noise { id: @next_noise, beat: @beat, source, spot, lead_in: @lead_in(name, spot) }
-  @next_noise += 1
-  @makers[noise.id] = Maker { name, beat: @beat }
-  @last_noises[name] = noise
-  @facts = proof_only(
-    @facts + [Fact { noise, maker: name, moods: @campers.map(listener => listener.mood) }]
-  )
+  spec moods = @campers.map(listener => listener.mood)
+  noise = @history.add(name, source, @hedgehog(name).spot, proof_only(moods))
   for edit listener in @campers { listener.listen(noise) }
-}
-
-// The noise that a hedgehog made on the last beat, if it has moved since.
-fn Camp.lead_in(self, name: Str, here: Spot) -> LeadIn? {
-  last = try @last_noises.get(name)
-  if last.beat != @beat - 1 or last.spot == here { return none }
-  LeadIn { source: last.source, spot: last.spot }
 }

@@ -47,11 +47,11 @@ test "from every square, a scurry goes where a step would, and makes the noise o
     expect game.hedgehog("ann") == stepped.hedgehog("ann")
     expect game.hedgehog("ann").wears_bucket and not game.hedgehog("ann").is_curled
     if told_of_step == [:snagged("ann", :blocked)] {
-      expect told == told_of_step and game.next_noise == 0
+      expect told == told_of_step and game.history.next_id == 0
     } else {
       rustled.hedgehog("ann").spot = stepped.hedgehog("ann").spot
       expect told == play(edit rustled, "ann", "rustle") + told_of_step
-      expect game.next_noise == 1 and game.campers == rustled.campers
+      expect game.history.next_id == 1 and game.campers == rustled.campers
     }
   }
 }
@@ -164,9 +164,9 @@ test "at an empty hamper, eating takes one silent beat, whether or not its owner
   expect (game.campers[0].mood is :listening) == is_back
 
   give(edit game, "ann", "eat, e")
-  noises = game.next_noise
+  noises = game.history.next_id
   expect times_told_of_nothing(game.tick(), "ann") == 1
-  expect game.next_noise == noises and game.campers[0].eaten_by.size == 20
+  expect game.history.next_id == noises and game.campers[0].eaten_by.size == 20
   expect game.hedgehog("ann")
     == Hedgehog { spot: at("e4"), plan: [:step(:east)], wears_bucket: true }
 }

@@ -22,7 +22,7 @@ pub proof fn a_bear_takes_two(game: Camp, index: Int) {
     prove every first in sounds {
       every next in sounds { guess.could_follow(first, next) }
     } by {
-      truth.one_maker_sounds_like_one(game.facts, tent, first, next)
+      truth.one_maker_sounds_like_one(game.history.facts, tent, first, next)
     }
   }
 }
@@ -34,9 +34,10 @@ proof fn is_made_of_real_noises(game: Camp, index: Int) {
   spec tent = game.campers[Int(entry.person)].pitch.tent
   spec sounds = entry.verdict.animal.sounds
   claim every heard in sounds {
-    heard.id < game.facts.size and sound.is_heard_as(game.facts[heard.id].noise, tent, heard)
+    heard.id < game.history.facts.size
+      and sound.is_heard_as(game.history.facts[heard.id].noise, tent, heard)
   } by {
     prove truth.times_logged(game.entries, entry.person, heard) > 0
-    truth.has_a_source(game.facts, entry.person, tent, heard)
+    truth.has_a_source(game.history.facts, entry.person, tent, heard)
   }
 }

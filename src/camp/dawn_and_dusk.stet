@@ -17,7 +17,7 @@ fn Camp.end_night(edit self, edit events: List<Event>) {
   claim @last_report is some(report) and every listener in @campers {
     every heard: Sound {
       truth.times_logged(report.entries, listener.person, heard)
-        == truth.times_arrived(old @facts, listener.person, listener.pitch.tent, heard)
+        == truth.times_arrived(old @history.facts, listener.person, listener.pitch.tent, heard)
     }
   }
 

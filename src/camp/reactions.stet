@@ -27,7 +27,7 @@ fn Camp.let_camper_think(edit self, index: Size, edit events: List<Event>) {
           + if someone == person { verdicts[..done] } else { [] }
     }
 
-    makers = makers_of(verdict.animal, @makers)
+    makers = @history.makers_of(verdict.animal)
     if verdict.reaction.is_scare() {
       @scores.edit_value(scores => scores.add_scare(verdict.reaction, makers))
     }
@@ -35,25 +35,6 @@ fn Camp.let_camper_think(edit self, index: Size, edit events: List<Event>) {
     @entries.push(Frozen.of(Entry { person, verdict, makers }))
     events.push(:guessed(person, verdict, makers))
   }
-}
-
-fn makers_of(animal: Animal, makers: Map<Size, Maker>) -> List<Text> {
-  claim every heard in animal.sounds {
-    makers.get(heard.id) is some(maker) and result.has(maker.name)
-  }
-
-  claim every name in result {
-    any heard in animal.sounds { makers.get(heard.id)?.name == name }
-  }
-
-  claim every name in result { result.count(other => other == name) == 1 }
-
-  var names = Set<Text>()
-  for heard in animal.sounds {
-    names.add((makers.get(heard.id) else panic("a maker is kept for an attention span")).name)
-  }
-
-  names.keys()
 }
 
 // A hedgehog who is seen is shooed back to the burrow, and leaves any bucket behind.
