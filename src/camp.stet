@@ -65,11 +65,8 @@ pub type Camp {
   claim every index, past in @earlier { past.number == @night - @earlier.size + index }
   // Nobody is imagining a sound from the future.
   claim every listener in @campers { listener.mind.is_up_to(@beat) }
-  // Unless it scurries, a hedgehog needs a beat to move, so it can't take a stride by itself.
-  claim @has_scurry or truth.nobody_strides_alone(@history.facts)
-  claim every name, hedgehog in @hedgehogs {
-    truth.has_stayed(@history.facts, name, hedgehog.spot, @beat)
-  }
+  // Until somebody scurries, nobody can take a stride alone. This is for cap_proof.stet.
+  claim @has_scurry or nobody_strides_alone(@history, @hedgehogs)
   claim @history.beat <= @beat
   // The next noise is new to every camper.
   claim every listener in @campers { listener.mind.next_id <= @history.next_id }
@@ -116,27 +113,5 @@ fn Camp.play_beat(edit self, edit events: List<Event>) {
   for index in 0..@campers.size {
     @let_camper_think(index, edit events)
     @shine_flashlight(index, edit events)
-  }
-}
-
-// True if no camper has merged any of this beat's sounds yet.
-spec fn Camp.is_mid_beat(self) -> Bool {
-  every listener in @campers { mind.is_before(listener.mind.animals, @beat) }
-}
-
-// True if the hedgehog has yet to take this beat's action.
-spec fn Camp.has_turn(self, name: Str) -> Bool {
-  @is_mid_beat()
-    and @history.beat == @beat
-    and @history.is_quiet(name)
-    and if @hedgehogs.get(name) is some(hedgehog) {
-      truth.has_stayed(@history.facts, name, hedgehog.spot, @beat - 1)
-    }
-}
-
-// True if this hedgehog's action has left each of the others its own turn.
-spec fn keeps_other_turns(before: Camp, after: Camp, name: Str) -> Bool {
-  every other: Text {
-    if other != name and before.has_turn(other) { after.has_turn(other) }
   }
 }

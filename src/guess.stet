@@ -85,16 +85,6 @@ spec fn has_every_stride(opinion: Guess, sounds: [Sound]) -> Bool {
   }
 }
 
-// It takes a rustle that runs on from a rustle for an animal to be capped at size 7.
-pub proof fn is_not_capped(opinion: Guess, sounds: [Sound]) {
-  require is_measure_of(opinion, sounds)
-  require every sound in sounds {
-    sound.kind is not :rustle or sound.runs_on_from is not some(:rustle)
-  }
-
-  claim opinion.size() == opinion.voice + opinion.tread + 2 * opinion.strides
-}
-
 // Judges the sounds of one animal, which are in the order that they were heard.
 pub fn judge(sounds: [Sound]) -> Guess {
   claim is_measure_of(result, sounds)

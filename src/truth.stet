@@ -70,17 +70,6 @@ pub spec fn is_earned(
         + parts_played(entries, name, :flee)
 }
 
-pub spec fn is_rustle(fact: Fact, maker: Str, beat: Int) -> Bool {
-  fact.maker == maker and fact.noise.beat == beat and fact.noise.source.kind is :rustle
-}
-
-// True if a hedgehog at this spot is still where it rustled on that beat, or has been sent home.
-pub spec fn has_stayed(facts: [Fact], name: Str, spot: Spot, beat: Int) -> Bool {
-  spot == ground.burrow or every fact in facts {
-    if is_rustle(fact, name, beat) { fact.noise.spot == spot }
-  }
-}
-
 // True if each hedgehog has made one noise a beat at most, and each of those that came a beat after
 // another, on a different square, ran on from it.
 pub spec fn nobody_passes_for_two(facts: [Fact]) -> Bool {
@@ -98,17 +87,6 @@ spec fn is_in_keeping(first: Noise, next: Noise) -> Bool {
         or (next.lead_in is some(earlier)
           and (earlier.source, earlier.spot) == (first.source, first.spot))
     }
-}
-
-// True if no rustle has run on from a rustle, unless its hedgehog was sent home between the two.
-pub spec fn nobody_strides_alone(facts: [Fact]) -> Bool {
-  every fact in facts {
-    if fact.noise.source.kind is :rustle
-        and fact.noise.lead_in is some(earlier)
-        and earlier.source.kind is :rustle {
-      fact.noise.spot == ground.burrow and fact.noise.source is :grass_rustle
-    }
-  }
 }
 
 // A sound that arrived came from the noise that has its id.
