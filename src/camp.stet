@@ -1,5 +1,6 @@
 // The game itself. Players give their hedgehogs plans, and at each beat every hedgehog takes one
-// action.
+// action, and then every camper reacts. This file has the state and the outline of a beat, which
+// starts at `tick`. The parts have the details.
 import ./camper { Camper, Mood, Person }
 import ./event { Event, Snag }
 import ./flashlight
@@ -12,7 +13,7 @@ import ./plan { Action, Goal }
 import ./score { Scores }
 import ./sound { Sound, Source }
 import ./stay
-import ./truth { PastNight }
+import ./truth { Fact, PastNight }
 
 part camp/orders, camp/actions, camp/reactions, camp/dawn_and_dusk
 part camp/bear_proof, camp/cap_proof
@@ -35,9 +36,9 @@ pub type Camp {
   pub readonly buckets: List<Spot> = ground.buckets,    // those that nobody is wearing
   pub readonly last_report: Frozen<Report>? = none,
   pub readonly scores: Frozen<Scores> = Frozen.of(Scores.new()),  // for this stay
-  entries: List<Frozen<Entry>> = [],                              // for the next report
-  history: History = History.new(),
-  has_scurry: ProofOnly<Bool> = proof_only(false),       // whether anyone has scurried since dusk
+  entries: List<Frozen<Entry>> = [],  // for the next report
+  history: History = History.new(),  // of tonight's noises
+  has_scurry: ProofOnly<Bool> = proof_only(false),  // whether anyone has scurried since dusk
   earlier: ProofOnly<List<PastNight>> = proof_only([]),  // the nights of this stay before this one
 }
   // Each person has one place in the list, and one of the four pitches.
@@ -61,15 +62,16 @@ pub type Camp {
   claim every name: Text {
     truth.is_earned(@scores.of(name), name, @earlier, @campers, @entries)
   }
+  // "This stay" is just the nights since the last multiple of four.
   claim @night >= 1 and @earlier.size == (@night - 1) % 4
   claim every index, past in @earlier { past.number == @night - @earlier.size + index }
-  // Nobody is imagining a sound from the future.
+  // Nothing is from the future, so each beat begins with every hedgehog's turn still to come.
+  claim @history.beat <= @beat
   claim every listener in @campers { listener.mind.is_up_to(@beat) }
+  // The next noise is new to every camper, so none is heard twice.
+  claim every listener in @campers { listener.mind.next_id <= @history.next_id }
   // Until somebody scurries, nobody can take a stride alone. This is for cap_proof.stet.
   claim @has_scurry or nobody_strides_alone(@history, @hedgehogs)
-  claim @history.beat <= @beat
-  // The next noise is new to every camper.
-  claim every listener in @campers { listener.mind.next_id <= @history.next_id }
 
 pub fn Camp.new() -> Camp { Camp { campers: pitch_tents(1) } }
 
@@ -100,6 +102,7 @@ pub fn Camp.tick(edit self) -> List<Event> {
   events
 }
 
+// All the hedgehogs act before any camper thinks, so a camper has the whole beat's sounds at once.
 fn Camp.play_beat(edit self, edit events: List<Event>) {
   proved require every name: Text { @has_turn(name) }
 

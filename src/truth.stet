@@ -1,7 +1,6 @@
 // What really happened in a night, in terms for the camp's claims. None of this runs.
 import ./camper { Camper, Mood, Person, Reaction, Verdict }
 import ./ground { Spot }
-import ./guess
 import ./morning { Entry }
 import ./score { Tally }
 import ./sound { Noise, Sound }
@@ -87,20 +86,4 @@ spec fn is_in_keeping(first: Noise, next: Noise) -> Bool {
         or (next.lead_in is some(earlier)
           and (earlier.source, earlier.spot) == (first.source, first.spot))
     }
-}
-
-// A sound that arrived came from the noise that has its id.
-pub proof fn has_a_source(facts: [Fact], person: Person, tent: Spot, heard: Sound) {
-  require every id, fact in facts { fact.noise.id == id }
-  require times_arrived(facts, person, tent, heard) > 0
-  claim heard.id < facts.size and sound.is_heard_as(facts[heard.id].noise, tent, heard)
-}
-
-// Any two sounds of one hedgehog seem to be one hedgehog's, at any tent.
-pub proof fn one_maker_sounds_like_one(facts: [Fact], tent: Spot, first: Sound, next: Sound) {
-  require nobody_passes_for_two(facts)
-  require first.id < facts.size and sound.is_heard_as(facts[first.id].noise, tent, first)
-  require next.id < facts.size and sound.is_heard_as(facts[next.id].noise, tent, next)
-  require facts[first.id].maker == facts[next.id].maker
-  claim guess.could_follow(first, next)
 }

@@ -6,6 +6,7 @@
 // earshot.
 part of camp
 
+// Until somebody scurries, no animal is capped at size 7 for sounding like one hedgehog.
 pub proof fn every_stride_counts_without_a_scurry(game: Camp, index: Int) {
   require 0 <= index < game.entries.size, not game.has_scurry
 

@@ -1,7 +1,10 @@
 // The second half of a beat, in which each camper acts on what has reached the tent.
 part of camp
 
+// Has a camper guess at each animal that's over. Every guess is logged, and every scare is paid
+// for.
 fn Camp.let_camper_think(edit self, index: Size, edit events: List<Event>) {
+  // `end_night` needs these, to show that no sound is left out of the log.
   claim every animal in @campers[index].mind.animals { @beat - animal.last().beat < mind.max_gap }
   claim @campers[index].mind.fresh.is_empty()
 
@@ -9,6 +12,7 @@ fn Camp.let_camper_think(edit self, index: Size, edit events: List<Event>) {
   if @campers[index].settle(@beat) is some(ended) { events.push(:settled(person, ended)) }
   verdicts = @campers[index].think(@beat)
   for done, verdict in verdicts {
+    // The log gains just this camper's verdicts, so the sounds that left the mind are all in it.
     invariant every someone: Person {
       every heard: Sound {
         truth.times_logged(@entries, someone, heard)
